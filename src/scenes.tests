@@ -1,0 +1,30 @@
+// Helpers for tests that run the real server beside an empty database, on a simulated network and
+// clock. The clock starts on 2027-03-01, just after 09:00 UTC.
+import json
+import keys { FakeKeys }
+import server/db { Schema }
+import server/scenarios { TestClient, as_user }
+import server/test_db
+import ./database
+import ./main
+
+const owner_token: Str = "the owner's token for tests"
+
+// The test database accepts any client, so its password is empty.
+pub fn fake_keys() -> FakeKeys {
+  FakeKeys.with_keys([("DATABASE_URL", "".bytes), ("OWNER_TOKEN", owner_token.bytes)])
+}
+
+pub fn with_server(scene: fn()) { test_db.run(main.main, database.Migrations.steps, scene) }
+
+pub fn with_token(name: Str, token: Str) -> TestClient {
+  as_user(name).with_header("authorization", "Bearer {token}")
+}
+
+pub fn owner() -> TestClient { with_token("owner", owner_token) }
+
+// Stations get the ids 1, 2 and so on.
+pub fn add_station(name: Str = "yard", time_zone: Str = "UTC") -> TestClient {
+  body = json.object().put("name", name).put("time_zone", time_zone).finish()
+  with_token(name, owner().post("/stations", body).text_at("token"))
+}
