@@ -4,8 +4,9 @@
 import keys
 import sql
 import server/auth
-import server/http
+import server/http { SignedIn }
 import server/tables
+import server/verbs
 
 // ## Callers
 
@@ -14,12 +15,35 @@ pub type Role = station | neighbor | owner
 
 pub type Owner = http.Staff<Text>
 
+// The owner or a neighbor. A station's token sits in a box outdoors, so it can't read anything.
+pub check Person {}
+
+pub Person is verbs.Caller<Text> {
+  checks = ["person"]
+  role = Int(Role.neighbor)
+  fn admit(take _by: SignedIn<Text>, _given: (), edit _tx: verbs.NoDatabase) -> Person { Person {} }
+}
+
+data TokenHolder is sql.Row { id: Int }
+
+// The owner's token is a setting. Every other is stored, as its hash.
 pub fn sign_in(request: http.SignInRequest, owner_token: keys.Key) -> auth.SignIn<Text> {
   proof = auth.verify_key("OWNER_TOKEN", request.bearer(), owner_token) catch e {
     return auth.key_unavailable(e)
   }
 
-  auth.by_proof_lookup(proof, _ => :found("owner", Int(Role.owner)))
+  if proof is not none {
+    return auth.by_proof_lookup(proof, _ => :found("owner", Int(Role.owner)))
+  }
+
+  auth.by_hash(request.bearer(), hash => {
+    if Stations.whole().find_by_token<TokenHolder>("token_hash", hash) is some(station) {
+      return :found("station:{station.id}", Int(Role.station))
+    }
+
+    neighbor = Neighbors.whole().find_by_token<TokenHolder>("token_hash", hash) else return :unknown
+    :found("neighbor:{neighbor.id}", Int(Role.neighbor))
+  })
 }
 
 // ## Tables
@@ -33,3 +57,9 @@ Stations is tables.Shared {
 }
 
 pub fn managed_stations(_: Owner) -> sql.Writable<Stations, sql.Everyone> { Stations.rows() }
+pub fn stations(_: Person) -> sql.Rows<Stations> { Stations.rows().read_only() }
+
+pub type Neighbors {}
+Neighbors is tables.Shared { name = "neighbor" }
+
+pub fn neighbors(_: Owner) -> sql.Writable<Neighbors, sql.Everyone> { Neighbors.rows() }

@@ -18,5 +18,14 @@ pub Migrations is db.Schema {
           token_hash bytea not null unique)
         """,
     ),
+    db.step(
+      "create_neighbor",
+      """
+        create table neighbor (
+          id bigserial primary key,
+          name text not null unique,
+          token_hash bytea not null unique)
+        """,
+    ),
   ]
 }

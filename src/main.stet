@@ -9,6 +9,7 @@ import server/db { Db }
 import server/http
 import ./access { Role }
 import ./database
+import ./neighbors
 import ./stations
 
 fn add_routes(edit router: http.Router<Text>) {
@@ -16,6 +17,7 @@ fn add_routes(edit router: http.Router<Text>) {
   router.ignore_idempotency_keys()
 
   stations.add_routes(edit router)
+  neighbors.add_routes(edit router)
   router.health("/healthz", () => true)
 }
 

@@ -28,3 +28,9 @@ pub fn add_station(name: Str = "yard", time_zone: Str = "UTC") -> TestClient {
   body = json.object().put("name", name).put("time_zone", time_zone).finish()
   with_token(name, owner().post("/stations", body).text_at("token"))
 }
+
+// Neighbors get the ids 1, 2 and so on.
+pub fn invite(name: Str) -> TestClient {
+  body = json.object().put("name", name).finish()
+  with_token(name, owner().post("/neighbors", body).text_at("token"))
+}

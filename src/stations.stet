@@ -4,12 +4,17 @@ import json { Json }
 import sql { Row }
 import tzdata
 import server/auth
-import server/db { Tx }
+import server/db { Page, Tx }
 import server/http
+import server/owned
 import server/verbs { Verbs }
-import ./access { Owner }
+import ./access { Owner, Person }
 
-pub fn add_routes(edit router: http.Router<Text>) { router.change("POST /stations", register) }
+pub fn add_routes(edit router: http.Router<Text>) {
+  router.change("POST /stations", register)
+  router.read("GET /stations", list)
+  router.change("POST /stations/:id/token", replace_token)
+}
 
 type Name = Text where 1 <= it.char_count() <= 100
 
@@ -28,4 +33,17 @@ fn register(owner: Owner, edit tx: Tx, new: NewStation) -> http.Response {
     else fail error.conflict("a station already has that name", code: "name_taken")
 
   http.json(201, json.encode(station)).with_token("token", token)
+}
+
+fn list(person: Person, paging: owned.Wanted<100>) -> Page<Station> {
+  db.page<Station>(access.stations(person), "id", paging.page())
+}
+
+// The station's last token stops working.
+fn replace_token(owner: Owner, edit tx: Tx, id: Int) -> http.Response {
+  token = auth.new_token()
+  tx.must_change(
+    "update {access.managed_stations(owner)} set token_hash = {token.hash} where id = {id}"
+  )
+  http.json_with_token(201, "token", token)
 }

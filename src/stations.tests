@@ -1,6 +1,6 @@
 import keys
 import server/scenarios { anonymous }
-import ./scenes { fake_keys, owner, with_server }
+import ./scenes { add_station, fake_keys, owner, with_server, with_token }
 
 with scenarios
 with Keys, keys.KeyChecks = fake_keys()
@@ -14,5 +14,18 @@ test "the owner registers a station, with a name of its own and a real time zone
 
     on_mars = owner().post("/stations", `{"name":"rover","time_zone":"Mars/Gale"}`)
     expect on_mars.status() == 400 and on_mars.text_at("field") == "time_zone"
+  })
+}
+
+test "a station's token can't read, and a new token ends the last one" {
+  with_server(() => {
+    station = add_station()
+    expect station.get("/stations").status() == 403
+    expect station.post("/stations/1/token", "").status() == 403
+
+    renewed = with_token("renewed", owner().post("/stations/1/token", "").text_at("token"))
+    expect station.get("/stations").status() == 401
+    expect renewed.get("/stations").status() == 403
+    expect owner().post("/stations/2/token", "").status() == 404
   })
 }
