@@ -1,0 +1,68 @@
+const mild = Values { temperature_c: 10, pressure_hpa: 1000, wind_deg: 270, rain_mm: 0 }
+
+fn hourly() -> List<Sample> {
+  List.filled_by(24, hour => Sample { from: hour * 60, to: hour * 60 + 60, values: mild })
+}
+
+fn summary(take samples: List<Sample>) -> Weather { summarize(DayLog { minutes: 1440, samples }) }
+
+test "a whole day has a mean, a trend, a prevailing wind and a total" {
+  var samples = hourly()
+  samples[0].values = Values { temperature_c: 22, pressure_hpa: 1004.5, calm: true, rain_mm: 0.254 }
+  samples[9].values.rain_mm = 2
+  expect summary(samples) == Weather {
+    temperature_c: 10.5,
+    pressure_trend_hpa: -4.5,
+    wind_deg: 270,
+    rain_mm: 2.254,
+    frost: :no,
+    rain: :yes,
+  }
+}
+
+test "a temperature counts for as long as its reading lasted" {
+  var samples = hourly()
+  samples[0].from = 12
+  samples.insert(0, Sample { from: 0, to: 12, values: Values { ..mild, temperature_c: 22 } })
+  expect summary(samples).temperature_c == 10.1
+}
+
+test "a day that lacks any one reading isn't dry or free of frost" {
+  var samples = hourly()
+  _ = samples.remove(each(0..24))
+  expect summary(samples) == Weather {}
+  expect summary([]) == Weather {}
+}
+
+test "one sensor's gap leaves the others' values" {
+  whole = summary(hourly())
+  (values, expected) = each(
+    (
+      Values { ..mild, temperature_c: none },
+      Weather { ..whole, temperature_c: none, frost: :unknown },
+    ),
+    (Values { ..mild, pressure_hpa: none }, Weather { ..whole, pressure_trend_hpa: none }),
+    (Values { ..mild, wind_deg: none }, Weather { ..whole, wind_deg: none }),
+    (Values { ..mild, rain_mm: none }, Weather { ..whole, rain_mm: none, rain: :unknown }),
+  )
+
+  var samples = hourly()
+  samples[5].values = values
+  expect whole != expected and summary(samples) == expected
+}
+
+test "frost and rain that were seen count despite gaps" {
+  sleet = Sample { from: 300, to: 305, values: Values { temperature_c: 0, rain_mm: 0.001 } }
+  expect summary([sleet]) == Weather { frost: :yes, rain: :yes }
+}
+
+test "24 hours of readings don't fill a day of 25" {
+  expect summarize(DayLog { minutes: 1500, samples: hourly() }) == Weather {}
+}
+
+test "samples that overlap, or run past the day's end, don't fit" {
+  var samples = hourly()
+  expect fits(1440, samples) and not fits(1380, samples)
+  samples[3].to += 1
+  expect not fits(1440, samples)
+}
