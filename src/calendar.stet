@@ -1,0 +1,28 @@
+// A station's days, which run from one of its local midnights to the next.
+import time { Date }
+import zone { Zone }
+
+pub const first_year = 1900
+
+// A date that the service deals in. The bounds leave room for any arithmetic on it.
+pub type KnownDate = Date where first_year <= it.year <= 9000
+
+pub fn shift(date: Date, days: Int) -> Date {
+  date.plus_days(days) else panic("dates near the calendar's ends are refused as they come in")
+}
+
+pub data Day { date: Date, start: Moment, end: Moment }
+
+pub fn day_on(local: Zone, date: Date) -> Day {
+  Day { date, start: local.start_of_day(date), end: local.start_of_day(shift(date, 1)) }
+}
+
+pub fn day_at(local: Zone, moment: Moment) -> Day {
+  day = day_on(local, local.to_local(moment).date)
+
+  // Where clocks go back just after midnight, they show the old date again for a while.
+  if moment < day.end { day } else { day_on(local, shift(day.date, 1)) }
+}
+
+pub fn Day.minutes_until(self, moment: Moment) -> Int { (moment - @start).seconds() / 60 }
+pub fn Day.minutes(self) -> Int { @minutes_until(@end) }
