@@ -1,0 +1,103 @@
+// What a station sends, and the checks that turn it into readings.
+import error
+import json { Json }
+import sql { Row }
+import time
+import zone { Zone }
+import ./calendar { Day }
+import ./units { Amount, Celsius, Degrees, Hectopascals, Millimeters }
+import ./weather { Values }
+
+// A reading is about the `minutes` that end at `at`, so its rain is what fell in those.
+pub data Reading is Row { at: Moment, minutes: Int, values: Values }
+
+// A longer reading could miss a night's frost.
+type Interval = Int where 1 <= it <= 60
+
+// These are floats because a station that converts its units sends many decimal places.
+data Sent {
+  at: Moment,
+  temperature_c: F64? = none,
+  pressure_hpa: F64? = none,
+  wind_deg: F64? = none,
+  calm: Bool = false,
+  rain_mm: F64? = none,
+}
+
+const max_readings = 10_000
+const max_days = 500
+const max_clock_error = 10m
+
+type Batch = List<Sent> where it.size <= max_readings
+
+pub data Upload { interval_minutes: Interval, readings: Batch }
+pub Upload is Json
+
+// The readings, and each day that has one of them.
+pub data Checked { readings: List<Reading>, days: List<Day> }
+
+pub fn Upload.check(self, local: Zone, now: Moment) -> Checked {
+  var readings = List<Reading>(), times = Set<Moment>(), days = Set<Day>()
+  for index, sent in @readings {
+    field = "readings[{index}]"
+    if times.has(sent.at) {
+      fail refusal("{field}.at", "is the time of another reading too")
+    }
+
+    times.add(sent.at)
+    days.add(day_of(sent.at, @interval_minutes, local, now, "{field}.at"))
+    readings.push(Reading { at: sent.at, minutes: @interval_minutes, values: sent.values(field) })
+  }
+
+  if days.size > max_days {
+    fail refusal("readings", "must be on at most {max_days} days")
+  }
+
+  Checked { readings, days: days.keys() }
+}
+
+fn refusal(field: Str, take reason: error.Sentence) -> error.Error {
+  error.with_field(error.bad_request(reason), field)
+}
+
+fn day_of(at: Moment, minutes: Interval, local: Zone, now: Moment, field: Str) -> Day {
+  if at > now + max_clock_error { fail refusal(field, "is in the future") }
+
+  start = at - 1m * minutes
+  if local.to_local(start).date.year < calendar.first_year {
+    fail refusal(field, "is before {calendar.first_year}")
+  }
+
+  day = calendar.day_at(local, start)
+  if at != day.start + 1m * day.minutes_until(at) { fail refusal(field, "must be a whole minute") }
+
+  // There would be no telling on which day its rain fell.
+  if at > day.end {
+    fail refusal(field, "ends an interval that crosses the station's midnight")
+  }
+
+  day
+}
+
+fn Sent.values(self, field: Str) -> Values {
+  if @calm and @wind_deg is not none { fail refusal("{field}.wind_deg", "can't go with a calm") }
+
+  Values {
+    temperature_c: rounded(@temperature_c, "{field}.temperature_c", amount => Celsius.of(amount)),
+    pressure_hpa: rounded(@pressure_hpa, "{field}.pressure_hpa", amount => Hectopascals.of(amount)),
+    wind_deg: rounded(@wind_deg, "{field}.wind_deg", amount => Degrees.of(amount)),
+    calm: @calm,
+    rain_mm: rounded(@rain_mm, "{field}.rain_mm", amount => Millimeters.of(amount)),
+  }
+}
+
+fn rounded<T: Plain>(sent: F64?, field: Str, in_range: fn(Amount) -> T?) -> T? {
+  // What's missing stays missing, and a bad value is refused and not dropped.
+  claim if succeeds { (result is none) == (sent is none) }
+
+  if Amount.from_float(try sent, :half_even) is some(amount) and in_range(amount) is some(value) {
+    return value
+  }
+
+  fail refusal(field, "is out of range, so leave it out if it wasn't measured")
+}

@@ -1,0 +1,62 @@
+fn checked(readings: Str) -> Checked {
+  now = time.parse("2027-03-01T09:00:00Z") else panic("that's a time")
+  json.decode<Upload>("\{\"interval_minutes\":60,\"readings\":[{readings}]}")
+    .check(Zone.new_utc(), now)
+}
+
+// Returns the field that's at fault, or none if the readings are accepted.
+fn fault(readings: Str) -> Text? {
+  _ = checked(readings) catch error.Error(e) { return copy error.field_of(e) }
+  none
+}
+
+fn at_noon(members: Str) -> Text { "\{\"at\":\"2026-05-01T12:00:00Z\",{members}}" }
+fn empty_at(at: Str) -> Text { json.object().put("at", at).finish() }
+
+test "a value is rounded to three places, and one that's null or left out stays missing" {
+  values = checked(at_noon(`"temperature_c":21.666666,"rain_mm":null`)).readings[0].values
+  expect values == Values { temperature_c: 21.667 }
+}
+
+test "a logger's marks for no reading are refused" {
+  name = each("temperature_c", "pressure_hpa", "wind_deg", "rain_mm")
+  expect fault(at_noon("\"{name}\":{each("-99", "-999", "9999", "1e300")}")) == "readings[0].{name}"
+}
+
+test "a calm has no direction" {
+  expect fault(at_noon(`"calm":true`)) is none
+  expect fault(at_noon(`"calm":true,"wind_deg":0`)) == "readings[0].wind_deg"
+}
+
+test "the reading at midnight closes the day before" {
+  expect checked(empty_at("2026-05-02T00:00:00Z")).days.map(day => "{day.date}") == ["2026-05-01"]
+}
+
+test "a time that can't be placed in a day is refused" {
+  at = each(
+    "2026-05-02T00:30:00Z",
+    "2026-05-02T10:00:01Z",
+    "2026-05-02T10:00:00.5Z",
+    "2027-03-01T09:11:00Z",
+    "9999-12-31T23:00:00Z",
+    "1900-01-01T00:00:00Z",
+    "0000-01-01T00:00:00Z",
+  )
+
+  expect fault(empty_at(at)) == "readings[0].at"
+}
+
+test "a station's clock may be a little fast" {
+  expect fault(empty_at("2027-03-01T09:10:00Z")) is none
+}
+
+test "two readings of one instant are refused, however it's written" {
+  twice = "{empty_at("2026-05-02T10:00:00Z")},{empty_at("2026-05-02T12:00:00+02:00")}"
+  expect fault(twice) == "readings[1].at"
+}
+
+test "an upload may touch 500 days and no more" {
+  noons = List.filled_by(501, day => empty_at("{Moment.epoch() + 12h + 24h * day}"))
+  expect fault(noons[..500].join(",")) is none
+  expect fault(noons.join(",")) == "readings"
+}
