@@ -8,3 +8,6 @@ limits src/main.stet
   // One file says which rows a statement can reach.
   only src/access may use server/tables
   nobody may use db.unchecked
+
+  // One file writes readings, and it keeps each day's summary in step with them.
+  only src/readings may use src/access.own_readings, src/access.own_summaries

@@ -1,6 +1,7 @@
 // Who is calling, and which rows they may reach. A statement can only take a table from one of
 // these functions.
 
+import error
 import keys
 import sql
 import server/auth
@@ -24,6 +25,21 @@ pub Person is verbs.Caller<Text> {
   fn admit(take _by: SignedIn<Text>, _given: (), edit _tx: verbs.NoDatabase) -> Person { Person {} }
 }
 
+// The station in the path, or the owner, who may be importing its old records.
+pub check Uploader { pub station_id: Int }
+
+pub data StationPath { id: Int }
+
+pub Uploader is verbs.Caller<Text> {
+  checks = ["uploader"]
+  fn admit(take by: SignedIn<Text>, given: StationPath, edit _tx: verbs.NoDatabase) -> Uploader {
+    if by.role != Int(Role.owner) and by.id != station_caller(given.id) { fail error.forbidden() }
+    Uploader { station_id: given.id }
+  }
+}
+
+fn station_caller(id: Int) -> Text { "station:{id}" }
+
 data TokenHolder is sql.Row { id: Int }
 
 // The owner's token is a setting. Every other is stored, as its hash.
@@ -38,7 +54,7 @@ pub fn sign_in(request: http.SignInRequest, owner_token: keys.Key) -> auth.SignI
 
   auth.by_hash(request.bearer(), hash => {
     if Stations.whole().find_by_token<TokenHolder>("token_hash", hash) is some(station) {
-      return :found("station:{station.id}", Int(Role.station))
+      return :found(station_caller(station.id), Int(Role.station))
     }
 
     neighbor = Neighbors.whole().find_by_token<TokenHolder>("token_hash", hash) else return :unknown
@@ -59,7 +75,29 @@ Stations is tables.Shared {
 pub fn managed_stations(_: Owner) -> sql.Writable<Stations, sql.Everyone> { Stations.rows() }
 pub fn stations(_: Person) -> sql.Rows<Stations> { Stations.rows().read_only() }
 
+pub fn own_station(uploader: Uploader) -> sql.Rows<Stations> {
+  Stations.rows().where("id = {uploader.station_id}").read_only()
+}
+
 pub type Neighbors {}
 Neighbors is tables.Shared { name = "neighbor" }
 
 pub fn neighbors(_: Owner) -> sql.Writable<Neighbors, sql.Everyone> { Neighbors.rows() }
+
+pub type Readings {}
+Readings is tables.Shared { name = "reading" }
+
+pub fn own_readings(uploader: Uploader) -> sql.Writable<Readings, sql.Everyone> {
+  Readings.rows().restrict_to("station_id = {uploader.station_id}")
+}
+
+pub type Summaries {}
+Summaries is tables.Shared { name = "day_summary" }
+
+pub fn own_summaries(uploader: Uploader) -> sql.Writable<Summaries, sql.Everyone> {
+  Summaries.rows().restrict_to("station_id = {uploader.station_id}")
+}
+
+pub fn summaries(_: Person, station_id: Int) -> sql.Rows<Summaries> {
+  Summaries.rows().where("station_id = {station_id}").read_only()
+}

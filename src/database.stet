@@ -27,5 +27,35 @@ pub Migrations is db.Schema {
           token_hash bytea not null unique)
         """,
     ),
+    db.step(
+      "create_reading",
+      """
+        create table reading (
+          station_id bigint not null references station,
+          at timestamptz not null,
+          minutes integer not null check (minutes > 0),
+          temperature_c numeric(9, 3),
+          pressure_hpa numeric(9, 3),
+          wind_deg numeric(9, 3),
+          calm boolean not null,
+          rain_mm numeric(9, 3),
+          primary key (station_id, at))
+        """,
+    ),
+    db.step(
+      "create_day_summary",
+      """
+        create table day_summary (
+          station_id bigint not null references station,
+          date date not null,
+          temperature_c numeric(9, 3),
+          pressure_trend_hpa numeric(9, 3),
+          wind_deg numeric(9, 3),
+          rain_mm numeric(9, 3),
+          frost text not null,
+          rain text not null,
+          primary key (station_id, date))
+        """,
+    ),
   ]
 }

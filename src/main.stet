@@ -10,6 +10,7 @@ import server/http
 import ./access { Role }
 import ./database
 import ./neighbors
+import ./readings
 import ./stations
 
 fn add_routes(edit router: http.Router<Text>) {
@@ -18,6 +19,7 @@ fn add_routes(edit router: http.Router<Text>) {
 
   stations.add_routes(edit router)
   neighbors.add_routes(edit router)
+  readings.add_routes(edit router)
   router.health("/healthz", () => true)
 }
 

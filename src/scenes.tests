@@ -2,8 +2,9 @@
 // clock. The clock starts on 2027-03-01, just after 09:00 UTC.
 import json
 import keys { FakeKeys }
+import time
 import server/db { Schema }
-import server/scenarios { TestClient, as_user }
+import server/scenarios { Reply, TestClient, as_user }
 import server/test_db
 import ./database
 import ./main
@@ -33,4 +34,17 @@ pub fn add_station(name: Str = "yard", time_zone: Str = "UTC") -> TestClient {
 pub fn invite(name: Str) -> TestClient {
   body = json.object().put("name", name).finish()
   with_token(name, owner().post("/neighbors", body).text_at("token"))
+}
+
+pub const mild: Str = `"temperature_c":10,"pressure_hpa":1000,"wind_deg":270,"rain_mm":0`
+
+// Returns a reading for each of `count` hours from `start`, all with the same JSON members.
+pub fn hours(start: Str, count: Size, members: Str = mild) -> List<Text> {
+  first = time.parse(start) else panic("that's a time")
+  List.filled_by(count, hour => "\{\"at\":\"{first + 1h * (hour + 1)}\",{members}}")
+}
+
+pub fn send(client: TestClient, readings: [Text], minutes: Int = 60, station: Int = 1) -> Reply {
+  body = "\{\"interval_minutes\":{minutes},\"readings\":[{readings.join(",")}]}"
+  client.post("/stations/{station}/readings", body)
 }

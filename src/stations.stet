@@ -3,6 +3,7 @@ import error
 import json { Json }
 import sql { Row }
 import tzdata
+import zone
 import server/auth
 import server/db { Page, Tx }
 import server/http
@@ -46,4 +47,10 @@ fn replace_token(owner: Owner, edit tx: Tx, id: Int) -> http.Response {
     "update {access.managed_stations(owner)} set token_hash = {token.hash} where id = {id}"
   )
   http.json_with_token(201, "token", token)
+}
+
+// Fails with 404 if there's no such station.
+pub fn zone_of(edit tx: Tx, stations: sql.Rows<access.Stations>, id: Int) -> zone.Zone {
+  station = error.found(tx.find<Station>(stations, id))
+  tzdata.load(station.time_zone) else panic("the zone was checked when it was stored")
 }

@@ -2,6 +2,7 @@
 // minute of it, since anything else would be a guess about the gap.
 import json { Json }
 import sql { Row }
+import time { Date }
 import ./compass { Breeze }
 import ./units { Amount, Celsius, Degrees, Hectopascals, Millimeters }
 
@@ -32,6 +33,8 @@ pub data Weather is Row {
 }
 
 pub Weather is Json { writes_null = true }
+
+pub data DayWeather is Json, Row { date: Date, weather: Weather }
 
 // A day's samples, in order and with no minute in two of them. A day isn't always 1,440 minutes
 // long, since clocks change.

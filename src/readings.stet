@@ -1,0 +1,100 @@
+// Stores readings. A search only reads each day's summary, so the transaction that changes a day's
+// readings also sums that day up again.
+import error
+import json { Json }
+import sql { Row }
+import server/db { Page, Tx }
+import server/http
+import server/owned
+import server/verbs { Verbs }
+import ./access { Person, Uploader }
+import ./calendar { Day, KnownDate }
+import ./stations
+import ./upload { Reading, Upload }
+import ./weather { DayLog, DayWeather, Sample }
+
+pub fn add_routes(edit router: http.Router<Text>) {
+  router.with(http.Options { max_body: 4 << 20, cpu: 2s }, group => {
+    group.change("POST /stations/:id/readings", store)
+  })
+
+  router.query("GET /stations/:id/days", list_days)
+}
+
+data ReadingRow is Row { station_id: Int, reading: Reading }
+data SummaryRow is Row { station_id: Int, day: DayWeather }
+
+data Stored is Json { readings: Int, days: Int }
+
+// A reading replaces the one with the same time, so it's safe to send it again.
+fn store(uploader: Uploader, edit tx: Tx, sent: Upload) -> Stored {
+  station_id = uploader.station_id
+  checked =
+    sent.check(stations.zone_of(edit tx, access.own_station(uploader), station_id), Clock.now())
+  _ = tx.insert_all(
+    access.own_readings(uploader),
+    checked.readings.map(reading => ReadingRow { station_id, reading }),
+    on_conflict: """
+      (station_id, at) do update set
+        minutes = excluded.minutes, temperature_c = excluded.temperature_c,
+        pressure_hpa = excluded.pressure_hpa, wind_deg = excluded.wind_deg, calm = excluded.calm,
+        rain_mm = excluded.rain_mm
+      """,
+  )
+
+  save_summaries(uploader, edit tx, checked.days)
+  Stored { readings: checked.readings.size, days: checked.days.size }
+}
+
+fn save_summaries(uploader: Uploader, edit tx: Tx, days: [Day]) {
+  var rows = List<SummaryRow>()
+  for day in days {
+    summary = DayWeather {
+      date: day.date,
+      weather: weather.summarize(read_log(uploader, edit tx, day)),
+    }
+
+    rows.push(SummaryRow { station_id: uploader.station_id, day: summary })
+  }
+
+  _ = tx.insert_all(access.own_summaries(uploader), rows, on_conflict: """
+    (station_id, date) do update set
+      temperature_c = excluded.temperature_c, pressure_trend_hpa = excluded.pressure_trend_hpa,
+      wind_deg = excluded.wind_deg, rain_mm = excluded.rain_mm, frost = excluded.frost,
+      rain = excluded.rain
+    """)
+}
+
+// Fails with 409 if two readings share a minute, since its rain would be counted twice.
+fn read_log(uploader: Uploader, edit tx: Tx, day: Day) -> DayLog {
+  readings = tx.all<Reading>("""
+    select * from {access.own_readings(uploader)}
+    where at > {day.start} and at <= {day.end} order by at
+    """)
+
+  samples = readings.map(reading => {
+    to = day.minutes_until(reading.at)
+    Sample { from: to - reading.minutes, to, values: reading.values }
+  })
+
+  if not weather.fits(day.minutes(), samples) {
+    fail error.conflict("readings overlap in the day that starts at {day.start}", code: "overlap")
+  }
+
+  DayLog { minutes: day.minutes(), samples }
+}
+
+data Since is http.Query { from: KnownDate? = none }
+
+fn list_days(
+  person: Person,
+  edit tx: Tx,
+  id: Int,
+  since: Since,
+  paging: owned.Wanted<366>,
+) -> Page<DayWeather> {
+  _ = stations.zone_of(edit tx, access.stations(person), id)
+  var rows = access.summaries(person, id)
+  if since.from is some(first) { rows = rows.where("date >= {first}") }
+  tx.page<DayWeather>(rows, "date", paging.page())
+}

@@ -1,0 +1,93 @@
+import keys
+import tasks
+import server/scenarios { anonymous, kill, start }
+import ./scenes { add_station, fake_keys, hours, invite, owner, send, with_server }
+
+with scenarios
+with Keys, keys.KeyChecks = fake_keys()
+
+const may_day: Str = "2026-05-01T00:00:00Z"
+const drizzle: Str = `"rain_mm":0.5`
+
+fn first_day(name: Str) -> Text {
+  owner().get("/stations/1/days").json_at("items.0.weather.{name}")
+}
+
+test "a day gets its values when its last reading arrives, and keeps them after a restart" {
+  with_server(() => {
+    (station, readings) = (add_station(), hours(may_day, 24))
+    expect send(station, readings[1..].reversed()).body == `{"readings":23,"days":1}`
+    expect first_day("rain_mm") == "null" and first_day("frost") == `"unknown"`
+
+    expect send(station, readings[..1]).status() == 200
+    kill()
+    start([])
+    expect first_day("rain_mm") == "0.000" and first_day("rain") == `"no"`
+    expect first_day("temperature_c") == "10.000" and first_day("frost") == `"no"`
+    expect first_day("wind_deg") == "270.000" and first_day("pressure_trend_hpa") == "0.000"
+  })
+}
+
+test "the day that the clocks go back takes 25 hours of readings" {
+  with_server(() => {
+    station = add_station(time_zone: "Europe/Oslo")
+    readings = hours("2026-10-25T00:00:00+02:00", 25, drizzle)
+    expect send(station, readings[..24]).status() == 200 and first_day("rain_mm") == "null"
+    expect send(station, readings[24..]).status() == 200 and first_day("rain_mm") == "12.500"
+  })
+}
+
+test "days are listed in order, from a date" {
+  with_server(() => {
+    expect send(add_station(), hours(may_day, 72)).int_at("days") == 3
+    listed = invite("ann").get("/stations/1/days?from=2026-05-02")
+    expect listed.int_at("items.size") == 2 and listed.text_at("items.0.date") == "2026-05-02"
+    expect owner().get("/stations/2/days").status() == 404
+  })
+}
+
+test "an upload that's sent again doesn't count its rain twice, whatever became of the first" {
+  set_time_limit(2m)
+  with_server(() => {
+    (station, readings) = (add_station(), hours(may_day, 24, drizzle))
+    _ = simulate(() => send(station, readings))
+    expect send(station, readings).status() == 200
+    expect first_day("rain_mm") == "12.000"
+  })
+}
+
+test "an upload that overlaps stored readings is refused whole" {
+  with_server(() => {
+    station = add_station()
+    _ = send(station, hours(may_day, 24, drizzle))
+    readings = hours("2026-05-02T00:00:00Z", 1) + hours("2026-05-01T03:30:00Z", 1, drizzle)
+    expect send(station, readings, minutes: 5).text_at("code") == "overlap"
+    expect first_day("rain_mm") == "12.000"
+    expect owner().get("/stations/1/days").int_at("items.size") == 1
+  })
+}
+
+test "parts of a day that arrive at once add up to the whole day" {
+  with_server(() => {
+    (station, readings) = (add_station(), hours(may_day, 24, drizzle))
+    statuses = tasks.map_index(4, i => send(station, readings[i * 6..i * 6 + 6]).status())
+    expect statuses == [200, 200, 200, 200]
+    expect first_day("rain_mm") == "12.000"
+  })
+}
+
+test "only the station itself or the owner uploads to it" {
+  with_server(() => {
+    (yard, roof, readings) = (add_station(), add_station("roof"), hours(may_day, 24))
+    expect send(anonymous(), readings).status() == 401
+    expect send(invite("ann"), readings).status() == 403
+    expect send(roof, readings).status() == 403
+    expect send(owner(), readings, station: 3).status() == 404
+
+    // Another station's readings don't fill this one's gap.
+    expect send(owner(), readings[12..], station: 2).status() == 200
+    expect send(yard, readings[..12]).status() == 200
+    expect first_day("rain_mm") == "null"
+    expect owner().get("/stations/1/days").int_at("items.size") == 1
+  })
+}
