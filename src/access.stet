@@ -91,6 +91,10 @@ pub fn own_readings(uploader: Uploader) -> sql.Writable<Readings, sql.Everyone> 
   Readings.rows().restrict_to("station_id = {uploader.station_id}")
 }
 
+pub fn readings(_: Person, station_id: Int) -> sql.Rows<Readings> {
+  Readings.rows().where("station_id = {station_id}").read_only()
+}
+
 pub type Summaries {}
 Summaries is tables.Shared { name = "day_summary" }
 

@@ -7,7 +7,7 @@ import server/db { Page, Tx }
 import server/http
 import server/owned
 import server/verbs { Verbs }
-import ./access { Person, Uploader }
+import ./access { Person, Readings, Uploader }
 import ./calendar { Day, KnownDate }
 import ./stations
 import ./upload { Reading, Upload }
@@ -19,6 +19,8 @@ pub fn add_routes(edit router: http.Router<Text>) {
   })
 
   router.query("GET /stations/:id/days", list_days)
+  router.query("GET /stations/:id/days/:date/readings", list_readings)
+  router.change("DELETE /stations/:id/days/:date", remove_day)
 }
 
 data ReadingRow is Row { station_id: Int, reading: Reading }
@@ -67,11 +69,7 @@ fn save_summaries(uploader: Uploader, edit tx: Tx, days: [Day]) {
 
 // Fails with 409 if two readings share a minute, since its rain would be counted twice.
 fn read_log(uploader: Uploader, edit tx: Tx, day: Day) -> DayLog {
-  readings = tx.all<Reading>("""
-    select * from {access.own_readings(uploader)}
-    where at > {day.start} and at <= {day.end} order by at
-    """)
-
+  readings = readings_on(edit tx, access.own_readings(uploader).read_only(), day)
   samples = readings.map(reading => {
     to = day.minutes_until(reading.at)
     Sample { from: to - reading.minutes, to, values: reading.values }
@@ -82,6 +80,13 @@ fn read_log(uploader: Uploader, edit tx: Tx, day: Day) -> DayLog {
   }
 
   DayLog { minutes: day.minutes(), samples }
+}
+
+// A reading's time is the end of its interval, so the one at midnight closes the day before.
+fn is_on(day: Day) -> sql.Fragment<Readings> { "at > {day.start} and at <= {day.end}" }
+
+fn readings_on(edit tx: Tx, rows: sql.Rows<Readings>, day: Day) -> List<Reading> {
+  tx.all<Reading>("select * from {rows} where {is_on(day)} order by at")
 }
 
 data Since is http.Query { from: KnownDate? = none }
@@ -97,4 +102,15 @@ fn list_days(
   var rows = access.summaries(person, id)
   if since.from is some(first) { rows = rows.where("date >= {first}") }
   tx.page<DayWeather>(rows, "date", paging.page())
+}
+
+fn list_readings(person: Person, edit tx: Tx, id: Int, date: KnownDate) -> List<Reading> {
+  day = calendar.day_on(stations.zone_of(edit tx, access.stations(person), id), date)
+  readings_on(edit tx, access.readings(person, id), day)
+}
+
+fn remove_day(uploader: Uploader, edit tx: Tx, id: Int, date: KnownDate) {
+  day = calendar.day_on(stations.zone_of(edit tx, access.own_station(uploader), id), date)
+  tx.execute("delete from {access.own_readings(uploader)} where {is_on(day)}")
+  tx.must_change("delete from {access.own_summaries(uploader)} where date = {date}")
 }

@@ -91,3 +91,37 @@ test "only the station itself or the owner uploads to it" {
     expect owner().get("/stations/1/days").int_at("items.size") == 1
   })
 }
+
+test "a day's readings can be looked at, and a corrected one replaces the old one whole" {
+  with_server(() => {
+    station = add_station()
+    _ = send(station, hours("2026-04-30T00:00:00Z", 72))
+    _ = send(station, hours(may_day, 1, drizzle))
+
+    listed = invite("ann").get("/stations/1/days/2026-05-01/readings")
+    expect listed.int_at("size") == 24
+    expect listed.text_at("0.at").starts_with("2026-05-01T01:00:00")
+    expect listed.json_at("0.values")
+      == `{"temperature_c":null,"pressure_hpa":null,"wind_deg":null,"calm":false,"rain_mm":0.500}`
+  })
+}
+
+test "removing a day leaves the days beside it, and other stations" {
+  with_server(() => {
+    (yard, roof, readings) = (add_station(), add_station("roof"), hours(may_day, 72))
+    expect send(yard, readings).status() == 200 and send(roof, readings, station: 2).status() == 200
+
+    path = "/stations/1/days/2026-05-02"
+    expect invite("ann").delete(path).status() == 403 and roof.delete(path).status() == 403
+    expect owner().delete(path).status() == 204
+    expect owner().delete(path).status() == 404
+
+    counts =
+      [1, 2, 3].map(day => owner().get("/stations/1/days/2026-05-0{day}/readings").int_at("size"))
+    expect counts == [24, 0, 24]
+    expect owner().get("/stations/1/days").int_at("items.size") == 2
+    expect owner().get("/stations/2/days").int_at("items.size") == 3
+    expect owner().get("/stations/2/days/2026-05-02/readings").int_at("size") == 24
+    expect owner().delete("/stations/1/days/9999-12-31").status() == 404
+  })
+}

@@ -9,7 +9,7 @@ import ./units { Amount, Celsius, Degrees, Hectopascals, Millimeters }
 import ./weather { Values }
 
 // A reading is about the `minutes` that end at `at`, so its rain is what fell in those.
-pub data Reading is Row { at: Moment, minutes: Int, values: Values }
+pub data Reading is Json, Row { at: Moment, minutes: Int, values: Values }
 
 // A longer reading could miss a night's frost.
 type Interval = Int where 1 <= it <= 60

@@ -15,6 +15,8 @@ pub data Values is Row {
   rain_mm: Millimeters? = none,
 }
 
+pub Values is Json { writes_null = true }
+
 // A reading, placed in its day by the minutes since the day began.
 pub data Sample { from: Int, to: Int, values: Values } where 0 <= from < to
 
