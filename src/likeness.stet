@@ -1,0 +1,161 @@
+// How alike two days are, and two runs of days.
+import json { Json }
+import sql { Row }
+import ./compass
+import ./units { Amount }
+import ./weather { Weather }
+
+pub type Measure = temperature_c | pressure_trend_hpa | wind_deg | rain_mm
+
+pub type Tolerance = Amount where 0 <= it <= 10_000
+
+// A measure with no tolerance isn't compared at all, as when a station has no vane.
+pub data Tolerances is Row {
+  temperature_c: Tolerance? = none,
+  pressure_trend_hpa: Tolerance? = none,
+  wind_deg: Tolerance? = none,
+  rain_mm: Tolerance? = none,
+}
+
+pub Tolerances is Json { writes_null = true }
+
+fn Tolerances.get(self, measure: Measure) -> Tolerance? {
+  match measure {
+    :temperature_c => @temperature_c
+    :pressure_trend_hpa => @pressure_trend_hpa
+    :wind_deg => @wind_deg
+    :rain_mm => @rain_mm
+  }
+}
+
+fn value_of(day: Weather, measure: Measure) -> Amount? {
+  match measure {
+    :temperature_c => day.temperature_c
+    :pressure_trend_hpa => day.pressure_trend_hpa
+    :wind_deg => day.wind_deg
+    :rain_mm => day.rain_mm
+  }
+}
+
+pub type Verdict = agrees | differs | missing
+
+// One measure of a past day, set beside the day that it's being matched with.
+pub data Comparison {
+  measure: Measure,
+  now: Amount?,
+  then: Amount?,
+  difference: Amount?,  // Positive if the past day's was higher, or further clockwise.
+  tolerance: Tolerance,
+  verdict: Verdict,
+}
+
+pub Comparison is Json { writes_null = true }
+
+fn compare(now: Weather, then: Weather, measure: Measure, tolerance: Tolerance) -> Comparison {
+  // A value that's missing on either side, or on both, has no difference and doesn't agree.
+  claim (result.difference is none) == (result.now is none or result.then is none)
+  claim (result.verdict is :missing) == (result.difference is none)
+  claim (result.verdict is :agrees)
+    == (result.difference is some(by) and -tolerance <= by <= tolerance)
+
+  claim if measure is not :wind_deg and result.now is some(a) and result.then is some(b) {
+    result.difference is some(by) and a + by == b
+  }
+
+  claim if measure is :wind_deg and now.wind_deg is some(a) and then.wind_deg is some(b) {
+    result.difference == compass.turn(a, b)
+  }
+
+  difference = subtract(now, then, measure)
+  verdict: Verdict = match difference {
+    none => :missing
+    some(by) => if by.abs() <= tolerance { :agrees } else { :differs }
+  }
+
+  Comparison {
+    measure,
+    now: value_of(now, measure),
+    then: value_of(then, measure),
+    difference,
+    tolerance,
+    verdict,
+  }
+}
+
+fn subtract(now: Weather, then: Weather, measure: Measure) -> Amount? {
+  if measure is :wind_deg { return compass.turn(try now.wind_deg, try then.wind_deg) }
+  (try value_of(then, measure)) - (try value_of(now, measure))
+}
+
+pub fn compare_days(now: Weather, then: Weather, tolerances: Tolerances) -> List<Comparison> {
+  Measure.all.filter_map(measure => compare(now, then, measure, try tolerances.get(measure)))
+}
+
+// Counts of a stretch's comparisons, and the sum of their known differences in millionths of a
+// tolerance.
+pub data Score { agrees: Size, differs: Size, missing: Size, distance: Int }
+
+spec fn tally(comparisons: [Comparison], verdict: Verdict) -> Int {
+  comparisons.count(one => one.verdict == verdict)
+}
+
+pub fn score(comparisons: [Comparison]) -> Score {
+  claim result.agrees == tally(comparisons, :agrees)
+  claim result.missing == tally(comparisons, :missing)
+  claim result.agrees + result.differs + result.missing == comparisons.size
+
+  Score {
+    agrees: comparisons.count(one => one.verdict is :agrees),
+    differs: comparisons.count(one => one.verdict is :differs),
+    missing: comparisons.count(one => one.verdict is :missing),
+    distance: comparisons.filter_map(one => one.distance()).sum(),
+  }
+}
+
+// A tolerance of zero is scaled as the smallest one above it.
+fn Comparison.distance(self) -> Int? {
+  (try @difference).units.abs() * 1_000_000 / max(@tolerance.units, 1)
+}
+
+// Lower is closer. Distances leave out what's missing, so they only decide between stretches that
+// miss equally many values.
+pub fn Score.rank(self) -> (Int, Int, Int) { (@differs + @missing, @missing, @distance) }
+
+pub type Percent = Int where 1 <= it <= 100
+
+pub fn Score.reaches(self, agreement: Percent) -> Bool {
+  claim if agreement == 100 { result == (@differs == 0 and @missing == 0) }
+
+  @agrees * 100 >= (@agrees + @differs + @missing) * agreement
+}
+
+// Whether `left` is what remains of `had` once any number of its values are lost.
+spec fn remains_of(left: [Comparison], had: [Comparison]) -> Bool {
+  left.size == had.size and every i in 0..had.size {
+    left[i] == had[i] or (left[i].verdict is :missing and had[i].verdict is not :missing)
+  }
+}
+
+// A stretch that loses values doesn't become a match, and always ranks as further away.
+pub proof fn losing_values_never_helps(
+  left: List<Comparison>,
+  had: List<Comparison>,
+  agreement: Percent,
+) {
+  require remains_of(left, had) and left != had
+  claim score(left).rank() > score(had).rank()
+  claim if score(left).reaches(agreement) { score(had).reaches(agreement) }
+
+  counts_after_loss(left, had)
+}
+
+proof fn counts_after_loss(left: [Comparison], had: [Comparison]) {
+  require remains_of(left, had)
+  claim tally(left, :agrees) <= tally(had, :agrees)
+  claim tally(left, :missing) >= tally(had, :missing)
+  claim if tally(left, :missing) == tally(had, :missing) {
+    every i in 0..had.size { left[i] == had[i] }
+  }
+
+  if had.size > 0 { counts_after_loss(left[..had.size - 1], had[..had.size - 1]) }
+}
