@@ -17,12 +17,14 @@ pub type Role = station | neighbor | owner
 pub type Owner = http.Staff<Text>
 
 // The owner or a neighbor. A station's token sits in a box outdoors, so it can't read anything.
-pub check Person {}
+pub check Person { pub id: Text }
 
 pub Person is verbs.Caller<Text> {
   checks = ["person"]
   role = Int(Role.neighbor)
-  fn admit(take _by: SignedIn<Text>, _given: (), edit _tx: verbs.NoDatabase) -> Person { Person {} }
+  fn admit(take by: SignedIn<Text>, _given: (), edit _tx: verbs.NoDatabase) -> Person {
+    Person { id: by.id }
+  }
 }
 
 // The station in the path, or the owner, who may be importing its old records.
@@ -39,6 +41,7 @@ pub Uploader is verbs.Caller<Text> {
 }
 
 fn station_caller(id: Int) -> Text { "station:{id}" }
+fn neighbor_caller(id: Int) -> Text { "neighbor:{id}" }
 
 data TokenHolder is sql.Row { id: Int }
 
@@ -58,7 +61,7 @@ pub fn sign_in(request: http.SignInRequest, owner_token: keys.Key) -> auth.SignI
     }
 
     neighbor = Neighbors.whole().find_by_token<TokenHolder>("token_hash", hash) else return :unknown
-    :found("neighbor:{neighbor.id}", Int(Role.neighbor))
+    :found(neighbor_caller(neighbor.id), Int(Role.neighbor))
   })
 }
 
@@ -104,4 +107,15 @@ pub fn own_summaries(uploader: Uploader) -> sql.Writable<Summaries, sql.Everyone
 
 pub fn summaries(_: Person, station_id: Int) -> sql.Rows<Summaries> {
   Summaries.rows().where("station_id = {station_id}").read_only()
+}
+
+pub type SavedTolerances {}
+SavedTolerances is tables.Shared { name = "tolerance" }
+
+pub fn own_tolerances(person: Person) -> sql.Writable<SavedTolerances, sql.Everyone> {
+  SavedTolerances.rows().restrict_to("person = {person.id}")
+}
+
+pub fn forget_tolerances(_: Owner, neighbor_id: Int) -> sql.Statement {
+  "delete from {SavedTolerances.rows()} where person = {neighbor_caller(neighbor_id)}"
 }

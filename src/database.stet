@@ -57,5 +57,16 @@ pub Migrations is db.Schema {
           primary key (station_id, date))
         """,
     ),
+    db.step(
+      "create_tolerance",
+      """
+        create table tolerance (
+          person text primary key,
+          temperature_c numeric(9, 3),
+          pressure_trend_hpa numeric(9, 3),
+          wind_deg numeric(9, 3),
+          rain_mm numeric(9, 3))
+        """,
+    ),
   ]
 }

@@ -12,6 +12,7 @@ import ./database
 import ./neighbors
 import ./readings
 import ./stations
+import ./tolerances
 
 fn add_routes(edit router: http.Router<Text>) {
   // Every write has a natural key, such as a name or a reading's time, so a retry adds nothing.
@@ -20,6 +21,7 @@ fn add_routes(edit router: http.Router<Text>) {
   stations.add_routes(edit router)
   neighbors.add_routes(edit router)
   readings.add_routes(edit router)
+  tolerances.add_routes(edit router)
   router.health("/healthz", () => true)
 }
 

@@ -1,0 +1,38 @@
+import keys
+import server/scenarios
+import server/test_db
+import ./scenes { add_station, fake_keys, invite, owner, with_server }
+
+with scenarios
+with Keys, keys.KeyChecks = fake_keys()
+
+test "each person's tolerances are their own, and a new choice replaces all of the last" {
+  with_server(() => {
+    (ann, bo) = (invite("ann"), invite("bo"))
+    expect ann.put("/tolerances", `{"temperature_c":1,"rain_mm":2}`).status() == 200
+    expect ann.put("/tolerances", `{"pressure_trend_hpa":1.5,"wind_deg":0}`).status() == 200
+    expect owner().put("/tolerances", `{"wind_deg":10}`).status() == 200
+
+    expect ann.get("/tolerances").body
+      == `{"temperature_c":null,"pressure_trend_hpa":1.500,"wind_deg":0.000,"rain_mm":null}`
+    expect bo.get("/tolerances").json_at("wind_deg") == "70.000"
+    expect add_station().get("/tolerances").status() == 403
+  })
+}
+
+test "tolerances can't be empty, negative or misspelled" {
+  with_server(() => {
+    for body in [`{}`, `{"rain_mm":null}`, `{"rain_mm":-1}`, `{"rain_mm":1,"wind":5}`] {
+      expect owner().put("/tolerances", body).status() == 400
+    }
+  })
+}
+
+test "a removed neighbor's tolerances go with them" {
+  with_server(() => {
+    for person in [invite("ann"), owner()] { _ = person.put("/tolerances", `{"wind_deg":10}`) }
+    expect owner().delete("/neighbors/1").status() == 204
+    expect test_db.rows("select person from tolerance").size == 1
+    expect owner().get("/tolerances").json_at("wind_deg") == "10.000"
+  })
+}
