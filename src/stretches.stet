@@ -1,0 +1,89 @@
+// Runs of days: which ones are in the same season, and which may be shown together.
+import time { Date, DayNumber }
+import ./likeness { Score }
+
+// Both ends are included.
+pub data Stretch { first: DayNumber, last: DayNumber } where first <= last
+
+pub fn starting(first: DayNumber, days: Int) -> Stretch {
+  Stretch { first, last: first + days - 1 }
+}
+
+pub fn Stretch.days(self) -> Int { @last - @first + 1 }
+
+pub spec fn share_no_day(a: Stretch, b: Stretch) -> Bool {
+  every day: Int { not (a.first <= day <= a.last and b.first <= day <= b.last) }
+}
+
+fn Stretch.overlaps(self, other: Stretch) -> Bool {
+  claim result == not share_no_day(self, other)
+
+  @first <= other.last and other.first <= @last
+}
+
+// Lists the stretches as long as `period` that start within `reach` days of its anniversary in an
+// earlier year, and not before `earliest`. The latest comes first.
+pub fn in_same_season(period: Stretch, reach: Size, earliest: DayNumber) -> List<Stretch> {
+  began = Date.from_day_number(period.first)
+  var found = List<Stretch>(), years = 1
+  while began.plus_months(-12 * years) is some(anniversary)
+      and anniversary.day_number() + reach >= earliest {
+    middle = anniversary.day_number()
+    for first in reverse max(middle - reach, earliest)..middle + reach + 1 {
+      found.push(starting(first, period.days()))
+    }
+
+    years += 1
+  }
+
+  found
+}
+
+pub data Scored { stretch: Stretch, score: Score }
+
+pub spec fn are_apart(shown: [Scored], period: Stretch) -> Bool {
+  every i in 0..shown.size {
+    share_no_day(shown[i].stretch, period)
+      and every j in 0..i { share_no_day(shown[j].stretch, shown[i].stretch) }
+  }
+}
+
+spec fn is_as_close(a: Scored, b: Scored) -> Bool { a.score.rank() <= b.score.rank() }
+
+// A candidate is shown, or gives way to the period, to one as close that it overlaps, or to a full
+// list of ones as close.
+spec fn is_accounted_for(candidate: Scored, shown: [Scored], period: Stretch, limit: Int) -> Bool {
+  candidate.stretch.overlaps(period)
+    or (any one in shown {
+      one.stretch.overlaps(candidate.stretch) and is_as_close(one, candidate)
+    })
+    or (shown.size == limit and every one in shown { is_as_close(one, candidate) })
+}
+
+// Returns the closest candidate, then the closest that's clear of it, and so on. A tie goes to the
+// one that's listed first.
+pub fn closest(candidates: [Scored], period: Stretch, limit: Size) -> List<Scored> {
+  claim are_apart(result, period)
+  claim result.size <= limit and every one in result { candidates.has(one) }
+  claim every i in 1..result.size { is_as_close(result[i - 1], result[i]) }
+  claim every candidate in candidates { is_accounted_for(candidate, result, period, limit) }
+
+  ranked = candidates.sorted_by(candidate => candidate.score.rank())
+  var shown = List<Scored>()
+  for at, candidate in ranked {
+    invariant are_apart(shown, period) and shown.size <= limit
+    invariant every one in shown { candidates.has(one) }
+    invariant every one in shown {
+      every i in at..ranked.size { is_as_close(one, ranked[i]) }
+    }
+
+    invariant every i in 1..shown.size { is_as_close(shown[i - 1], shown[i]) }
+    invariant every i in 0..at { is_accounted_for(ranked[i], shown, period, limit) }
+
+    if shown.size == limit { break }
+    if candidate.stretch.overlaps(period) { continue }
+    if not shown.any(one => one.stretch.overlaps(candidate.stretch)) { shown.push(candidate) }
+  }
+
+  shown
+}
