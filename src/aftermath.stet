@@ -1,0 +1,41 @@
+// What happened in the days after a stretch.
+import json { Json }
+import ./weather { Answer, DayWeather }
+
+pub data Aftermath is Json { frost: Answer, rain: Answer, days: List<DayWeather> }
+
+pub fn of(days: [DayWeather]) -> Aftermath {
+  claim (result.frost is :yes) == any day in days { day.weather.frost is :yes }
+  claim (result.frost is :no) == every day in days { day.weather.frost is :no }
+  claim (result.rain is :yes) == any day in days { day.weather.rain is :yes }
+  claim (result.rain is :no) == every day in days { day.weather.rain is :no }
+
+  Aftermath {
+    frost: on_any(days, day => day.weather.frost),
+    rain: on_any(days, day => day.weather.rain),
+    days,
+  }
+}
+
+fn on_any(days: [DayWeather], answer: fn(DayWeather) -> Answer) -> Answer {
+  if days.any(day => answer(day) is :yes) { return :yes }
+  if days.all(day => answer(day) is :no) { :no } else { :unknown }
+}
+
+pub data Counts { yes: Int, no: Int, unknown: Int }
+pub data Tally { frost: Counts, rain: Counts }
+pub Tally is Json
+
+pub fn tally(all: [Aftermath]) -> Tally {
+  Tally { frost: count(all.map(one => one.frost)), rain: count(all.map(one => one.rain)) }
+}
+
+fn count(answers: [Answer]) -> Counts {
+  claim result.yes + result.no + result.unknown == answers.size
+
+  Counts {
+    yes: answers.count(answer => answer is :yes),
+    no: answers.count(answer => answer is :no),
+    unknown: answers.count(answer => answer is :unknown),
+  }
+}
