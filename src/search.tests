@@ -1,0 +1,166 @@
+// Checks the search against a slow model, which is written from the rules and calls none of the
+// program's functions.
+import random { Rng }
+import ./units { Amount }
+import ./weather { Answer }
+
+// With so few values, ties are common. One in eight is missing.
+fn sometimes(edit rng: Rng, choices: [Int]) -> Amount? {
+  if rng.below(8) == 0 { none } else { Amount(choices[rng.below(choices.size)]) }
+}
+
+fn random_weather(edit rng: Rng) -> Weather {
+  answers: List<Answer> = [:yes, :no, :no, :no, :unknown]
+  Weather {
+    temperature_c: sometimes(edit rng, [-1, 0, 2]),
+    pressure_trend_hpa: sometimes(edit rng, [-3, 0, 1]),
+    wind_deg: sometimes(edit rng, [359, 0, 1, 180]),
+    rain_mm: sometimes(edit rng, [0, 0, 3]),
+    frost: answers[rng.below(5)],
+    rain: answers[rng.below(5)],
+  }
+}
+
+// Three years up to the period's end, with some days not on record.
+fn random_history(edit rng: Rng, period: Stretch) -> List<DayWeather> {
+  var days = List<DayWeather>()
+  for day in period.first - 1100 + rng.below(10)..=period.last {
+    if rng.below(12) == 0 { continue }
+    days.push(DayWeather { date: Date.from_day_number(day), weather: random_weather(edit rng) })
+  }
+
+  rng.shuffle(edit days)
+  days
+}
+
+// The period starts near New Year of 2025, or near February 29 of 2024.
+fn random_question(edit rng: Rng) -> Question {
+  first = [20_089, 19_782][rng.below(2)] - 3 + rng.below(6)
+  Question {
+    period: Stretch { first, last: first + rng.below(4) },
+    tolerances: Tolerances {
+      temperature_c: Amount(1 + rng.below(3)),
+      pressure_trend_hpa: sometimes(edit rng, [1, 4]),
+      wind_deg: sometimes(edit rng, [1, 2, 179]),
+      rain_mm: sometimes(edit rng, [0, 3]),
+    },
+    agreement: [100, 75, 50, 1][rng.below(4)],
+    season_days: rng.below(12),
+    after_days: 1 + rng.below(3),
+    limit: 1 + rng.below(12),
+  }
+}
+
+fn weather_on(days: [DayWeather], number: Int) -> Weather {
+  date = Date.from_day_number(number)
+  days.first_where(day => day.date == date)?.weather else Weather {}
+}
+
+fn is_in_season(number: Int, question: Question) -> Bool {
+  began = Date.from_day_number(question.period.first)
+  [1, 2, 3, 4].any(years => {
+    anniversary = Date.of(began.year - years, began.month, began.day)
+      else Date.of(began.year - years, 2, 28)
+      else panic("that's a date")
+    (anniversary.day_number() - number).abs() <= question.season_days
+  })
+}
+
+data Expected {
+  first: Int,
+  agrees: Int = 0,
+  missing: Int = 0,
+  distance: Int = 0,
+  apart: List<Int?> = [],
+}
+
+fn Expected.add(
+  edit self,
+  now: Amount?,
+  then: Amount?,
+  tolerance: Amount?,
+  is_angle: Bool = false,
+) {
+  allowed = tolerance else return
+  if now is some(a) and then is some(b) {
+    straight = (a.units - b.units).abs()
+    apart = if is_angle { min(straight, 360_000 - straight) } else { straight }
+    @apart.push(apart)
+    @distance += apart * 1_000_000 / max(allowed.units, 1)
+    if apart <= allowed.units { @agrees += 1 }
+  } else {
+    @apart.push(none)
+    @missing += 1
+  }
+}
+
+fn expected_at(days: [DayWeather], first: Int, question: Question) -> Expected {
+  var one = Expected { first }
+  allowed = question.tolerances
+  for offset in 0..=question.period.last - question.period.first {
+    now = weather_on(days, question.period.first + offset)
+    then = weather_on(days, first + offset)
+    one.add(now.temperature_c, then.temperature_c, allowed.temperature_c)
+    one.add(now.pressure_trend_hpa, then.pressure_trend_hpa, allowed.pressure_trend_hpa)
+    one.add(now.wind_deg, then.wind_deg, allowed.wind_deg, is_angle: true)
+    one.add(now.rain_mm, then.rain_mm, allowed.rain_mm)
+  }
+
+  one
+}
+
+fn expected_matches(season: [Expected], question: Question) -> List<Expected> {
+  var left = season.filter(one => one.agrees * 100 >= one.apart.size * question.agreement)
+  var chosen = List<Expected>()
+  while chosen.size < question.limit {
+    best = copy left.min_by(one => (-one.agrees, one.missing, one.distance, -one.first)) else break
+    left.retain(
+      one => (one.first - best.first).abs() > question.period.last - question.period.first
+    )
+    chosen.push(best)
+  }
+
+  chosen
+}
+
+fn overall(answers: [Answer]) -> Answer {
+  if answers.has(:yes) { :yes } else if answers.has(:unknown) { :unknown } else { :no }
+}
+
+test "a search agrees with the model" {
+  var rng = random.new(u64(each(0..300)))
+  question = random_question(edit rng)
+  days = random_history(edit rng, question.period)
+
+  var season = List<Expected>()
+  earliest = days.map(day => day.date.day_number()).min() else panic("there are days")
+  for first in earliest..question.period.first {
+    if is_in_season(first, question) { season.push(expected_at(days, first, question)) }
+  }
+
+  (report, expected) = (run(days, question), expected_matches(season, question))
+  expect report.stretches_searched == season.size
+  expect report.stretches_with_gaps == season.count(one => one.missing > 0)
+  expect report.matches.map(found => Int(found.first.day_number()))
+    == expected.map(one => one.first)
+  expect report.followed_by.frost.yes == report.matches.count(found => found.after.frost is :yes)
+  expect report.followed_by.rain.no == report.matches.count(found => found.after.rain is :no)
+
+  for i, found in report.matches {
+    comparisons = found.days.flat_map(day => day.comparisons)
+    expect comparisons.map(one => one.difference.map(by => by.units.abs())) == expected[i].apart
+    expect found.agrees == expected[i].agrees and found.missing == expected[i].missing
+
+    last = expected[i].first + question.period.last - question.period.first
+    following = List.filled_by(question.after_days, n => weather_on(days, last + 1 + n))
+    expect found.last.day_number() == last
+    expect found.after.frost == overall(following.map(day => day.frost))
+    expect found.after.rain == overall(following.map(day => day.rain))
+  }
+}
+
+test "a station with no readings has no matches" {
+  var rng = random.new(1)
+  report = run([], random_question(edit rng))
+  expect report.stretches_searched == 0 and report.matches.is_empty()
+}
