@@ -9,6 +9,7 @@ import server/db { Db }
 import server/http
 import ./access { Role }
 import ./database
+import ./matches
 import ./neighbors
 import ./readings
 import ./stations
@@ -22,6 +23,7 @@ fn add_routes(edit router: http.Router<Text>) {
   neighbors.add_routes(edit router)
   readings.add_routes(edit router)
   tolerances.add_routes(edit router)
+  matches.add_routes(edit router)
   router.health("/healthz", () => true)
 }
 

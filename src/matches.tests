@@ -1,0 +1,108 @@
+import keys
+import server/scenarios { Reply, TestClient, anonymous }
+import ./scenes { add_station, fake_keys, hours, invite, owner, send, with_server }
+
+with scenarios
+with Keys, keys.KeyChecks = fake_keys()
+
+fn record(station: TestClient, first: Str, days: Size, celsius: Int, wind: Int, rain: Int = 0) {
+  members =
+    "\"temperature_c\":{celsius},\"pressure_hpa\":1000,\"wind_deg\":{wind},\"rain_mm\":{rain}"
+  expect send(station, hours("{first}T00:00:00Z", days * 24, members)).status() == 200
+}
+
+// The last three days were cool with a north wind. So were three spells in earlier winters, one in
+// summer, and one a week ago.
+fn station_with_history() -> TestClient {
+  station = add_station()
+  record(station, "2027-02-26", days: 3, celsius: 5, wind: 359)
+  record(station, "2027-02-19", days: 3, celsius: 5, wind: 359)
+  record(station, "2026-07-01", days: 3, celsius: 5, wind: 359)
+
+  record(station, "2026-02-20", days: 5, celsius: 6, wind: 1)
+  record(station, "2026-02-25", days: 3, celsius: -4, wind: 90)
+  record(station, "2025-03-05", days: 3, celsius: 5, wind: 1)
+  record(station, "2025-03-08", days: 3, celsius: 12, wind: 200, rain: 1)
+  record(station, "2024-02-28", days: 3, celsius: 2, wind: 340)
+  station
+}
+
+fn firsts(report: Reply) -> List<Text> {
+  List.filled_by(report.int_at("matches.size"), i => report.text_at("matches.{i}.first"))
+}
+
+test "a neighbor finds the closest stretches, how they differ and what followed" {
+  with_server(() => {
+    _ = station_with_history()
+    report = invite("ann").get("/stations/1/matches")
+    expect report.text_at("period.0.date") == "2027-02-26" and report.int_at("period.size") == 3
+    expect firsts(report) == ["2025-03-05", "2026-02-22", "2024-02-28"]
+    expect report.text_at("matches.2.last") == "2024-03-01"
+
+    expect report.text_at("matches.0.days.0.comparisons.2.measure") == "wind_deg"
+    expect report.json_at("matches.0.days.0.comparisons.2.difference") == "2.000"
+    expect report.json_at("matches.2.days.0.comparisons.0.difference") == "-3.000"
+
+    expect report.text_at("matches.0.after.rain") == "yes"
+    expect report.text_at("matches.1.after.frost") == "yes"
+    expect report.json_at("followed_by.frost") == `{"yes":1,"no":1,"unknown":1}`
+    expect report.json_at("followed_by.rain") == `{"yes":1,"no":1,"unknown":1}`
+  })
+}
+
+test "a search goes by its caller's tolerances, and by its query" {
+  with_server(() => {
+    _ = station_with_history()
+    (ann, path) = (invite("ann"), "/stations/1/matches")
+    _ = ann.put("/tolerances", `{"wind_deg":2}`)
+    expect firsts(ann.get(path)) == ["2026-02-22", "2025-03-05"]
+    _ = ann.put("/tolerances", `{"wind_deg":1.999}`)
+    expect firsts(ann.get(path)).is_empty()
+
+    expect firsts(owner().get("{path}?season_days=4")) == ["2026-02-22", "2024-02-28"]
+    expect firsts(owner().get("{path}?until=2025-03-06&days=2")) == ["2024-02-29"]
+    expect owner().get("{path}?limit=1").json_at("followed_by.rain")
+      == `{"yes":1,"no":0,"unknown":0}`
+    expect owner().get("{path}?after_days=4").int_at("followed_by.frost.unknown") == 2
+  })
+}
+
+test "one lost rain reading ends a match, and ranks it last if less agreement will do" {
+  with_server(() => {
+    no_gauge = `"temperature_c":5,"pressure_hpa":1000,"wind_deg":1`
+    _ = send(station_with_history(), hours("2025-03-06T12:00:00Z", 1, no_gauge))
+    expect firsts(owner().get("/stations/1/matches")) == ["2026-02-22", "2024-02-28"]
+
+    report = owner().get("/stations/1/matches?agreement=90")
+    expect firsts(report) == ["2026-02-22", "2024-02-28", "2025-03-05"]
+    expect report.json_at("matches.2.days.1.comparisons.3.then") == "null"
+    expect report.text_at("matches.2.days.1.comparisons.3.verdict") == "missing"
+  })
+}
+
+test "days without readings don't match other days without readings" {
+  with_server(() => {
+    _ = station_with_history()
+    report = owner().get("/stations/1/matches?until=2027-01-15&agreement=1")
+    expect report.int_at("stretches_searched") == 86 and report.int_at("stretches_with_gaps") == 86
+    expect firsts(report).is_empty()
+  })
+}
+
+test "the period ends on the station's own yesterday" {
+  with_server(() => {
+    _ = add_station(time_zone: "Pacific/Honolulu")
+    expect owner().get("/stations/1/matches").text_at("period.2.date") == "2027-02-27"
+  })
+}
+
+test "a search needs a person, a station and a sensible query" {
+  with_server(() => {
+    expect add_station().get("/stations/1/matches").status() == 403
+    expect anonymous().get("/stations/1/matches").status() == 401
+    expect owner().get("/stations/2/matches").status() == 404
+    for query in ["days=0", "days=32", "agreement=0", "until=2027-03-01", "until=0000-01-01"] {
+      expect owner().get("/stations/1/matches?{query}").status() == 400
+    }
+  })
+}
