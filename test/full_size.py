@@ -1,0 +1,130 @@
+#!/usr/bin/env python3
+"""Runs the built server on decades of made-up weather, with the largest uploads and searches.
+
+YEARS and MINUTE_DAYS set how much is stored. The most that matters is 126 and 500.
+"""
+import json
+import math
+import os
+import random
+import subprocess
+import time
+import urllib.error
+import urllib.request
+from concurrent.futures import ThreadPoolExecutor
+from datetime import datetime, timedelta, timezone
+
+YEARS = int(os.environ.get("YEARS", 20))
+MINUTE_DAYS = int(os.environ.get("MINUTE_DAYS", 20))
+OWNER = "the owner's token for this script"
+BATCH = 10_000
+MIDNIGHT = datetime(2026, 11, 1, tzinfo=timezone.utc)
+
+
+def call(path, body=None, token=OWNER, status=200):
+    request = urllib.request.Request(
+        os.environ["URL"] + path,
+        data=None if body is None else json.dumps(body).encode(),
+        headers={"Authorization": f"Bearer {token}", "Content-Type": "application/json"},
+    )
+    try:
+        reply = urllib.request.urlopen(request, timeout=60)
+    except urllib.error.HTTPError as refusal:
+        reply = refusal
+    text = reply.read()
+    assert reply.status == status, (path, reply.status, text[:300])
+    return json.loads(text)
+
+
+def timed(what, action):
+    began = time.monotonic()
+    result = action()
+    print(f"{what}: {time.monotonic() - began:.2f} s")
+    return result
+
+
+def made_up_weather(count, minutes):
+    rng = random.Random(1)
+    warmth = pressure = wind = 0
+    for left in reversed(range(count)):
+        at = MIDNIGHT - timedelta(minutes=left * minutes)
+        warmth = warmth * 0.99 + rng.gauss(0, 0.5)
+        pressure = pressure * 0.99 + rng.gauss(0, 1.2)
+        wind = wind * 0.98 + rng.gauss(0, 14)
+        season = -10 * math.cos(at.timetuple().tm_yday / 365 * math.tau)
+        yield {
+            "at": at.isoformat(),
+            "temperature_c": 11 + season - 4 * math.cos(at.hour / 24 * math.tau) + warmth,
+            "pressure_hpa": 1013 + pressure,
+            "wind_deg": (330 + wind) % 360,
+            "rain_mm": rng.randrange(4) * 0.254 if pressure < -9 else 0,
+        }
+
+
+def add_station(name, count, minutes):
+    """Registers a station and uploads its history, three batches at a time."""
+    station = call("/stations", {"name": name, "time_zone": "UTC"}, status=201)
+    path = f"/stations/{station['id']}"
+    readings = list(made_up_weather(count, minutes))
+
+    def send(start):
+        body = {"interval_minutes": minutes, "readings": readings[start : start + BATCH]}
+        return call(f"{path}/readings", body, station["token"])["readings"]
+
+    with ThreadPoolExecutor(3) as pool:
+        assert sum(pool.map(send, range(0, count, BATCH))) == count
+    return path
+
+
+def check_report(report):
+    dates = [day["date"] for day in report["period"]]
+    dates += [day["date"] for match in report["matches"] for day in match["days"]]
+    assert len(dates) == len(set(dates))
+    for counts in report["followed_by"].values():
+        assert sum(counts.values()) == len(report["matches"]) > 0
+
+
+def check_searches():
+    path = timed(f"{YEARS} years of hours", lambda: add_station("yard", YEARS * 365 * 24, 60))
+    search = f"{path}/matches?until=2026-10-31"
+    usual = timed("a usual search", lambda: call(search))
+    check_report(usual)
+    print(len(usual["matches"]), "matches, followed by", usual["followed_by"])
+
+    widest = f"{search}&days=31&season_days=90&after_days=31&agreement=1&limit=100"
+    report = timed("the widest search", lambda: call(widest))
+    check_report(report)
+    assert report["stretches_with_gaps"] == 0
+
+
+def check_uploads():
+    count = MINUTE_DAYS * 1440
+    path = timed(f"{MINUTE_DAYS} days of minutes", lambda: add_station("roof", count, 1))
+
+    # Each of these has a whole day summed up again.
+    ends = [{"at": (MIDNIGHT - timedelta(days=day)).isoformat()} for day in range(MINUTE_DAYS)]
+    body = {"interval_minutes": 1, "readings": ends}
+    assert timed("a change to each", lambda: call(f"{path}/readings", body))["days"] == MINUTE_DAYS
+    assert {day["weather"]["rain_mm"] for day in call(f"{path}/days")["items"]} == {None}
+
+    too_many = {"interval_minutes": 1, "readings": list(made_up_weather(BATCH + 1, 1))}
+    assert call(f"{path}/readings", too_many, status=400)["field"] == "readings"
+
+
+def wait_until_up(server):
+    for _ in range(600):
+        assert server.poll() is None, "the server stopped"
+        try:
+            return urllib.request.urlopen(os.environ["URL"] + "/healthz", timeout=5).close()
+        except OSError:
+            time.sleep(0.1)
+    raise TimeoutError("the server didn't start")
+
+
+with subprocess.Popen([os.environ["PROGRAM"]], env={**os.environ, "OWNER_TOKEN": OWNER}) as server:
+    try:
+        wait_until_up(server)
+        check_searches()
+        check_uploads()
+    finally:
+        server.terminate()
