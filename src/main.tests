@@ -1,0 +1,27 @@
+// This finds each route by itself, including any that is added later.
+import keys
+import server/access_test { Customer }
+import server/request_search
+import server/scenarios
+import ./scenes { fake_keys, hours, invite, owner, send, with_server }
+
+with scenarios
+with Keys, keys.KeyChecks = fake_keys()
+
+fn set_up(name: Str) -> Customer {
+  station = owner().post("/stations", "\{\"name\":\"{name}\",\"time_zone\":\"UTC\"}").int_at("id")
+  for year in [2026, 2027] {
+    _ = send(owner(), hours("{year}-02-28T00:00:00Z", 24), station: station)
+  }
+
+  neighbor = invite(name)
+  _ = neighbor.put("/tolerances", `{"wind_deg":10}`)
+  _ = neighbor.get("/stations/{station}/matches?days=1")
+  _ = neighbor.get("/stations/{station}/days/2027-02-28/readings")
+  Customer { people: [owner(), neighbor] }
+}
+
+test "no request makes the server panic or fail" (seed: request_search.Seed) {
+  set_time_limit(5m)
+  request_search.run(with_server, seed, set_up)
+}
