@@ -87,7 +87,23 @@ fn subtract(now: Weather, then: Weather, measure: Measure) -> Amount? {
   (try value_of(then, measure)) - (try value_of(now, measure))
 }
 
+spec fn lacks(day: Weather, measure: Measure) -> Bool {
+  match measure {
+    :temperature_c => day.temperature_c is none
+    :pressure_trend_hpa => day.pressure_trend_hpa is none
+    :wind_deg => day.wind_deg is none
+    :rain_mm => day.rain_mm is none
+  }
+}
+
 pub fn compare_days(now: Weather, then: Weather, tolerances: Tolerances) -> List<Comparison> {
+  // What either day lacks is reported as missing, and isn't filled in or passed over.
+  claim every one in result {
+    (one.verdict is :missing) == (lacks(now, one.measure) or lacks(then, one.measure))
+  }
+
+  claim result.size == Measure.all.count(measure => tolerances.get(measure) is not none)
+
   Measure.all.filter_map(measure => compare(now, then, measure, try tolerances.get(measure)))
 }
 
