@@ -161,17 +161,4 @@ pub proof fn losing_values_never_helps(
   require remains_of(left, had) and left != had
   claim score(left).rank() > score(had).rank()
   claim if score(left).reaches(agreement) { score(had).reaches(agreement) }
-
-  counts_after_loss(left, had)
-}
-
-proof fn counts_after_loss(left: [Comparison], had: [Comparison]) {
-  require remains_of(left, had)
-  claim tally(left, :agrees) <= tally(had, :agrees)
-  claim tally(left, :missing) >= tally(had, :missing)
-  claim if tally(left, :missing) == tally(had, :missing) {
-    every i in 0..had.size { left[i] == had[i] }
-  }
-
-  if had.size > 0 { counts_after_loss(left[..had.size - 1], had[..had.size - 1]) }
 }

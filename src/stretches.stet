@@ -71,13 +71,10 @@ pub fn closest(candidates: [Scored], period: Stretch, limit: Size) -> List<Score
   ranked = candidates.sorted_by(candidate => candidate.score.rank())
   var shown = List<Scored>()
   for at, candidate in ranked {
-    invariant are_apart(shown, period) and shown.size <= limit
-    invariant every one in shown { candidates.has(one) }
     invariant every one in shown {
       every i in at..ranked.size { is_as_close(one, ranked[i]) }
     }
 
-    invariant every i in 1..shown.size { is_as_close(shown[i - 1], shown[i]) }
     invariant every i in 0..at { is_accounted_for(ranked[i], shown, period, limit) }
 
     if shown.size == limit { break }

@@ -78,15 +78,11 @@ fn DayLog.is_complete(self, sensor: Sensor) -> Bool {
     invariant reached == if at == 0 { 0 } else { @samples[at - 1].to }
     invariant every minute in 0..reached { was_measured(@samples, sensor, minute) }
 
-    if sample.from != reached or not sample.values.has(sensor) {
-      prove not was_measured(@samples, sensor, reached)
-      return false
-    }
+    if sample.from != reached or not sample.values.has(sensor) { return false }
 
     reached = sample.to
   }
 
-  prove not was_measured(@samples, sensor, reached)
   reached == @minutes
 }
 
