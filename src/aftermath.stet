@@ -5,6 +5,7 @@ import ./weather { Answer, DayWeather }
 pub data Aftermath is Json { frost: Answer, rain: Answer, days: List<DayWeather> }
 
 pub fn of(days: [DayWeather]) -> Aftermath {
+  claim result.days == days
   claim (result.frost is :yes) == any day in days { day.weather.frost is :yes }
   claim (result.frost is :no) == every day in days { day.weather.frost is :no }
   claim (result.rain is :yes) == any day in days { day.weather.rain is :yes }
@@ -26,7 +27,17 @@ pub data Counts { yes: Int, no: Int, unknown: Int }
 pub data Tally { frost: Counts, rain: Counts }
 pub Tally is Json
 
+// Each answer is counted as what it is, so an unknown is never counted as a no.
+pub spec fn are_counts_of(counts: Counts, answers: [Answer]) -> Bool {
+  counts.yes == answers.count_of(:yes)
+    and counts.no == answers.count_of(:no)
+    and counts.unknown == answers.count_of(:unknown)
+}
+
 pub fn tally(all: [Aftermath]) -> Tally {
+  claim are_counts_of(result.frost, all.map(one => one.frost))
+  claim are_counts_of(result.rain, all.map(one => one.rain))
+
   Tally { frost: count(all.map(one => one.frost)), rain: count(all.map(one => one.rain)) }
 }
 
