@@ -48,6 +48,13 @@ pub fn fits(minutes: Int, samples: [Sample]) -> Bool {
     and every i in 1..samples.size { samples[i - 1].to <= samples[i].from }
 }
 
+// So no minute's rain is in a day's total twice.
+pub proof fn no_minute_is_in_two_samples(log: DayLog) {
+  claim every j in 0..log.samples.size {
+    every i in 0..j { log.samples[i].to <= log.samples[j].from }
+  }
+}
+
 type Sensor = thermometer | barometer | vane | gauge
 
 fn Values.has(self, sensor: Sensor) -> Bool {
@@ -59,9 +66,19 @@ fn Values.has(self, sensor: Sensor) -> Bool {
   }
 }
 
+// This is kept apart from `Values.has`, so that a slip there can't change what the claims say.
+spec fn is_silent(sensor: Sensor, values: Values) -> Bool {
+  match sensor {
+    :thermometer => values.temperature_c is none
+    :barometer => values.pressure_hpa is none
+    :vane => values.wind_deg is none and not values.calm
+    :gauge => values.rain_mm is none
+  }
+}
+
 spec fn was_measured(samples: [Sample], sensor: Sensor, minute: Int) -> Bool {
   any sample in samples {
-    sample.from <= minute < sample.to and sample.values.has(sensor)
+    sample.from <= minute < sample.to and not is_silent(sensor, sample.values)
   }
 }
 
@@ -71,6 +88,11 @@ spec fn has_no_gap(log: DayLog, sensor: Sensor) -> Bool {
 
 fn DayLog.is_complete(self, sensor: Sensor) -> Bool {
   claim result == has_no_gap(self, sensor)
+  claim if result {
+    every sample in @samples { sample.values.has(sensor) }
+  }
+
+  claim if result { @samples.sum(sample => sample.to - sample.from) == @minutes }
 
   var reached = 0
   for at, sample in @samples {
@@ -86,6 +108,15 @@ fn DayLog.is_complete(self, sensor: Sensor) -> Bool {
   reached == @minutes
 }
 
+// These two are in thousandths, and are only asked of a day whose samples all have the value.
+spec fn degree_minutes(samples: [Sample]) -> Int {
+  samples.sum(sample => (sample.values.temperature_c?.units else 0) * (sample.to - sample.from))
+}
+
+spec fn rainfall(samples: [Sample]) -> Int {
+  samples.sum(sample => sample.values.rain_mm?.units else 0)
+}
+
 pub fn summarize(log: DayLog) -> Weather {
   // A gap never passes for a measurement.
   claim if result.temperature_c is not none or result.frost is :no { has_no_gap(log, :thermometer) }
@@ -96,6 +127,29 @@ pub fn summarize(log: DayLog) -> Weather {
   // A day without gaps gets its answers.
   claim if has_no_gap(log, :thermometer) { result.frost is not :unknown }
   claim if has_no_gap(log, :gauge) { result.rain is not :unknown }
+
+  // It gets its values too. The mean is over its minutes, to the nearest thousandth.
+  claim if has_no_gap(log, :thermometer) {
+    result.temperature_c is some(mean)
+      and 2 * (mean.units * log.minutes - degree_minutes(log.samples)).abs() <= log.minutes
+  }
+
+  claim if has_no_gap(log, :barometer) {
+    log.samples.first()?.values.pressure_hpa is some(first)
+      and log.samples.last()?.values.pressure_hpa is some(last)
+      and result.pressure_trend_hpa is some(trend)
+      and first + trend == last
+  }
+
+  claim if has_no_gap(log, :vane) { result.wind_deg == compass.prevailing(log.breezes()) }
+
+  claim if has_no_gap(log, :gauge) {
+    result.rain_mm is some(total) and total.units == rainfall(log.samples)
+  }
+
+  // A day never contradicts itself, by being dry with some rain or frost-free with a freezing mean.
+  claim if result.rain_mm is some(total) { (result.rain is :no) == (total == 0) }
+  claim if result.frost is :no { result.temperature_c is some(mean) and mean > 0 }
 
   // Frost and rain are reported just when they were seen, even on a day with gaps.
   claim (result.frost is :yes) == any sample in log.samples {
@@ -146,9 +200,23 @@ fn DayLog.pressure_trend(self) -> Amount? {
 fn DayLog.prevailing_wind(self) -> Degrees? {
   if not @is_complete(:vane) { return none }
 
-  compass.prevailing(@samples.filter_map(sample => {
+  compass.prevailing(@breezes())
+}
+
+fn DayLog.breezes(self) -> List<Breeze> {
+  // Each direction counts for as long as it was read, so a calm isn't a wind from the north.
+  claim every direction: Degrees {
+    result.sum(breeze => if breeze.direction == direction { breeze.minutes } else { 0 })
+      == @samples.sum(sample => if sample.values.wind_deg == direction {
+        sample.to - sample.from
+      } else {
+        0
+      })
+  }
+
+  @samples.filter_map(sample => {
     sample.values.wind_deg.map(direction => Breeze { direction, minutes: sample.minutes() })
-  }))
+  })
 }
 
 fn DayLog.total_rain(self) -> Amount? {

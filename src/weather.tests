@@ -51,6 +51,15 @@ test "one sensor's gap leaves the others' values" {
   expect whole != expected and summary(samples) == expected
 }
 
+test "a day that was calm throughout has no wind direction" {
+  var samples = hourly()
+  for edit sample in samples {
+    sample.values = Values { ..mild, wind_deg: none, calm: true }
+  }
+
+  expect summary(samples) == Weather { ..summary(hourly()), wind_deg: none }
+}
+
 test "frost and rain that were seen count despite gaps" {
   sleet = Sample { from: 300, to: 305, values: Values { temperature_c: 0, rain_mm: 0.001 } }
   expect summary([sleet]) == Weather { frost: :yes, rain: :yes }
