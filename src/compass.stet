@@ -18,8 +18,9 @@ pub proof fn is_as_far_either_way(a: Degrees, b: Degrees) {
 
 pub data Breeze { direction: Degrees, minutes: Int }
 
-// Winds that cancel out to less than this share of their time have no prevailing direction.
-const least_steadiness = 0.1
+// Winds that cancel out to a tenth of their time or less have no prevailing direction. The margin
+// keeps the rounding of sines from deciding a day that's at exactly a tenth.
+const least_steadiness = 0.1 + 1e-9
 
 // Returns the mean of the directions as vectors, since the plain mean of 359 and 1 is due south.
 pub fn prevailing(breezes: [Breeze]) -> Degrees? {
