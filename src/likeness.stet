@@ -96,7 +96,59 @@ spec fn lacks(day: Weather, measure: Measure) -> Bool {
   }
 }
 
+// Whether going from `now` by `by` reaches `then`. Wind goes the short way around.
+spec fn is_difference(by: Amount, now: Amount, then: Amount, measure: Measure) -> Bool {
+  if measure is not :wind_deg { return now + by == then }
+  -180 < by <= 180 and (now + by == then or now + by == then + 360 or now + by == then - 360)
+}
+
+// Whether its difference and its verdict follow from the two values that it shows.
+spec fn is_judged_fairly(one: Comparison) -> Bool {
+  if one.now is some(now) and one.then is some(then) {
+    one.difference is some(by)
+      and is_difference(by, now, then, one.measure)
+      and one.verdict == if -one.tolerance <= by <= one.tolerance { :agrees } else { :differs }
+  } else {
+    one.difference is none and one.verdict is :missing
+  }
+}
+
+// Whether the measure is compared once, with just these values, or not at all if it has no
+// tolerance.
+spec fn compares(
+  all: [Comparison],
+  measure: Measure,
+  now: Amount?,
+  then: Amount?,
+  tolerance: Tolerance?,
+) -> Bool {
+  all.count(one => one.measure == measure) == Int(tolerance is not none) and every one in all {
+    if one.measure == measure {
+      one.now == now and one.then == then and tolerance == one.tolerance
+    }
+  }
+}
+
+// This names each field itself, so that a slip in `value_of` or `Tolerances.get` can't hide in it.
+pub spec fn are_comparisons_of(
+  all: [Comparison],
+  now: Weather,
+  then: Weather,
+  allowed: Tolerances,
+) -> Bool {
+  compares(all, :temperature_c, now.temperature_c, then.temperature_c, allowed.temperature_c)
+    and compares(
+      all, :pressure_trend_hpa, now.pressure_trend_hpa, then.pressure_trend_hpa,
+      allowed.pressure_trend_hpa,
+    )
+    and compares(all, :wind_deg, now.wind_deg, then.wind_deg, allowed.wind_deg)
+    and compares(all, :rain_mm, now.rain_mm, then.rain_mm, allowed.rain_mm)
+    and every one in all { is_judged_fairly(one) }
+}
+
 pub fn compare_days(now: Weather, then: Weather, tolerances: Tolerances) -> List<Comparison> {
+  claim are_comparisons_of(result, now, then, tolerances)
+
   // What either day lacks is reported as missing, and isn't filled in or passed over.
   claim every one in result {
     (one.verdict is :missing) == (lacks(now, one.measure) or lacks(then, one.measure))
@@ -111,12 +163,13 @@ pub fn compare_days(now: Weather, then: Weather, tolerances: Tolerances) -> List
 // tolerance.
 pub data Score { agrees: Size, differs: Size, missing: Size, distance: Int }
 
-spec fn tally(comparisons: [Comparison], verdict: Verdict) -> Int {
+pub spec fn tally(comparisons: [Comparison], verdict: Verdict) -> Int {
   comparisons.count(one => one.verdict == verdict)
 }
 
 pub fn score(comparisons: [Comparison]) -> Score {
   claim result.agrees == tally(comparisons, :agrees)
+  claim result.differs == tally(comparisons, :differs)
   claim result.missing == tally(comparisons, :missing)
   claim result.agrees + result.differs + result.missing == comparisons.size
 
@@ -161,4 +214,7 @@ pub proof fn losing_values_never_helps(
   require remains_of(left, had) and left != had
   claim score(left).rank() > score(had).rank()
   claim if score(left).reaches(agreement) { score(had).reaches(agreement) }
+
+  prove tally(left, :agrees) <= tally(had, :agrees)
+  prove tally(left, :missing) > tally(had, :missing)
 }
