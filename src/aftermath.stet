@@ -4,12 +4,16 @@ import ./weather { Answer, DayWeather }
 
 pub data Aftermath is Json { frost: Answer, rain: Answer, days: List<DayWeather> }
 
+// One day is enough for a yes, and it takes all of them to make a no.
+pub spec fn is_true_to_its_days(after: Aftermath) -> Bool {
+  (after.frost is :yes) == (any day in after.days { day.weather.frost is :yes })
+    and (after.frost is :no) == (every day in after.days { day.weather.frost is :no })
+    and (after.rain is :yes) == (any day in after.days { day.weather.rain is :yes })
+    and (after.rain is :no) == (every day in after.days { day.weather.rain is :no })
+}
+
 pub fn of(days: [DayWeather]) -> Aftermath {
-  claim result.days == days
-  claim (result.frost is :yes) == any day in days { day.weather.frost is :yes }
-  claim (result.frost is :no) == every day in days { day.weather.frost is :no }
-  claim (result.rain is :yes) == any day in days { day.weather.rain is :yes }
-  claim (result.rain is :no) == every day in days { day.weather.rain is :no }
+  claim result.days == days and is_true_to_its_days(result)
 
   Aftermath {
     frost: on_any(days, day => day.weather.frost),

@@ -2,7 +2,7 @@
 import json { Json }
 import time { Date, DayNumber }
 import ./aftermath { Aftermath }
-import ./likeness { Comparison, Percent, Tolerances }
+import ./likeness { Comparison, Percent, Score, Tolerances }
 import ./stretches { Scored, Stretch }
 import ./weather { DayWeather, Weather }
 
@@ -42,6 +42,50 @@ spec fn has_day(found: Match, day: Int) -> Bool {
   found.first.day_number() <= day <= found.last.day_number()
 }
 
+// Everything about a day that isn't on record is missing or unknown.
+spec fn recorded(days: [DayWeather], number: Int) -> Weather {
+  days.last_where(day => day.date.day_number() == number)?.weather else Weather {
+    temperature_c: none,
+    pressure_trend_hpa: none,
+    wind_deg: none,
+    rain_mm: none,
+    frost: :unknown,
+    rain: :unknown,
+  }
+}
+
+// Whether `shown` is the `count` days from `first` on.
+spec fn are_days_from(shown: [DayWeather], days: [DayWeather], first: Int, count: Int) -> Bool {
+  shown.size == count and every i, day in shown {
+    day.date.day_number() == first + i and day.weather == recorded(days, first + i)
+  }
+}
+
+// Whether each day from `first` on is compared with the one that has its place in the period.
+spec fn are_compared_from(
+  shown: [ComparedDay],
+  days: [DayWeather],
+  first: Int,
+  question: Question,
+) -> Bool {
+  shown.size == question.period.last - question.period.first + 1 and every i, day in shown {
+    day.date.day_number() == first + i
+      and likeness.are_comparisons_of(
+        day.comparisons,
+        recorded(days, question.period.first + i),
+        recorded(days, first + i),
+        question.tolerances,
+      )
+  }
+}
+
+spec fn has_true_counts(found: Match) -> Bool {
+  comparisons = found.days.flat_map(day => day.comparisons)
+  found.agrees == likeness.tally(comparisons, :agrees)
+    and found.differs == likeness.tally(comparisons, :differs)
+    and found.missing == likeness.tally(comparisons, :missing)
+}
+
 pub fn run(days: [DayWeather], question: Question) -> Report {
   // No day is in two matches, or in a match and the period.
   claim every i in 0..result.matches.size {
@@ -61,7 +105,40 @@ pub fn run(days: [DayWeather], question: Question) -> Report {
     every found in result.matches { found.differs == 0 and found.missing == 0 }
   }
 
-  history = History { by_day: Map.of(days, day => (day.date.day_number(), day.weather)) }
+  // The period, each match's comparisons and the days after it are those of the record.
+  claim are_days_from(
+    result.period,
+    days,
+    question.period.first,
+    question.period.last - question.period.first + 1,
+  )
+  claim every found in result.matches {
+    are_compared_from(found.days, days, found.first.day_number(), question)
+      and found.last.day_number() == found.first.day_number() + found.days.size - 1
+  }
+
+  claim every found in result.matches {
+    are_days_from(found.after.days, days, found.last.day_number() + 1, question.after_days)
+      and aftermath.is_true_to_its_days(found.after)
+  }
+
+  // A match's counts are those of the comparisons that it shows, and enough of those agree.
+  claim every found in result.matches { has_true_counts(found) }
+  claim every found in result.matches {
+    found.agrees * 100 >= (found.agrees + found.differs + found.missing) * question.agreement
+  }
+
+  // The counts of frost and rain are about the matches that are shown.
+  claim aftermath.are_counts_of(
+    result.followed_by.frost,
+    result.matches.map(found => found.after.frost),
+  )
+  claim aftermath.are_counts_of(
+    result.followed_by.rain,
+    result.matches.map(found => found.after.rain),
+  )
+
+  history = History(days)
   searched = history.score_season(question)
   alike = searched.filter(candidate => candidate.score.reaches(question.agreement))
   shown = stretches.closest(alike, question.period, question.limit)
@@ -76,10 +153,29 @@ pub fn run(days: [DayWeather], question: Question) -> Report {
   }
 }
 
-type History { by_day: Map<DayNumber, Weather> }
+type History { by_day: Map<DayNumber, Weather>, days: ProofOnly<List<DayWeather>> }
+  claim every number: DayNumber {
+    (@by_day.get(number) else Weather {}) == recorded(@days, number)
+  }
 
-// Everything about a day that isn't on record is missing or unknown.
+fn History.new(days: [DayWeather]) -> History {
+  claim result.days == days
+
+  var by_day = Map<DayNumber, Weather>()
+  for at, day in days {
+    invariant every number: DayNumber {
+      (by_day.get(number) else Weather {}) == recorded(days[..at], number)
+    }
+
+    by_day[day.date.day_number()] = day.weather
+  }
+
+  History { by_day, days: proof_only(days) }
+}
+
 fn History.days_of(self, stretch: Stretch) -> List<DayWeather> {
+  claim are_days_from(result, @days, stretch.first, stretch.last - stretch.first + 1)
+
   List.filled_by(stretch.days(), offset => DayWeather {
     date: Date.from_day_number(stretch.first + offset),
     weather: @by_day.get(stretch.first + offset) else Weather {},
@@ -88,6 +184,8 @@ fn History.days_of(self, stretch: Stretch) -> List<DayWeather> {
 
 // Sets each day of the stretch beside the day that has the same place in the period.
 fn History.compare(self, stretch: Stretch, question: Question) -> List<ComparedDay> {
+  claim are_compared_from(result, @days, stretch.first, question)
+
   (now, then) = (@days_of(question.period), @days_of(stretch))
   List.filled_by(now.size, i => ComparedDay {
     date: then[i].date,
@@ -96,12 +194,18 @@ fn History.compare(self, stretch: Stretch, question: Question) -> List<ComparedD
 }
 
 fn History.score_season(self, question: Question) -> List<Scored> {
+  claim every one in result {
+    one.stretch.last - one.stretch.first == question.period.last - question.period.first
+  }
+
+  claim every one in result { one.score == score_of(@compare(one.stretch, question)) }
+
   earliest = @by_day.keys().min() else return []
-  stretches.in_same_season(question.period, question.season_days, earliest).map(stretch => {
-    comparisons = @compare(stretch, question).flat_map(day => day.comparisons)
-    Scored { stretch, score: likeness.score(comparisons) }
-  })
+  stretches.in_same_season(question.period, question.season_days, earliest)
+    .map(stretch => Scored { stretch, score: score_of(@compare(stretch, question)) })
 }
+
+fn score_of(days: [ComparedDay]) -> Score { likeness.score(days.flat_map(day => day.comparisons)) }
 
 fn History.describe(self, found: Scored, question: Question) -> Match {
   following = stretches.starting(found.stretch.last + 1, question.after_days)

@@ -24,6 +24,8 @@ fn Stretch.overlaps(self, other: Stretch) -> Bool {
 // Lists the stretches as long as `period` that start within `reach` days of its anniversary in an
 // earlier year, and not before `earliest`. The latest comes first.
 pub fn in_same_season(period: Stretch, reach: Size, earliest: DayNumber) -> List<Stretch> {
+  claim every one in result { one.last - one.first == period.last - period.first }
+
   began = Date.from_day_number(period.first)
   var found = List<Stretch>(), years = 1
   while began.plus_months(-12 * years) is some(anniversary)
