@@ -21,24 +21,83 @@ fn Stretch.overlaps(self, other: Stretch) -> Bool {
   @first <= other.last and other.first <= @last
 }
 
+// February 29 has its anniversary on the 28th in other years.
+spec fn is_anniversary(date: Date, began: Date) -> Bool {
+  date.year < began.year
+    and date.month == began.month
+    and date.day == min(began.day, time.month_length(date.year, date.month))
+}
+
+pub spec fn is_in_season(first: Int, period: Stretch, reach: Int) -> Bool {
+  any date: Date {
+    is_anniversary(date, Date.from_day_number(period.first))
+      and -reach <= first - date.day_number() <= reach
+  }
+}
+
 // Lists the stretches as long as `period` that start within `reach` days of its anniversary in an
 // earlier year, and not before `earliest`. The latest comes first.
 pub fn in_same_season(period: Stretch, reach: Size, earliest: DayNumber) -> List<Stretch> {
   claim every one in result { one.last - one.first == period.last - period.first }
+  claim every one in result {
+    one.first >= earliest and is_in_season(one.first, period, reach)
+  }
+
+  claim every first: DayNumber {
+    if first >= earliest and is_in_season(first, period, reach) {
+      any one in result { one.first == first }
+    }
+  }
 
   began = Date.from_day_number(period.first)
   var found = List<Stretch>(), years = 1
   while began.plus_months(-12 * years) is some(anniversary)
       and anniversary.day_number() + reach >= earliest {
+    invariant years >= 1
+    invariant every one in found {
+      one.first >= earliest and is_in_season(one.first, period, reach)
+    }
+
+    invariant every date: Date {
+      if is_anniversary(date, began) and date.year > began.year - years {
+        starts_on_each(found, max(date.day_number() - reach, earliest), date.day_number() + reach)
+      }
+    }
+
+    prove is_anniversary(anniversary, began)
+    spec before = found
     middle = anniversary.day_number()
     for first in reverse max(middle - reach, earliest)..middle + reach + 1 {
+      invariant before.is_prefix_of(found)
+      invariant every one in found {
+        one.first >= earliest and is_in_season(one.first, period, reach)
+      }
+
+      invariant starts_on_each(found, first, middle + reach)
+
       found.push(starting(first, period.days()))
     }
 
     years += 1
   }
 
+  prove every date: Date {
+    if is_anniversary(date, began) and date.year <= began.year - years {
+      date.day_number() + reach < earliest
+    }
+  } by {
+    if began.plus_months(-12 * years) is some(too_early) {
+      time.epoch_day_is_monotonic(too_early, date)
+    }
+  }
+
   found
+}
+
+spec fn starts_on_each(all: [Stretch], from: Int, to: Int) -> Bool {
+  every first in from..=to {
+    any one in all { one.first == first }
+  }
 }
 
 pub data Scored { stretch: Stretch, score: Score }
