@@ -167,22 +167,42 @@ pub spec fn tally(comparisons: [Comparison], verdict: Verdict) -> Int {
   comparisons.count(one => one.verdict == verdict)
 }
 
+spec fn millionths_apart(one: Comparison) -> Int {
+  opaque
+  by = one.difference else return 0
+  max(by.units, -by.units) * 1_000_000 / max(one.tolerance.units, 1)
+}
+
+pub spec fn total_distance(comparisons: [Comparison]) -> Int {
+  comparisons.sum(one => millionths_apart(one))
+}
+
 pub fn score(comparisons: [Comparison]) -> Score {
   claim result.agrees == tally(comparisons, :agrees)
   claim result.differs == tally(comparisons, :differs)
   claim result.missing == tally(comparisons, :missing)
   claim result.agrees + result.differs + result.missing == comparisons.size
+  claim result.distance == total_distance(comparisons)
+
+  var distance = 0
+  for at, one in comparisons {
+    invariant distance == total_distance(comparisons[..at])
+
+    if one.distance() is some(known) { distance += known }
+  }
 
   Score {
     agrees: comparisons.count(one => one.verdict is :agrees),
     differs: comparisons.count(one => one.verdict is :differs),
     missing: comparisons.count(one => one.verdict is :missing),
-    distance: comparisons.filter_map(one => one.distance()).sum(),
+    distance,
   }
 }
 
 // A tolerance of zero is scaled as the smallest one above it.
 fn Comparison.distance(self) -> Int? {
+  claim (result else 0) == millionths_apart(self)
+
   (try @difference).units.abs() * 1_000_000 / max(@tolerance.units, 1)
 }
 
@@ -190,9 +210,17 @@ fn Comparison.distance(self) -> Int? {
 // miss equally many values.
 pub fn Score.rank(self) -> (Int, Int, Int) { (@differs + @missing, @missing, @distance) }
 
+// Of two stretches of one length, the closer has more that agree, or else fewer that are missing.
+pub proof fn ranks_by_agreement_then_gaps_then_distance(a: Score, b: Score) {
+  require a.agrees + a.differs + a.missing == b.agrees + b.differs + b.missing
+  claim (a.rank() < b.rank())
+    == ((b.agrees, a.missing, a.distance) < (a.agrees, b.missing, b.distance))
+}
+
 pub type Percent = Int where 1 <= it <= 100
 
 pub fn Score.reaches(self, agreement: Percent) -> Bool {
+  claim result == (@agrees * (100 - agreement) >= (@differs + @missing) * agreement)
   claim if agreement == 100 { result == (@differs == 0 and @missing == 0) }
 
   @agrees * 100 >= (@agrees + @differs + @missing) * agreement

@@ -2,7 +2,7 @@
 import json { Json }
 import time { Date, DayNumber }
 import ./aftermath { Aftermath }
-import ./likeness { Comparison, Percent, Score, Tolerances }
+import ./likeness { Comparison, Percent, Score, Tolerances, Verdict }
 import ./stretches { Scored, Stretch }
 import ./weather { DayWeather, Weather }
 
@@ -42,6 +42,10 @@ spec fn has_day(found: Match, day: Int) -> Bool {
   found.first.day_number() <= day <= found.last.day_number()
 }
 
+spec fn overlaps(found: Match, stretch: Stretch) -> Bool {
+  found.first.day_number() <= stretch.last and stretch.first <= found.last.day_number()
+}
+
 // Everything about a day that isn't on record is missing or unknown.
 spec fn recorded(days: [DayWeather], number: Int) -> Weather {
   days.last_where(day => day.date.day_number() == number)?.weather else Weather {
@@ -79,11 +83,36 @@ spec fn are_compared_from(
   }
 }
 
-spec fn has_true_counts(found: Match) -> Bool {
-  comparisons = found.days.flat_map(day => day.comparisons)
-  found.agrees == likeness.tally(comparisons, :agrees)
-    and found.differs == likeness.tally(comparisons, :differs)
-    and found.missing == likeness.tally(comparisons, :missing)
+spec fn tally(days: [ComparedDay], verdict: Verdict) -> Int {
+  opaque
+  likeness.tally(days.flat_map(day => day.comparisons), verdict)
+}
+
+spec fn distance(days: [ComparedDay]) -> Int {
+  opaque
+  likeness.total_distance(days.flat_map(day => day.comparisons))
+}
+
+spec fn is_score_of(score: Score, days: [ComparedDay]) -> Bool {
+  score.agrees == tally(days, :agrees)
+    and score.differs == tally(days, :differs)
+    and score.missing == tally(days, :missing)
+    and score.distance == distance(days)
+}
+
+spec fn rank(found: Match) -> (Int, Int, Int) {
+  (found.differs + found.missing, found.missing, distance(found.days))
+}
+
+// A stretch that's clear of the period is a match, or gives way to one as close that it overlaps,
+// or to a full list of ones as close.
+spec fn is_shown_or_outranked(candidate: Scored, matches: [Match], question: Question) -> Bool {
+  not stretches.share_no_day(candidate.stretch, question.period)
+    or (any found in matches {
+      overlaps(found, candidate.stretch) and rank(found) <= candidate.score.rank()
+    })
+    or (matches.size == question.limit
+      and every found in matches { rank(found) <= candidate.score.rank() })
 }
 
 pub fn run(days: [DayWeather], question: Question) -> Report {
@@ -123,7 +152,12 @@ pub fn run(days: [DayWeather], question: Question) -> Report {
   }
 
   // A match's counts are those of the comparisons that it shows, and enough of those agree.
-  claim every found in result.matches { has_true_counts(found) }
+  claim every found in result.matches {
+    found.agrees == tally(found.days, :agrees)
+      and found.differs == tally(found.days, :differs)
+      and found.missing == tally(found.days, :missing)
+  }
+
   claim every found in result.matches {
     found.agrees * 100 >= (found.agrees + found.differs + found.missing) * question.agreement
   }
@@ -138,11 +172,46 @@ pub fn run(days: [DayWeather], question: Question) -> Report {
     result.matches.map(found => found.after.rain),
   )
 
+  // The matches are from the same season of earlier years, with the closest first.
+  claim result.matches.size <= question.limit and every found in result.matches {
+    stretches.is_in_season(found.first.day_number(), question.period, question.season_days)
+  }
+
+  claim every i in 1..result.matches.size { rank(result.matches[i - 1]) <= rank(result.matches[i]) }
+
+  // A stretch that's alike enough isn't passed over for one that's less alike.
+  claim every candidate in History(days).score_season(question) {
+    if candidate.score.reaches(question.agreement) {
+      is_shown_or_outranked(candidate, result.matches, question)
+    }
+  }
+
   history = History(days)
   searched = history.score_season(question)
   alike = searched.filter(candidate => candidate.score.reaches(question.agreement))
   shown = stretches.closest(alike, question.period, question.limit)
   matches = shown.map(one => history.describe(one, question))
+  prove every i, one in shown {
+    matches[i].first.day_number() == one.stretch.first
+      and matches[i].last.day_number() == one.stretch.last
+  }
+
+  prove every i, one in shown {
+    is_score_of(one.score, matches[i].days) and rank(matches[i]) == one.score.rank()
+  }
+
+  prove every candidate in searched {
+    if candidate.score.reaches(question.agreement) {
+      stretches.is_accounted_for(candidate, shown, question.period, question.limit)
+    }
+  }
+
+  prove every candidate in searched {
+    if candidate.score.reaches(question.agreement) {
+      is_shown_or_outranked(candidate, matches, question)
+    }
+  }
+
   Report {
     period: history.days_of(question.period),
     tolerances: question.tolerances,
@@ -154,6 +223,7 @@ pub fn run(days: [DayWeather], question: Question) -> Report {
 }
 
 type History { by_day: Map<DayNumber, Weather>, days: ProofOnly<List<DayWeather>> }
+  claim every day in @days { @by_day.has(day.date.day_number()) }
   claim every number: DayNumber {
     (@by_day.get(number) else Weather {}) == recorded(@days, number)
   }
@@ -198,14 +268,30 @@ fn History.score_season(self, question: Question) -> List<Scored> {
     one.stretch.last - one.stretch.first == question.period.last - question.period.first
   }
 
-  claim every one in result { one.score == score_of(@compare(one.stretch, question)) }
+  // These are the season's stretches, from the first day on record.
+  claim every one in result {
+    stretches.is_in_season(one.stretch.first, question.period, question.season_days)
+  }
+
+  claim every first: DayNumber {
+    if stretches.is_in_season(first, question.period, question.season_days)
+        and (any day in @days { day.date.day_number() <= first }) {
+      any one in result { one.stretch.first == first }
+    }
+  }
+
+  claim every one in result { is_score_of(one.score, @compare(one.stretch, question)) }
 
   earliest = @by_day.keys().min() else return []
   stretches.in_same_season(question.period, question.season_days, earliest)
     .map(stretch => Scored { stretch, score: score_of(@compare(stretch, question)) })
 }
 
-fn score_of(days: [ComparedDay]) -> Score { likeness.score(days.flat_map(day => day.comparisons)) }
+fn score_of(days: [ComparedDay]) -> Score {
+  claim is_score_of(result, days)
+
+  likeness.score(days.flat_map(day => day.comparisons))
+}
 
 fn History.describe(self, found: Scored, question: Question) -> Match {
   following = stretches.starting(found.stretch.last + 1, question.after_days)

@@ -113,7 +113,12 @@ spec fn is_as_close(a: Scored, b: Scored) -> Bool { a.score.rank() <= b.score.ra
 
 // A candidate is shown, or gives way to the period, to one as close that it overlaps, or to a full
 // list of ones as close.
-spec fn is_accounted_for(candidate: Scored, shown: [Scored], period: Stretch, limit: Int) -> Bool {
+pub spec fn is_accounted_for(
+  candidate: Scored,
+  shown: [Scored],
+  period: Stretch,
+  limit: Int,
+) -> Bool {
   candidate.stretch.overlaps(period)
     or (any one in shown {
       one.stretch.overlaps(candidate.stretch) and is_as_close(one, candidate)
