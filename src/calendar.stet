@@ -18,6 +18,8 @@ pub fn day_on(local: Zone, date: Date) -> Day {
 }
 
 pub fn day_at(local: Zone, moment: Moment) -> Day {
+  claim if 0 < local.to_local(moment).date.year < 9999 { result.start <= moment }
+
   day = day_on(local, local.to_local(moment).date)
 
   // Where clocks go back just after midnight, they show the old date again for a while.

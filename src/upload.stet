@@ -36,7 +36,39 @@ pub Upload is Json
 // The readings, and each day that has one of them.
 pub data Checked { readings: List<Reading>, days: List<Day> }
 
+spec fn is_rounded_from(value: Amount?, sent: F64?) -> Bool {
+  match sent {
+    none => value is none
+    some(number) => value is not none and value == Amount.from_float(number, :half_even)
+  }
+}
+
+spec fn are_values_of(values: Values, sent: Sent) -> Bool {
+  is_rounded_from(values.temperature_c, sent.temperature_c)
+    and is_rounded_from(values.pressure_hpa, sent.pressure_hpa)
+    and is_rounded_from(values.wind_deg, sent.wind_deg)
+    and is_rounded_from(values.rain_mm, sent.rain_mm)
+    and values.calm == sent.calm
+}
+
 pub fn Upload.check(self, local: Zone, now: Moment) -> Checked {
+  // Each reading is the one that was sent, so what it left out is missing and isn't zero.
+  claim if succeeds {
+    result.readings.size == @readings.size and every i, reading in result.readings {
+      reading.at == @readings[i].at
+        and reading.minutes == @interval_minutes
+        and are_values_of(reading.values, @readings[i])
+    }
+  }
+
+  // Only the listed days are summed up again, so a reading outside them would leave a stale
+  // summary.
+  claim if succeeds {
+    every reading in result.readings {
+      any day in result.days { day.start < reading.at <= day.end }
+    }
+  }
+
   var readings = List<Reading>(), times = Set<Moment>(), days = Set<Day>()
   for index, sent in @readings {
     field = "readings[{index}]"
@@ -61,6 +93,8 @@ fn refusal(field: Str, take reason: error.Sentence) -> error.Error {
 }
 
 fn day_of(at: Moment, minutes: Interval, local: Zone, now: Moment, field: Str) -> Day {
+  claim if succeeds { result.start < at <= result.end }
+
   if at > now + max_clock_error { fail refusal(field, "is in the future") }
 
   start = at - 1m * minutes
