@@ -1,0 +1,220 @@
+// A search reads only the stored summaries. These check that each stays true to its day's readings,
+// against a model that's written from the rules and calls none of the program's functions.
+import json
+import keys
+import random { Rng }
+import time { Date }
+import server/scenarios { kill, start }
+import ./scenes { add_station, fake_keys, owner, send, with_server }
+import ./units { Amount }
+import ./upload { Reading }
+import ./weather { Answer, DayWeather, Values, Weather }
+
+with scenarios
+with Keys, keys.KeyChecks = fake_keys()
+
+// ## Two stations, and three days
+
+const dates: List<Text> = ["2026-10-24", "2026-10-25", "2026-10-26"]
+
+// Each station's midnights, in hours from the first date's in UTC. Oslo's second day has 25 hours.
+const midnights = [[-2, 22, 47, 71], [0, 24, 48, 72]]
+
+fn add_stations() {
+  _ = add_station("yard", "Europe/Oslo")
+  _ = add_station("roof", "UTC")
+}
+
+fn date_of(day: Int) -> Date { Date.parse(dates[day]) else panic("that's a date") }
+
+fn midnight(station: Int, day: Int) -> Moment {
+  date_of(0).start_of_day() + 1h * midnights[station - 1][day]
+}
+
+// ## The model
+
+data Batch { minutes: Int, readings: List<Reading>, is_spoiled: Bool = false }
+type Change = upload(Batch) | remove(Int)
+
+// One station's readings, in order of time.
+data Model { station: Int, readings: List<Reading> = [] }
+
+fn Model.on(self, day: Int) -> List<Reading> {
+  @readings.filter(one => midnight(@station, day) < one.at <= midnight(@station, day + 1))
+}
+
+// Returns the status that the change should get.
+fn Model.apply(edit self, change: Change) -> Int {
+  match change {
+    :upload(batch) => {
+      if batch.is_spoiled { return 400 }
+      kept = @readings.filter(one => not batch.readings.any(new => new.at == one.at))
+      all = (kept + batch.readings).sorted_by(one => one.at)
+      if any i in 1..all.size { all[i].at - 1m * all[i].minutes < all[i - 1].at } { return 409 }
+      @readings = all
+      200
+    }
+    :remove(day) => {
+      gone = @on(day)
+      @readings.retain(one => not gone.has(one))
+      if gone.is_empty() { 404 } else { 204 }
+    }
+  }
+}
+
+fn answer(was_seen: Bool, is_whole: Bool) -> Answer {
+  if was_seen { :yes } else if is_whole { :no } else { :unknown }
+}
+
+// The wind here only blows from due east or due west, so it takes no trigonometry.
+fn sum_up(readings: [Reading], length: Int) -> Weather {
+  var temperatures = List<Int>(), pressures = List<Int>(), eastward = List<Int>()
+  var rain = 0, gauged = 0
+  for one in readings {
+    if one.values.rain_mm is some(fallen) {
+      rain += fallen.units
+      gauged += one.minutes
+    }
+
+    for _ in 0..one.minutes {
+      if one.values.temperature_c is some(celsius) { temperatures.push(celsius.units) }
+      if one.values.pressure_hpa is some(pressure) { pressures.push(pressure.units) }
+      if one.values.wind_deg is some(from) {
+        eastward.push(if from == 270 { 1 } else { -1 })
+      }
+
+      if one.values.calm { eastward.push(0) }
+    }
+  }
+
+  var day = Weather {
+    frost: answer(temperatures.any(units => units <= 0), temperatures.size == length),
+    rain: answer(rain > 0, gauged == length),
+  }
+
+  if temperatures.size == length {
+    day.temperature_c = Amount.units(temperatures.sum()).div(length, :half_even)
+  }
+
+  if pressures.size == length {
+    day.pressure_trend_hpa = Amount.units(pressures[length - 1] - pressures[0])
+  }
+
+  if eastward.size == length and eastward.sum().abs() * 10 > eastward.count(way => way != 0) {
+    day.wind_deg = if eastward.sum() > 0 { 270 } else { 90 }
+  }
+
+  if gauged == length { day.rain_mm = Amount.units(rain) }
+  day
+}
+
+// All that can be read of a station.
+data Shown { summaries: List<DayWeather>, readings: List<List<Reading>> }
+
+fn Model.shown(self) -> Shown {
+  readings = List.filled_by(dates.size, day => @on(day))
+  var summaries = List<DayWeather>()
+  for day, its_readings in readings {
+    if its_readings.is_empty() { continue }
+    length = (midnight(@station, day + 1) - midnight(@station, day)).seconds() / 60
+    summaries.push(DayWeather { date: date_of(day), weather: sum_up(its_readings, length) })
+  }
+
+  Shown { summaries, readings }
+}
+
+// ## The server
+
+fn shown_by_server(station: Int) -> Shown {
+  path = "/stations/{station}/days"
+  Shown {
+    summaries: json.decode<List<DayWeather>>(owner().get(path).json_at("items")),
+    readings: dates.map(
+      date => json.decode<List<Reading>>(owner().get("{path}/{date}/readings").body)
+    ),
+  }
+}
+
+fn request(station: Int, change: Change) -> scenarios.Reply {
+  match change {
+    :upload(batch) => {
+      var sent = batch.readings.map(
+        one => "\{\"at\":\"{one.at}\",{json.encode(one.values).trim_prefix("\{")}"
+      )
+      if batch.is_spoiled { sent.push(`{"at":"2026-10-28T12:00:00Z","rain_mm":-999}`) }
+      send(owner(), sent, batch.minutes, station)
+    }
+    :remove(day) => owner().delete("/stations/{station}/days/{dates[day]}")
+  }
+}
+
+// ## Random changes
+
+const skies: List<Values> = [
+  Values { temperature_c: 10.5, pressure_hpa: 1000, wind_deg: 270, rain_mm: 0 },
+  Values { temperature_c: -3, pressure_hpa: 1021.25, wind_deg: 90, rain_mm: 0 },
+  Values { temperature_c: 7, pressure_hpa: 985, wind_deg: 90, rain_mm: 0.254 },
+  Values { temperature_c: 0, pressure_hpa: 1010, calm: true, rain_mm: 2 },
+  Values { temperature_c: 4, wind_deg: 270 },
+  Values { pressure_hpa: 990, rain_mm: 0 },
+]
+
+fn steady(from: Moment, to: Moment, values: Values, minutes: Int = 60) -> Batch {
+  count = (to - from).seconds() / 60 / minutes
+  Batch {
+    minutes,
+    readings: List.filled_by(count, i => Reading {
+      at: from + 1m * minutes * (i + 1),
+      minutes,
+      values,
+    }),
+  }
+}
+
+fn random_change(edit rng: Rng, station: Int) -> Change {
+  day = rng.below(dates.size)
+  if rng.below(5) == 0 { return :remove(day) }
+
+  (began, ended) = (midnight(station, day), midnight(station, day + 1))
+  spans = [
+    (began, ended),
+    (began, began + 12h),
+    (began + 12h, ended),
+    (began, began + 1h),
+    (ended - 1h, ended),
+    (began + 12h, midnight(station, dates.size)),
+    (midnight(station, 0), ended),
+    (began, began),
+  ]
+
+  (from, to) = spans[rng.below(spans.size)]
+  var batch = steady(from, to, skies[rng.below(skies.size)], [60, 60, 60, 30][rng.below(4)])
+  batch.is_spoiled = rng.below(10) == 0
+  rng.shuffle(edit batch.readings)
+  :upload(batch)
+}
+
+test "summaries stay true through uploads, replacements, refusals, removals and restarts" {
+  set_time_limit(2m)
+  var rng = random.new(u64(each(0..6)))
+  with_server(() => {
+    add_stations()
+    var models = [Model { station: 1 }, Model { station: 2 }], statuses = Set<Int>()
+    for _ in 0..80 {
+      station = 1 + rng.below(2)
+      change = random_change(edit rng, station)
+      status = request(station, change).status()
+      expect status == models[station - 1].apply(change)
+      statuses.add(status)
+
+      if rng.below(20) == 0 {
+        kill()
+        start([])
+      }
+
+      for model in models { expect shown_by_server(model.station) == model.shown() }
+    }
+
+    expect statuses.keys().sorted() == [200, 204, 400, 404, 409]
+  })
+}
