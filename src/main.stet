@@ -15,6 +15,10 @@ import ./readings
 import ./stations
 import ./tolerances
 
+// Only these two change readings or summaries. Add any other to the model in summaries.tests.
+claim never uses access.own_readings except [readings.store, readings.remove_day]
+claim never uses access.own_summaries except [readings.store, readings.remove_day]
+
 fn add_routes(edit router: http.Router<Text>) {
   // Every write has a natural key, such as a name or a reading's time, so a retry adds nothing.
   router.ignore_idempotency_keys()

@@ -3,6 +3,7 @@
 import json
 import keys
 import random { Rng }
+import tasks
 import time { Date }
 import server/scenarios { kill, start }
 import ./scenes { add_station, fake_keys, owner, send, with_server }
@@ -216,5 +217,63 @@ test "summaries stay true through uploads, replacements, refusals, removals and 
     }
 
     expect statuses.keys().sorted() == [200, 204, 400, 404, 409]
+  })
+}
+
+// ## Races and failures
+
+// Leaves the yard with the first half of its first day.
+fn after_a_wet_morning() -> Model {
+  add_stations()
+  var model = Model { station: 1 }
+  expect request(1, on_first_day(0, 12)).status() == model.apply(on_first_day(0, 12))
+  model
+}
+
+fn on_first_day(
+  from_hour: Int,
+  to_hour: Int,
+  minutes: Int = 60,
+  values: Values = skies[2],
+) -> Change {
+  :upload(steady(midnight(1, 0) + 1h * from_hour, midnight(1, 0) + 1h * to_hour, values, minutes))
+}
+
+const orders = [[0, 1, 2], [0, 2, 1], [1, 0, 2], [1, 2, 0], [2, 0, 1], [2, 1, 0]]
+
+test "changes to one day that arrive at once end as if they had taken turns" {
+  set_time_limit(2m)
+  changes: List<Change> = each(
+    [on_first_day(12, 18), on_first_day(18, 24), :remove(0)],
+    [
+      on_first_day(12, 24),
+      on_first_day(0, 1, values: skies[1]),
+      on_first_day(6, 7, values: skies[4]),
+    ],
+    [on_first_day(12, 24), on_first_day(12, 13, minutes: 25), on_first_day(23, 24, minutes: 45)],
+  )
+
+  with_server(() => {
+    before = after_a_wet_morning()
+    statuses = simulate(only: [], () => tasks.map(changes, change => request(1, change).status()))
+    found = shown_by_server(1)
+    expect orders.any(order => {
+      var model = copy before
+      order.all(i => model.apply(changes[i]) == statuses[i]) and model.shown() == found
+    })
+  })
+}
+
+test "a change that's interrupted is saved whole or not at all, and whole if it was answered" {
+  set_time_limit(2m)
+  change: Change = each(on_first_day(6, 30, values: skies[1]), :remove(0))
+  with_server(() => {
+    var model = after_a_wet_morning()
+    before = model.shown()
+    status = model.apply(change)
+
+    reply = simulate(() => request(1, change))
+    found = shown_by_server(1)
+    expect found == model.shown() or (found == before and reply.end != :status(status))
   })
 }
