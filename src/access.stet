@@ -35,6 +35,9 @@ pub data StationPath { id: Int }
 pub Uploader is verbs.Caller<Text> {
   checks = ["uploader"]
   fn admit(take by: SignedIn<Text>, given: StationPath, edit _tx: verbs.NoDatabase) -> Uploader {
+    claim succeeds == (by.role == Int(Role.owner) or by.id == "station:{given.id}")
+    claim if succeeds { result.station_id == given.id }
+
     if by.role != Int(Role.owner) and by.id != station_caller(given.id) { fail error.forbidden() }
     Uploader { station_id: given.id }
   }

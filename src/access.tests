@@ -1,0 +1,122 @@
+import keys
+import server/access_test { Customer }
+import server/scenarios { Reply, TestClient, anonymous }
+import server/test_db
+import server/two_worlds
+import ./scenes { add_station, fake_keys, hours, invite, owner, send, with_server, with_token }
+
+with scenarios
+with Keys, keys.KeyChecks = fake_keys()
+
+const yesterday: Str = "2027-02-28T00:00:00Z"
+
+type Who = owner | neighbor | yard | roof | nobody | stranger | removed_neighbor | replaced_token
+
+// Returns a client for each Who, in order. The yard is station 1, and has a day of readings.
+fn everyone() -> List<TestClient> {
+  (replaced, roof) = (add_station("yard"), add_station("roof"))
+  (ann, removed) = (invite("ann"), invite("bo"))
+
+  // Both tokens have worked, in case a sign-in is remembered.
+  expect send(replaced, hours(yesterday, 24)).status() == 200
+  expect removed.get("/stations/1/days").status() == 200
+  yard = with_token("renewed", owner().post("/stations/1/token", "").text_at("token"))
+  expect owner().delete("/neighbors/2").status() == 204
+
+  stranger = with_token("stranger", "a token that was never issued")
+  [owner(), ann, yard, roof, anonymous(), stranger, removed, replaced]
+}
+
+// Each has its method, path and body, who may send it, and the status that they get.
+const requests: List<(Text, Text, Text, List<Who>, Int)> = [
+  ("GET", "/stations", "", [:owner, :neighbor], 200),
+  ("GET", "/stations/1/days", "", [:owner, :neighbor], 200),
+  ("GET", "/stations/1/days/2027-02-28/readings", "", [:owner, :neighbor], 200),
+  ("GET", "/stations/1/matches", "", [:owner, :neighbor], 200),
+  ("GET", "/tolerances", "", [:owner, :neighbor], 200),
+  ("PUT", "/tolerances", `{"rain_mm":1}`, [:owner, :neighbor], 200),
+  ("POST", "/stations/1/readings", one_reading, [:owner, :yard], 200),
+  ("DELETE", "/stations/1/days/2027-02-28", "", [:owner, :yard], 204),
+  ("POST", "/stations", `{"name":"shed","time_zone":"UTC"}`, [:owner], 201),
+  ("POST", "/stations/1/token", "", [:owner], 201),
+  ("POST", "/neighbors", `{"name":"cy"}`, [:owner], 201),
+  ("GET", "/neighbors", "", [:owner], 200),
+  ("DELETE", "/neighbors/1", "", [:owner], 204),
+]
+
+const one_reading: Str = `{"interval_minutes":60,"readings":[{"at":"2027-02-28T12:00:00Z"}]}`
+
+test "each route lets in just those whom it's for, and a refusal changes nothing" {
+  (method, path, body, allowed, status) = requests[each(0..requests.size)]
+  chosen = allowed[each(0..allowed.size)]
+  with_server(() => {
+    clients = everyone()
+    before = test_db.read_rows()
+    for who in Who.all {
+      if allowed.has(who) { continue }
+      refusal = if who is :neighbor | :yard | :roof { 403 } else { 401 }
+      expect clients[Int(who)].call(method, path, body).status() == refusal
+    }
+
+    expect test_db.read_rows() == before
+    expect clients[Int(chosen)].call(method, path, body).status() == status
+  })
+}
+
+test "nothing that an outsider or a station is sent depends on the weather" {
+  set_time_limit(5m)
+  two_worlds.run(with_server, worlds => {
+    clients = everyone()
+    _ = worlds.secretly_either(
+      owner: owner(),
+      outsiders: clients[Int(Who.yard)..],
+      () => send(
+        owner(),
+        hours(yesterday, 24, `"temperature_c":21,"pressure_hpa":1030,"wind_deg":180,"rain_mm":0`),
+      ),
+      () => send(owner(), hours(yesterday, 24, `"temperature_c":-4,"calm":true,"rain_mm":3`)),
+    )
+
+    // This one is refused for what's stored, so it's the likeliest to say too much.
+    overlapping = hours("2027-02-28T03:30:00Z", 1)
+    expect send(clients[Int(Who.yard)], overlapping).status() == 409
+    worlds.also_get(["/stations/1/days/2027-02-28/readings"])
+  })
+}
+
+fn register(name: Str) -> Reply {
+  owner().post("/stations", "\{\"name\":\"{name}\",\"time_zone\":\"UTC\"}")
+}
+
+fn set_up(name: Str) -> Customer {
+  _ = send(owner(), hours(yesterday, 24), station: register("{name}'s other").int_at("id"))
+
+  registered = register(name)
+  (id, station) =
+    (registered.int_at("id"), with_token("{name}'s station", registered.text_at("token")))
+  _ = send(station, hours("2027-02-27T00:00:00Z", 48), station: id)
+  _ = station.delete("/stations/{id}/days/2027-02-27")
+
+  neighbor = invite(name)
+  for person in [owner(), copy neighbor] { _ = person.put("/tolerances", `{"wind_deg":10}`) }
+  _ = neighbor.get("/stations/{id}/days/2027-02-28/readings")
+  Customer {
+    people: [owner(), neighbor, station],
+    refused: [(station, "GET /* except /healthz")],
+    never_changes: [
+      ([neighbor], "select * from reading"),
+      ([neighbor], "select * from day_summary"),
+      ([station], "select * from reading where station_id <> {id}"),
+      ([station], "select * from day_summary where station_id <> {id}"),
+      ([neighbor, station], "select station::text from station"),
+      ([neighbor, station], "select neighbor::text from neighbor"),
+      ([neighbor, station], "select * from tolerance where person = 'owner'"),
+    ],
+  }
+}
+
+// This finds each route by itself, including any that is added later.
+test "no route lets a station read, or a neighbor or a station change what isn't theirs" {
+  set_time_limit(5m)
+  access_test.run(with_server, set_up, [:shared("/*")], read_rows: test_db.rows)
+}
