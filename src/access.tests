@@ -1,8 +1,11 @@
 import keys
 import server/access_test { Customer }
+import server/db { Schema }
 import server/scenarios { Reply, TestClient, anonymous }
 import server/test_db
 import server/two_worlds
+import ./database
+import ./main
 import ./scenes { add_station, fake_keys, hours, invite, owner, send, with_server, with_token }
 
 with scenarios
@@ -60,6 +63,18 @@ test "each route lets in just those whom it's for, and a refusal changes nothing
 
     expect test_db.read_rows() == before
     expect clients[Int(chosen)].call(method, path, body).status() == status
+  })
+}
+
+test "the server doesn't start with an owner's token that could be guessed"
+    with Keys, keys.KeyChecks = keys.FakeKeys.with_keys([
+      ("DATABASE_URL", "".bytes),
+      ("OWNER_TOKEN", "fifteen letters".bytes),
+    ]) {
+  test_db.run(main.main, database.Migrations.steps, autostart: false, () => {
+    since = scenarios.checkpoint()
+    scenarios.start([])
+    expect since.exit_codes() == [2] and since.was_logged("OWNER_TOKEN")
   })
 }
 

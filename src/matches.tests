@@ -89,6 +89,33 @@ test "days without readings don't match other days without readings" {
   })
 }
 
+test "a search looks only at that station's own history" {
+  with_server(() => {
+    _ = station_with_history()
+    _ = add_station("roof")
+    like_the_yard = `"temperature_c":5,"pressure_hpa":1000,"wind_deg":359,"rain_mm":0`
+    for first in ["2027-02-26", "2023-03-01"] {
+      _ = send(owner(), hours("{first}T00:00:00Z", 72, like_the_yard), station: 2)
+    }
+
+    expect firsts(owner().get("/stations/1/matches")) == ["2025-03-05", "2026-02-22", "2024-02-28"]
+    expect firsts(owner().get("/stations/2/matches")) == ["2023-03-01"]
+  })
+}
+
+test "a search follows a removal or a correction at once" {
+  with_server(() => {
+    (station, path) = (station_with_history(), "/stations/1/matches")
+    expect owner().get(path).json_at("followed_by.frost") == `{"yes":1,"no":1,"unknown":1}`
+
+    expect station.delete("/stations/1/days/2025-03-09").status() == 204
+    expect owner().get(path).json_at("followed_by.frost") == `{"yes":1,"no":0,"unknown":2}`
+
+    record(station, "2025-03-10", days: 1, celsius: -1, wind: 200)
+    expect owner().get(path).json_at("followed_by.frost") == `{"yes":2,"no":0,"unknown":1}`
+  })
+}
+
 test "the period ends on the station's own yesterday" {
   with_server(() => {
     _ = add_station(time_zone: "Pacific/Honolulu")

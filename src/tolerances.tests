@@ -15,7 +15,8 @@ test "each person's tolerances are their own, and a new choice replaces all of t
 
     expect ann.get("/tolerances").body
       == `{"temperature_c":null,"pressure_trend_hpa":1.500,"wind_deg":0.000,"rain_mm":null}`
-    expect bo.get("/tolerances").json_at("wind_deg") == "70.000"
+    expect bo.get("/tolerances").body
+      == `{"temperature_c":4.000,"pressure_trend_hpa":8.000,"wind_deg":70.000,"rain_mm":6.000}`
     expect add_station().get("/tolerances").status() == 403
   })
 }

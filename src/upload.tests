@@ -23,6 +23,20 @@ test "a logger's marks for no reading are refused" {
   expect fault(at_noon("\"{name}\":{each("-99", "-999", "9999", "1e300")}")) == "readings[0].{name}"
 }
 
+test "a value may be at either end of its range, and no further" {
+  (name, low, high) = each(
+    ("temperature_c", -95.0, 70.0),
+    ("pressure_hpa", 300.0, 1150.0),
+    ("wind_deg", 0.0, 360.0),
+    ("rain_mm", 0.0, 500.0),
+  )
+
+  for value in [low, high] { expect fault(at_noon("\"{name}\":{value}")) is none }
+  for value in [low - 0.001, high + 0.001] {
+    expect fault(at_noon("\"{name}\":{value}")) == "readings[0].{name}"
+  }
+}
+
 test "a calm has no direction" {
   expect fault(at_noon(`"calm":true`)) is none
   expect fault(at_noon(`"calm":true,"wind_deg":0`)) == "readings[0].wind_deg"
