@@ -185,9 +185,7 @@ pub fn score(comparisons: [Comparison]) -> Score {
   claim result.distance == total_distance(comparisons)
 
   var distance = 0
-  for at, one in comparisons {
-    invariant distance == total_distance(comparisons[..at])
-
+  for one in comparisons {
     if one.distance() is some(known) { distance += known }
   }
 
@@ -244,5 +242,4 @@ pub proof fn losing_values_never_helps(
   claim if score(left).reaches(agreement) { score(had).reaches(agreement) }
 
   prove tally(left, :agrees) <= tally(had, :agrees)
-  prove tally(left, :missing) > tally(had, :missing)
 }

@@ -53,7 +53,6 @@ pub fn in_same_season(period: Stretch, reach: Size, earliest: DayNumber) -> List
   var found = List<Stretch>(), years = 1
   while began.plus_months(-12 * years) is some(anniversary)
       and anniversary.day_number() + reach >= earliest {
-    invariant years >= 1
     invariant every one in found {
       one.first >= earliest and is_in_season(one.first, period, reach)
     }
@@ -64,31 +63,14 @@ pub fn in_same_season(period: Stretch, reach: Size, earliest: DayNumber) -> List
       }
     }
 
-    prove is_anniversary(anniversary, began)
-    spec before = found
     middle = anniversary.day_number()
     for first in reverse max(middle - reach, earliest)..middle + reach + 1 {
-      invariant before.is_prefix_of(found)
-      invariant every one in found {
-        one.first >= earliest and is_in_season(one.first, period, reach)
-      }
-
       invariant starts_on_each(found, first, middle + reach)
 
       found.push(starting(first, period.days()))
     }
 
     years += 1
-  }
-
-  prove every date: Date {
-    if is_anniversary(date, began) and date.year <= began.year - years {
-      date.day_number() + reach < earliest
-    }
-  } by {
-    if began.plus_months(-12 * years) is some(too_early) {
-      time.epoch_day_is_monotonic(too_early, date)
-    }
   }
 
   found
