@@ -13,12 +13,13 @@
 5. I'm shown the closest stretches from the same season of earlier years, and the counts of frost and rain are about those stretches.
 6. Rain is never counted twice, however often a station sends it.
 7. Only the owner and the neighbors who are still invited see the weather, and only a station or the owner can change its readings.
+8. A day's summary is always that of the readings that are stored for it, and a day with no readings has none.
 
 ## Other rules
 - Frost is a reading at or below 0 °C, and rain is a reading above 0 mm.
 - The closest stretch is the one with the most comparisons that agree, then the fewest that are missing, then the least sum of differences, each divided by its tolerance. A tie goes to the more recent.
 - An earlier year is counted from the period's anniversary, so a search in late December can find a stretch from January of the same calendar year. February 29 has its anniversary on the 28th.
-- A search looks only at that station's own history, and its period can't include today.
+- A search looks only at that station's own history, and its period can't include today. No stretch starts before the first day on record, however little agreement is asked for.
 - Until someone chooses, their tolerances are 4 °C, 8 hPa, 70° and 6 mm. They have to keep at least one, and each has at most three decimal places.
 - A day that was calm throughout, or whose winds cancel out to a tenth or less, has no wind direction. That's compared as missing.
 - Readings are rounded to three decimal places. An upload is refused if a value is outside -95 to 70 °C, 300 to 1,150 hPa, 0 to 360° or 0 to 500 mm, if a time is before 1900 or over ten minutes ahead, or if it has one time twice.

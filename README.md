@@ -77,16 +77,35 @@ The reply has the `period`, and the `matches` with the closest first. A match ha
 
 ## What's proved, and what's tested
 
-Proved, for any input:
-- No two matches in a report share a day, and none shares a day with the period.
-- Summing up a day gives it a value, or calls it dry or free of frost, only if that was measured in every minute. Frost and rain are reported exactly when a reading showed them.
-- The days after a stretch count as dry or free of frost only if each of them was.
-- A value that either day lacks is compared as missing, and never agrees. A stretch whose comparisons go missing ranks as further away, and doesn't become a match.
+The proofs cover three steps: checking an upload, summing up a day, and searching the summaries. They hold for any input on which the step returns, and don't rule out a panic, which would fail the request. The SQL between the steps, and the HTTP and JSON around them, are only tested.
+
+**Proved of an upload that's accepted** (src/upload.stet):
+- Each reading has the time and the rounded values that were sent, and what was left out is missing.
+- Each reading's time is in one of the days that are listed to be summed up again.
+
+**Proved of a day's summary** (src/weather.stet):
+- A day has a value, or is called dry or free of frost, only if that was measured in every minute. Frost and rain are reported exactly when a reading showed them.
+- With no gap in the measure, it has the mean temperature of its minutes, to the nearest thousandth, its last pressure less its first, and the sum of its rain.
+- With no gap in the wind, each direction goes into the average for as long as it was read, and a calm doesn't. The average itself uses floats, and is only tested.
+
+**Proved of a search's report,** for the summaries and the question that it's given (src/search.stet):
+- No two matches share a day, and none shares a day with the period.
+- Each day of a match is compared with the day that has its place in the period, once for each measure that has a tolerance. The values are those on record, and the difference and the verdict follow from them.
+- A value that either day lacks is compared as missing and never agrees, and so is every value of a day that isn't on record. Losing a comparison always makes a stretch rank as further away, and never helps it reach `agreement`.
 - Two wind directions are compared by the shortest turn between them, so 359° and 1° are exactly 2° apart.
-- Picking among the stretches that qualify puts the best ranked first. It passes one over only if that overlaps the period or a pick that ranks as well, or if the list is full of such picks.
+- A match's `agrees`, `differs` and `missing` count the comparisons that it shows, and enough of those agree.
+- A match's `after` is about the days that follow it. It says yes if any of them does, and no only if all of them do. `followed_by` counts the matches' yes, no and unknown each as itself.
+- The matches are from the same season of earlier years, with the closest first, by the ranking in NOTES.md. Every such stretch is considered, from the first day on record. One that's alike enough is left out only if it overlaps the period or a match that's as close, or if the list is full of matches that are as close.
 
-Only tested: which days are in season, the weights in the ranking and the counts of frost and rain (all against a slow model); a day's averages and totals; time zones; storing and reading back; uploads that are repeated, concurrent or interrupted; and who may do what.
+**Access.** It's proved that the check before an upload or a removal lets in the owner and that station, and no other signed-in caller. The compiler checks that only those two handlers ask src/access.stet for readings or summaries to write. Signing in, and who may use the other routes, are only tested.
 
-Checked on every upload: that no two readings cover the same minute, so that no rain is counted twice.
+**Checked at run time,** on every upload: that no two readings of a day cover the same minute, so that no rain is counted twice.
+
+**Only tested:**
+- That each stored summary stays true to its day's readings. src/summaries.tests compares both with a model after each of a random run of uploads, replacements, refusals, removals and restarts, and after changes that race or are interrupted.
+- Who may do what. src/access.tests tries each route that needs a token as each kind of caller, including a stranger, a removed neighbor and a replaced token. It also checks that what a station or an outsider is sent doesn't depend on the weather that was measured.
+- Which uploads are accepted, time zones, and placing stored readings in their day.
+- That a search is given the right station's days, the caller's tolerances and the period that was asked for.
+- That a tie goes to the more recent stretch, and the counts `stretches_searched` and `stretches_with_gaps`, against a slow model.
 
 With 126 years of hourly readings, a usual search took 0.07 s and the widest 0.2 s.

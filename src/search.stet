@@ -38,6 +38,8 @@ pub data Report {
 
 pub Report is Json
 
+// ## What a report has to say
+
 spec fn has_day(found: Match, day: Int) -> Bool {
   found.first.day_number() <= day <= found.last.day_number()
 }
@@ -114,6 +116,8 @@ spec fn is_shown_or_outranked(candidate: Scored, matches: [Match], question: Que
     or (matches.size == question.limit
       and every found in matches { rank(found) <= candidate.score.rank() })
 }
+
+// ## The search
 
 pub fn run(days: [DayWeather], question: Question) -> Report {
   // No day is in two matches, or in a match and the period.
@@ -222,6 +226,7 @@ pub fn run(days: [DayWeather], question: Question) -> Report {
   }
 }
 
+// `days` is the record that it was made from, which only claims read.
 type History { by_day: Map<DayNumber, Weather>, days: ProofOnly<List<DayWeather>> }
   claim every day in @days { @by_day.has(day.date.day_number()) }
   claim every number: DayNumber {
