@@ -1,6 +1,7 @@
 import keys
-import server/scenarios { anonymous }
-import ./scenes { add_station, fake_keys, owner, with_server, with_token }
+import tasks
+import server/scenarios { anonymous, wait }
+import ./scenes { add_station, fake_keys, hours, owner, send, with_server, with_token }
 
 with scenarios
 with Keys, keys.KeyChecks = fake_keys()
@@ -27,5 +28,21 @@ test "a station's token can't read, and a new token ends the last one" {
     expect station.get("/stations").status() == 401
     expect renewed.get("/stations").status() == 403
     expect owner().post("/stations/2/token", "").status() == 404
+  })
+}
+
+test "an upload that's still arriving when its token is replaced isn't saved" {
+  with_server(() => {
+    station = add_station().with_slow_body(1s)
+    (upload, replacement) = tasks.all(
+      () => send(station, hours("2027-02-28T00:00:00Z", 24)),
+      () => {
+        wait(500ms)
+        owner().post("/stations/1/token", "")
+      },
+    )
+
+    expect replacement.status() == 201 and upload.status() == 401
+    expect owner().get("/stations/1/days").int_at("items.size") == 0
   })
 }

@@ -21,18 +21,22 @@ BATCH = 10_000
 MIDNIGHT = datetime(2026, 11, 1, tzinfo=timezone.utc)
 
 
-def call(path, body=None, token=OWNER, status=200):
+def exchange(path, body, token):
     request = urllib.request.Request(
         os.environ["URL"] + path,
-        data=None if body is None else json.dumps(body).encode(),
+        data=None if body is None else body.encode(),
         headers={"Authorization": f"Bearer {token}", "Content-Type": "application/json"},
     )
     try:
         reply = urllib.request.urlopen(request, timeout=60)
     except urllib.error.HTTPError as refusal:
         reply = refusal
-    text = reply.read()
-    assert reply.status == status, (path, reply.status, text[:300])
+    return reply.status, reply.read()
+
+
+def call(path, body=None, token=OWNER, status=200):
+    found, text = exchange(path, None if body is None else json.dumps(body), token)
+    assert found == status, (path, found, text[:300])
     return json.loads(text)
 
 
@@ -111,6 +115,33 @@ def check_uploads():
     assert call(f"{path}/readings", too_many, status=400)["field"] == "readings"
 
 
+def check_shutting_out(senders=12):
+    """Replaces the token of a station that always has several uploads under way."""
+    station = call("/stations", {"name": "stolen", "time_zone": "UTC"}, status=201)
+    path = f"/stations/{station['id']}"
+    gives_up = time.monotonic() + 20
+
+    hours = [datetime(2001, 3, 1) + timedelta(hours=hour) for hour in range(2000)]
+    readings = [{"at": hour.strftime("YEAR-%m-%dT%H:MINUTE:00Z")} for hour in hours]
+    form = json.dumps({"interval_minutes": 1, "readings": readings})
+
+    # Each sender has years of its own, so that their uploads don't conflict.
+    def upload_until_refused(sender):
+        for turn in range(590):
+            year, minute = 1901 + sender * 10 + turn % 10, 1 + turn // 10
+            body = form.replace("YEAR", str(year)).replace("MINUTE", f"{minute:02}")
+            status, _ = exchange(f"{path}/readings", body, station["token"])
+            if status != 200 or time.monotonic() > gives_up:
+                return status
+
+    with ThreadPoolExecutor(senders) as pool:
+        endings = pool.map(upload_until_refused, range(senders))
+        time.sleep(1)
+        timed("replacing a busy station's token", lambda: call(f"{path}/token", {}, status=201))
+        statuses = set(endings)
+    assert statuses == {401}, statuses
+
+
 def wait_until_up(server):
     for _ in range(600):
         assert server.poll() is None, "the server stopped"
@@ -126,5 +157,6 @@ with subprocess.Popen([os.environ["PROGRAM"]], env={**os.environ, "OWNER_TOKEN":
         wait_until_up(server)
         check_searches()
         check_uploads()
+        check_shutting_out()
     finally:
         server.terminate()
