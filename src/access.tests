@@ -1,7 +1,8 @@
 import keys
+import tasks
 import server/access_test { Customer }
 import server/db { Schema }
-import server/scenarios { Reply, TestClient, anonymous }
+import server/scenarios { Reply, TestClient, anonymous, wait }
 import server/test_db
 import server/two_worlds
 import ./database
@@ -63,6 +64,58 @@ test "each route lets in just those whom it's for, and a refusal changes nothing
 
     expect test_db.read_rows() == before
     expect clients[Int(chosen)].call(method, path, body).status() == status
+  })
+}
+
+// Takes away the access of the neighbor or of the yard.
+fn shut_out(who: Who) {
+  if who is :neighbor {
+    expect owner().delete("/neighbors/1").status() == 204
+  } else {
+    expect owner().post("/stations/1/token", "").status() == 201
+  }
+}
+
+test "no route serves a request whose caller was shut out while it arrived" {
+  (method, path, body, allowed, _) = requests[each(0..requests.size)]
+  who = allowed.first_where(one => one is not :owner) else return
+  with_server(() => {
+    client = everyone()[Int(who)].with_slow_body(1s)
+    (reply, before) = tasks.all(
+      () => client.call(method, path, if body.is_empty() { `{ }` } else { body }),
+      () => {
+        wait(200ms)
+        shut_out(who)
+        test_db.read_rows()
+      },
+    )
+
+    expect reply.status() == 401 and test_db.read_rows() == before
+  })
+}
+
+test "once the owner is told that a caller is shut out, no write of theirs is saved" {
+  set_time_limit(2m)
+  (method, path, body, allowed, status) = requests[each(0..requests.size)]
+  who = allowed.first_where(one => one is not :owner) else return
+  if method == "GET" { return }
+
+  with_server(() => {
+    client = everyone()[Int(who)]
+    (reply, once_told) = simulate(
+      only: [],
+      () => tasks.all(
+        () => client.call(method, path, body),
+        () => {
+          shut_out(who)
+          test_db.read_rows()
+        },
+      ),
+    )
+
+    expect reply.status() == status or reply.status() == 401
+    expect test_db.read_rows() == once_told
+    expect test_db.rows("select person from tolerance").is_empty()
   })
 }
 
