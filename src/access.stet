@@ -5,6 +5,7 @@ import error
 import keys
 import sql
 import server/auth
+import server/db { Tx }
 import server/http { SignedIn }
 import server/tables
 import server/verbs
@@ -14,58 +15,110 @@ import server/verbs
 // In order of rank, since the library knows a role by its number.
 pub type Role = station | neighbor | owner
 
-pub type Owner = http.Staff<Text>
+// Whose token a request came with.
+pub type Caller = owner | neighbor(id: Int) | station(id: Int, token_hash: [u8; 32])
+
+// Tolerances are stored under these names, so they can't change.
+fn Caller.account(self) -> Text {
+  match self {
+    :owner => "owner"
+    :neighbor(id) => "neighbor:{id}"
+    :station(id, _) => "station:{id}"
+  }
+}
+
+pub type Owner = http.Staff<Caller>
 
 // The owner or a neighbor. A station's token sits in a box outdoors, so it can't read anything.
 pub check Person { pub id: Text }
 
-pub Person is verbs.Caller<Text> {
+pub Person is verbs.Caller<Caller> {
   checks = ["person"]
   role = Int(Role.neighbor)
-  fn admit(take by: SignedIn<Text>, _given: (), edit _tx: verbs.NoDatabase) -> Person {
-    Person { id: by.id }
+  fn admit(take by: SignedIn<Caller>, _given: (), edit tx: Tx) -> Person {
+    // A neighbor may have been removed while their request waited.
+    if by.id is :neighbor(id) and tx.find<TokenHolder>(Neighbors.rows(), id) is none {
+      fail token_ended()
+    }
+
+    Person { id: by.id.account() }
   }
 }
 
 // The station in the path, or the owner, who may be importing its old records.
-pub check Uploader { pub station_id: Int }
+pub check Uploader { caller: Caller, station_id: Int }
 
 pub data StationPath { id: Int }
 
-pub Uploader is verbs.Caller<Text> {
+pub Uploader is verbs.Caller<Caller> {
   checks = ["uploader"]
-  fn admit(take by: SignedIn<Text>, given: StationPath, edit _tx: verbs.NoDatabase) -> Uploader {
-    claim succeeds == (by.role == Int(Role.owner) or by.id == "station:{given.id}")
-    claim if succeeds { result.station_id == given.id }
+  fn admit(take by: SignedIn<Caller>, given: StationPath, edit _tx: verbs.NoDatabase) -> Uploader {
+    claim succeeds == (by.id is :owner or (by.id is :station(id, _) and id == given.id))
+    claim if succeeds { result.caller == by.id and result.station_id == given.id }
 
-    if by.role != Int(Role.owner) and by.id != station_caller(given.id) { fail error.forbidden() }
-    Uploader { station_id: given.id }
+    match by.id {
+      :owner => {}
+      :station(id, _) if id == given.id => {}
+      else => fail error.forbidden()
+    }
+
+    Uploader { caller: by.id, station_id: given.id }
   }
 }
 
-fn station_caller(id: Int) -> Text { "station:{id}" }
-fn neighbor_caller(id: Int) -> Text { "neighbor:{id}" }
+// A station whose token can't be replaced until the transaction ends.
+pub check HeldStation { pub id: Int }
+
+// Fails if the uploader's token has been replaced since it signed in. This isn't part of `admit`,
+// which also runs before the body is read, in a snapshot that can't lock a row.
+pub fn hold_station(uploader: Uploader, edit tx: Tx) -> HeldStation {
+  claim if succeeds { result.id == uploader.station_id }
+
+  id = uploader.station_id
+  tx.execute("select pg_advisory_xact_lock_shared(hashtextextended(current_schema(), {id}))")
+
+  // Without `for share`, this would see the token as it was before the wait.
+  current = error.found(
+    tx.one<List<u8>>("select token_hash from {Stations.rows()} where id = {id} for share")
+  )
+  if uploader.caller is :station(_, hash) and hash[..] != current { fail token_ended() }
+  HeldStation { id }
+}
+
+// Waits for those who hold the station, and makes any others wait for this transaction. A row's
+// lock won't do, since new sharers go ahead of a waiting writer, and could keep it waiting forever.
+pub fn pause_uploads(_: Owner, edit tx: Tx, station_id: Int) {
+  tx.execute("select pg_advisory_xact_lock(hashtextextended(current_schema(), {station_id}))")
+}
+
+fn token_ended() -> error.Error { error.new(401, "the token no longer works") }
 
 data TokenHolder is sql.Row { id: Int }
 
 // The owner's token is a setting. Every other is stored, as its hash.
-pub fn sign_in(request: http.SignInRequest, owner_token: keys.Key) -> auth.SignIn<Text> {
+pub fn sign_in(request: http.SignInRequest, owner_token: keys.Key) -> auth.SignIn<Caller> {
   proof = auth.verify_key("OWNER_TOKEN", request.bearer(), owner_token) catch e {
     return auth.key_unavailable(e)
   }
 
   if proof is not none {
-    return auth.by_proof_lookup(proof, _ => :found("owner", Int(Role.owner)))
+    return auth.by_proof_lookup_with_id(
+      proof,
+      _ => :found(Caller.owner, Int(Role.owner)),
+      Caller.account,
+    )
   }
 
-  auth.by_hash(request.bearer(), hash => {
-    if Stations.whole().find_by_token<TokenHolder>("token_hash", hash) is some(station) {
-      return :found(station_caller(station.id), Int(Role.station))
-    }
+  auth.by_hash_with_id(request.bearer(), find_holder, Caller.account)
+}
 
-    neighbor = Neighbors.whole().find_by_token<TokenHolder>("token_hash", hash) else return :unknown
-    :found(neighbor_caller(neighbor.id), Int(Role.neighbor))
-  })
+fn find_holder(take hash: [u8; 32]) -> auth.LookupResult<Caller> {
+  if Stations.whole().find_by_token<TokenHolder>("token_hash", hash) is some(station) {
+    return :found(:station(station.id, hash), Int(Role.station))
+  }
+
+  neighbor = Neighbors.whole().find_by_token<TokenHolder>("token_hash", hash) else return :unknown
+  :found(:neighbor(neighbor.id), Int(Role.neighbor))
 }
 
 // ## Tables
@@ -81,8 +134,8 @@ Stations is tables.Shared {
 pub fn managed_stations(_: Owner) -> sql.Writable<Stations, sql.Everyone> { Stations.rows() }
 pub fn stations(_: Person) -> sql.Rows<Stations> { Stations.rows().read_only() }
 
-pub fn own_station(uploader: Uploader) -> sql.Rows<Stations> {
-  Stations.rows().where("id = {uploader.station_id}").read_only()
+pub fn own_station(station: HeldStation) -> sql.Rows<Stations> {
+  Stations.rows().where("id = {station.id}").read_only()
 }
 
 pub type Neighbors {}
@@ -93,8 +146,8 @@ pub fn neighbors(_: Owner) -> sql.Writable<Neighbors, sql.Everyone> { Neighbors.
 pub type Readings {}
 Readings is tables.Shared { name = "reading" }
 
-pub fn own_readings(uploader: Uploader) -> sql.Writable<Readings, sql.Everyone> {
-  Readings.rows().restrict_to("station_id = {uploader.station_id}")
+pub fn own_readings(station: HeldStation) -> sql.Writable<Readings, sql.Everyone> {
+  Readings.rows().restrict_to("station_id = {station.id}")
 }
 
 pub fn readings(_: Person, station_id: Int) -> sql.Rows<Readings> {
@@ -104,8 +157,8 @@ pub fn readings(_: Person, station_id: Int) -> sql.Rows<Readings> {
 pub type Summaries {}
 Summaries is tables.Shared { name = "day_summary" }
 
-pub fn own_summaries(uploader: Uploader) -> sql.Writable<Summaries, sql.Everyone> {
-  Summaries.rows().restrict_to("station_id = {uploader.station_id}")
+pub fn own_summaries(station: HeldStation) -> sql.Writable<Summaries, sql.Everyone> {
+  Summaries.rows().restrict_to("station_id = {station.id}")
 }
 
 pub fn summaries(_: Person, station_id: Int) -> sql.Rows<Summaries> {
@@ -120,5 +173,5 @@ pub fn own_tolerances(person: Person) -> sql.Writable<SavedTolerances, sql.Every
 }
 
 pub fn forget_tolerances(_: Owner, neighbor_id: Int) -> sql.Statement {
-  "delete from {SavedTolerances.rows()} where person = {neighbor_caller(neighbor_id)}"
+  "delete from {SavedTolerances.rows()} where person = {Caller.neighbor(neighbor_id).account()}"
 }

@@ -19,7 +19,7 @@ import ./tolerances
 claim never uses access.own_readings except [readings.store, readings.remove_day]
 claim never uses access.own_summaries except [readings.store, readings.remove_day]
 
-fn add_routes(edit router: http.Router<Text>) {
+fn add_routes(edit router: http.Router<access.Caller>) {
   // Every write has a natural key, such as a name or a reading's time, so a retry adds nothing.
   router.ignore_idempotency_keys()
 

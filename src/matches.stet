@@ -13,7 +13,9 @@ import ./stretches { Stretch }
 import ./tolerances
 import ./weather { DayWeather }
 
-pub fn add_routes(edit router: http.Router<Text>) { router.read("GET /stations/:id/matches", find) }
+pub fn add_routes(edit router: http.Router<access.Caller>) {
+  router.read("GET /stations/:id/matches", find)
+}
 
 // With these bounds, last year's latest stretch and the days after it end before the period begins.
 type Days = Int where 1 <= it <= 31

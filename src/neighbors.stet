@@ -9,7 +9,7 @@ import server/owned
 import server/verbs { Verbs }
 import ./access { Owner }
 
-pub fn add_routes(edit router: http.Router<Text>) {
+pub fn add_routes(edit router: http.Router<access.Caller>) {
   router.change("POST /neighbors", add)
   router.read("GET /neighbors", list)
   router.change("DELETE /neighbors/:id", remove)

@@ -7,13 +7,13 @@ import server/db { Page, Tx }
 import server/http
 import server/owned
 import server/verbs { Verbs }
-import ./access { Person, Readings, Uploader }
+import ./access { HeldStation, Person, Readings, Uploader }
 import ./calendar { Day, KnownDate }
 import ./stations
 import ./upload { Reading, Upload }
 import ./weather { DayLog, DayWeather, Sample }
 
-pub fn add_routes(edit router: http.Router<Text>) {
+pub fn add_routes(edit router: http.Router<access.Caller>) {
   router.with(http.Options { max_body: 4 << 20, cpu: 2s }, group => {
     group.change("POST /stations/:id/readings", store)
   })
@@ -30,12 +30,12 @@ data Stored is Json { readings: Int, days: Int }
 
 // A reading replaces the one with the same time, so it's safe to send it again.
 fn store(uploader: Uploader, edit tx: Tx, sent: Upload) -> Stored {
-  station_id = uploader.station_id
+  station = access.hold_station(uploader, edit tx)
   checked =
-    sent.check(stations.zone_of(edit tx, access.own_station(uploader), station_id), Clock.now())
+    sent.check(stations.zone_of(edit tx, access.own_station(station), station.id), Clock.now())
   _ = tx.insert_all(
-    access.own_readings(uploader),
-    checked.readings.map(reading => ReadingRow { station_id, reading }),
+    access.own_readings(station),
+    checked.readings.map(reading => ReadingRow { station_id: station.id, reading }),
     on_conflict: """
       (station_id, at) do update set
         minutes = excluded.minutes, temperature_c = excluded.temperature_c,
@@ -44,22 +44,22 @@ fn store(uploader: Uploader, edit tx: Tx, sent: Upload) -> Stored {
       """,
   )
 
-  save_summaries(uploader, edit tx, checked.days)
+  save_summaries(station, edit tx, checked.days)
   Stored { readings: checked.readings.size, days: checked.days.size }
 }
 
-fn save_summaries(uploader: Uploader, edit tx: Tx, days: [Day]) {
+fn save_summaries(station: HeldStation, edit tx: Tx, days: [Day]) {
   var rows = List<SummaryRow>()
   for day in days {
     summary = DayWeather {
       date: day.date,
-      weather: weather.summarize(read_log(uploader, edit tx, day)),
+      weather: weather.summarize(read_log(station, edit tx, day)),
     }
 
-    rows.push(SummaryRow { station_id: uploader.station_id, day: summary })
+    rows.push(SummaryRow { station_id: station.id, day: summary })
   }
 
-  _ = tx.insert_all(access.own_summaries(uploader), rows, on_conflict: """
+  _ = tx.insert_all(access.own_summaries(station), rows, on_conflict: """
     (station_id, date) do update set
       temperature_c = excluded.temperature_c, pressure_trend_hpa = excluded.pressure_trend_hpa,
       wind_deg = excluded.wind_deg, rain_mm = excluded.rain_mm, frost = excluded.frost,
@@ -68,8 +68,8 @@ fn save_summaries(uploader: Uploader, edit tx: Tx, days: [Day]) {
 }
 
 // Fails with 409 if two readings share a minute, since its rain would be counted twice.
-fn read_log(uploader: Uploader, edit tx: Tx, day: Day) -> DayLog {
-  readings = readings_on(edit tx, access.own_readings(uploader).read_only(), day)
+fn read_log(station: HeldStation, edit tx: Tx, day: Day) -> DayLog {
+  readings = readings_on(edit tx, access.own_readings(station).read_only(), day)
   samples = readings.map(reading => {
     to = day.minutes_until(reading.at)
     Sample { from: to - reading.minutes, to, values: reading.values }
@@ -110,7 +110,8 @@ fn list_readings(person: Person, edit tx: Tx, id: Int, date: KnownDate) -> List<
 }
 
 fn remove_day(uploader: Uploader, edit tx: Tx, id: Int, date: KnownDate) {
-  day = calendar.day_on(stations.zone_of(edit tx, access.own_station(uploader), id), date)
-  tx.execute("delete from {access.own_readings(uploader)} where {is_on(day)}")
-  tx.must_change("delete from {access.own_summaries(uploader)} where date = {date}")
+  station = access.hold_station(uploader, edit tx)
+  day = calendar.day_on(stations.zone_of(edit tx, access.own_station(station), id), date)
+  tx.execute("delete from {access.own_readings(station)} where {is_on(day)}")
+  tx.must_change("delete from {access.own_summaries(station)} where date = {date}")
 }

@@ -11,7 +11,7 @@ import server/owned
 import server/verbs { Verbs }
 import ./access { Owner, Person }
 
-pub fn add_routes(edit router: http.Router<Text>) {
+pub fn add_routes(edit router: http.Router<access.Caller>) {
   router.change("POST /stations", register)
   router.read("GET /stations", list)
   router.change("POST /stations/:id/token", replace_token)
@@ -42,6 +42,7 @@ fn list(person: Person, paging: owned.Wanted<100>) -> Page<Station> {
 
 // The station's last token stops working.
 fn replace_token(owner: Owner, edit tx: Tx, id: Int) -> http.Response {
+  access.pause_uploads(owner, edit tx, id)
   token = auth.new_token()
   tx.must_change(
     "update {access.managed_stations(owner)} set token_hash = {token.hash} where id = {id}"

@@ -6,7 +6,7 @@ import server/verbs { Verbs }
 import ./access { Person }
 import ./likeness { Tolerances }
 
-pub fn add_routes(edit router: http.Router<Text>) {
+pub fn add_routes(edit router: http.Router<access.Caller>) {
   router.query("GET /tolerances", chosen_by)
   router.change("PUT /tolerances", choose)
 }
