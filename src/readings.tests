@@ -28,6 +28,14 @@ test "a day gets its values when its last reading arrives, and keeps them after 
   })
 }
 
+test "a station that sends null for a broken vane keeps its other measures" {
+  with_server(() => {
+    no_wind = `"temperature_c":-2,"wind_deg":null,"calm":null`
+    expect send(add_station(), hours(may_day, 24, no_wind)).status() == 200
+    expect first_day("frost") == `"yes"` and first_day("wind_deg") == "null"
+  })
+}
+
 test "the day that the clocks go back takes 25 hours of readings" {
   with_server(() => {
     station = add_station(time_zone: "Europe/Oslo")
