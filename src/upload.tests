@@ -1,6 +1,6 @@
 fn checked(readings: Str) -> Checked {
   now = time.parse("2027-03-01T09:00:00Z") else panic("that's a time")
-  json.decode<Upload>("\{\"interval_minutes\":60,\"readings\":[{readings}]}")
+  json.decode_strict<Upload>("\{\"interval_minutes\":60,\"readings\":[{readings}]}")
     .check(Zone.new_utc(), now)
 }
 
@@ -16,6 +16,17 @@ fn empty_at(at: Str) -> Text { json.object().put("at", at).finish() }
 test "a value is rounded to three places, and one that's null or left out stays missing" {
   values = checked(at_noon(`"temperature_c":21.666666,"rain_mm":null`)).readings[0].values
   expect values == Values { temperature_c: 21.667 }
+}
+
+// The names come from Values, so this covers any measure that's added later.
+test "any of a reading's values may be null, which is the same as leaving it out" {
+  var reading = `{"at":"2026-05-01T12:00:00Z"`
+  all = json.parse(json.encode(Values {}))
+  for member in all.root().entries() {
+    if each(false, true) { reading.add(",\"{member.name}\":null") }
+  }
+
+  expect checked("{reading}}").readings[0].values == Values {}
 }
 
 test "a logger's marks for no reading are refused" {
