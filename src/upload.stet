@@ -20,7 +20,7 @@ data Sent {
   temperature_c: F64? = none,
   pressure_hpa: F64? = none,
   wind_deg: F64? = none,
-  calm: Bool = false,
+  calm: Bool? = none,
   rain_mm: F64? = none,
 }
 
@@ -48,7 +48,7 @@ spec fn are_values_of(values: Values, sent: Sent) -> Bool {
     and is_rounded_from(values.pressure_hpa, sent.pressure_hpa)
     and is_rounded_from(values.wind_deg, sent.wind_deg)
     and is_rounded_from(values.rain_mm, sent.rain_mm)
-    and values.calm == sent.calm
+    and values.calm == (sent.calm is some(true))
 }
 
 pub fn Upload.check(self, local: Zone, now: Moment) -> Checked {
@@ -114,13 +114,14 @@ fn day_of(at: Moment, minutes: Interval, local: Zone, now: Moment, field: Str) -
 }
 
 fn Sent.values(self, field: Str) -> Values {
-  if @calm and @wind_deg is not none { fail refusal("{field}.wind_deg", "can't go with a calm") }
+  calm = @calm else false
+  if calm and @wind_deg is not none { fail refusal("{field}.wind_deg", "can't go with a calm") }
 
   Values {
     temperature_c: rounded(@temperature_c, "{field}.temperature_c", amount => Celsius.of(amount)),
     pressure_hpa: rounded(@pressure_hpa, "{field}.pressure_hpa", amount => Hectopascals.of(amount)),
     wind_deg: rounded(@wind_deg, "{field}.wind_deg", amount => Degrees.of(amount)),
-    calm: @calm,
+    calm,
     rain_mm: rounded(@rain_mm, "{field}.rain_mm", amount => Millimeters.of(amount)),
   }
 }
