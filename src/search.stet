@@ -138,6 +138,8 @@ pub fn run(days: [DayWeather], question: Question) -> Report {
     every found in result.matches { found.differs == 0 and found.missing == 0 }
   }
 
+  claim result.tolerances == question.tolerances
+
   // The period, each match's comparisons and the days after it are those of the record.
   claim are_days_from(
     result.period,

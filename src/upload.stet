@@ -62,10 +62,12 @@ pub fn Upload.check(self, local: Zone, now: Moment) -> Checked {
   }
 
   // Only the listed days are summed up again, so a reading outside them would leave a stale
-  // summary.
+  // summary. And one that crossed midnight would have minutes in two days.
   claim if succeeds {
     every reading in result.readings {
-      any day in result.days { day.start < reading.at <= day.end }
+      any day in result.days {
+        day.start <= reading.at - 1m * reading.minutes < reading.at <= day.end
+      }
     }
   }
 
@@ -93,7 +95,7 @@ fn refusal(field: Str, take reason: error.Sentence) -> error.Error {
 }
 
 fn day_of(at: Moment, minutes: Interval, local: Zone, now: Moment, field: Str) -> Day {
-  claim if succeeds { result.start < at <= result.end }
+  claim if succeeds { result.start <= at - 1m * minutes < at <= result.end }
 
   if at > now + max_clock_error { fail refusal(field, "is in the future") }
 
