@@ -119,6 +119,34 @@ test "once the owner is told that a caller is shut out, no write of theirs is sa
   })
 }
 
+test "a station's write that has to wait for its token's replacement is then refused" {
+  (method, path, body, allowed, _) = requests[each(0..requests.size)]
+  if not allowed.has(:yard) { return }
+
+  with_server(() => {
+    yard = everyone()[Int(Who.yard)]
+    (_, _, reply) = tasks.all(
+      // This stands for a slow upload, which keeps the replacement from finishing.
+      () => with db.Pool = db.new_pool(), db.Db = test_db.of_scene() {
+        db.transaction_no_retry(tx => {
+          _ = tx.one<Int>("select id from {Stations.rows()} where id = 1 for share")
+          wait(1s)
+        })
+      },
+      () => {
+        wait(200ms)
+        shut_out(:yard)
+      },
+      () => {
+        wait(400ms)
+        yard.call(method, path, body)
+      },
+    )
+
+    expect reply.status() == 401
+  })
+}
+
 test "the server doesn't start with an owner's token that could be guessed"
     with Keys, keys.KeyChecks = keys.FakeKeys.with_keys([
       ("DATABASE_URL", "".bytes),
