@@ -4,6 +4,11 @@
 - **Should a short gap spoil a day?** Today it does. If any minute of a day has no temperature, the day has no mean temperature, and likewise for the other measures. Averaging the rest would be kinder to a flaky station, but losing a cold hour could then turn a mismatch into a match.
 - **Is a tolerance a hard limit?** Today it is, on every day of a stretch, unless a search asks for less than full agreement.
 - **Is there one owner?** Today there is, and each invited neighbor may read and search every station.
+- **May a station change its past?** Today its token can remove any of its days, or overwrite them with empty readings, so a stolen one can erase its history. The alternative is to leave removals, and uploads more than a few days old, to the owner. Restricting removals alone wouldn't help.
+- **Do two calm days agree on wind?** Today they don't, since a day with no direction is compared as missing. So a period with one calm day matches nothing at full agreement, not even its twin. The alternative is a wind of its own for "calm or variable", which agrees with itself.
+- **May a stretch start before the first day on record?** Today it can't, however little agreement is asked for, though it can start in any later gap. The alternative is to treat those days as missing too.
+- **What should happen when a time zone's rules are corrected?** Today nothing does. If a newer build moves the midnights of days that are already stored, rules 6 and 8 can break for them until they're all removed and uploaded again. The alternatives are to store each day's midnights, or to sum up again after such a build.
+- **Should a caller have a quota?** Today none does. One who sends hundreds of the largest requests at once can delay the others by several seconds, and a station can store a reading for every minute since 1900.
 
 ## Rules that must always hold
 1. No two stretches that I'm shown share a day, and none shares a day with the period that I asked about.
@@ -12,18 +17,19 @@
 4. Wind is compared the short way around the compass, so 359° and 1° are exactly 2° apart.
 5. I'm shown the closest stretches from the same season of earlier years, and the counts of frost and rain are about those stretches.
 6. Rain is never counted twice, however often a station sends it.
-7. Only the owner and the neighbors who are still invited see the weather, and only a station or the owner can change its readings.
+7. Only the owner and the neighbors who are still invited see the weather, and only a station or the owner can change its readings. Once I'm told that a token is replaced or a neighbor removed, nothing more is saved with it, and a busy station can't hold that off.
 8. A day's summary is always that of the readings that are stored for it, and a day with no readings has none.
 
 ## Other rules
 - Frost is a reading at or below 0 °C, and rain is a reading above 0 mm.
 - The closest stretch is the one with the most comparisons that agree, then the fewest that are missing, then the least sum of differences, each divided by its tolerance. A tie goes to the more recent.
 - An earlier year is counted from the period's anniversary, so a search in late December can find a stretch from January of the same calendar year. February 29 has its anniversary on the 28th.
-- A search looks only at that station's own history, and its period can't include today. No stretch starts before the first day on record, however little agreement is asked for.
+- A search looks only at that station's own history, and its period can't include today.
 - Until someone chooses, their tolerances are 4 °C, 8 hPa, 70° and 6 mm. They have to keep at least one, and each has at most three decimal places.
 - A day that was calm throughout, or whose winds cancel out to a tenth or less, has no wind direction. That's compared as missing.
 - Readings are rounded to three decimal places. An upload is refused if a value is outside -95 to 70 °C, 300 to 1,150 hPa, 0 to 360° or 0 to 500 mm, if a time is before 1900 or over ten minutes ahead, or if it has one time twice.
 - An upload that would leave two readings covering the same minute gets 409. To load a day again at a longer interval, remove the day first.
 - A reading that replaces another replaces all of it, so a value that it leaves out becomes missing.
 - No two stations share a name, and no two neighbors do. A station can't be removed or given another time zone.
+- A request that's still arriving when its token stops working gets 401. A read that has begun is finished.
 - A neighbor who loses their token is removed and invited again, which resets their tolerances.

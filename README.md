@@ -54,7 +54,7 @@ That finds October 18, 2025, which was 1 °C warmer, had its wind 2° further cl
 | `GET /stations/:id/days/:date/readings` | owner, neighbors | Shows a day's readings |
 | `GET /tolerances`, `PUT /tolerances` | owner, neighbors | The caller's own tolerances. A measure that's left out isn't compared |
 | `GET /stations/:id/matches` | owner, neighbors | Searches |
-| `GET /healthz` | anyone | Says whether the server is ready |
+| `GET /healthz` | anyone | Says whether the server is up. It doesn't check the database |
 
 Lists of stations, neighbors and days come in pages. Pass a page's `next` as `after` to get the next one.
 
@@ -81,7 +81,7 @@ The proofs cover three steps: checking an upload, summing up a day, and searchin
 
 **Proved of an upload that's accepted** (src/upload.stet):
 - Each reading has the time and the rounded values that were sent, and what was left out is missing.
-- Each reading's time is in one of the days that are listed to be summed up again.
+- Each reading's whole interval is in one of the days that are listed to be summed up again.
 
 **Proved of a day's summary** (src/weather.stet):
 - A day has a value, or is called dry or free of frost, only if that was measured in every minute. Frost and rain are reported exactly when a reading showed them.
@@ -97,13 +97,15 @@ The proofs cover three steps: checking an upload, summing up a day, and searchin
 - A match's `after` is about the days that follow it. It says yes if any of them does, and no only if all of them do. `followed_by` counts the matches' yes, no and unknown each as itself.
 - The matches are from the same season of earlier years, with the closest first, by the ranking in NOTES.md. Every such stretch is considered, from the first day on record. One that's alike enough is left out only if it overlaps the period or a match that's as close, or if the list is full of matches that are as close.
 
-**Access.** It's proved that the check before an upload or a removal lets in the owner and that station, and no other signed-in caller. The compiler checks that only those two handlers ask src/access.stet for readings or summaries to write. Signing in, and who may use the other routes, are only tested.
+**Access.** It's proved that the check before an upload or a removal lets in the owner and that station, and no other signed-in caller. The compiler checks that only those two handlers ask src/access.stet for readings or summaries to write, and only after it has checked the token again. That second check, signing in, and who may use the other routes, are only tested.
 
 **Checked at run time,** on every upload: that no two readings of a day cover the same minute, so that no rain is counted twice.
 
 **Only tested:**
 - That each stored summary stays true to its day's readings. src/summaries.tests compares both with a model after each of a random run of uploads, replacements, refusals, removals and restarts, and after changes that race or are interrupted.
 - Who may do what. src/access.tests tries each route that needs a token as each kind of caller, including a stranger, a removed neighbor and a replaced token. It also checks that what a station or an outsider is sent doesn't depend on the weather that was measured.
+- That access ends at once. src/access.tests shuts a neighbor or a station out partway through each of their requests, and test/full_size.py replaces the token of a station that never stops uploading.
+- That a search has at least one tolerance. With none, the claims would let any stretch match.
 - Which uploads are accepted, time zones, and placing stored readings in their day.
 - That a search is given the right station's days, the caller's tolerances and the period that was asked for.
 - That a tie goes to the more recent stretch, and the counts `stretches_searched` and `stretches_with_gaps`, against a slow model.
