@@ -1,14 +1,9 @@
 # Notes
 
 ## Open questions for the owner
-- **Should a short gap spoil a day?** Today it does. If any minute of a day has no temperature, the day has no mean temperature, and likewise for the other measures. Averaging the rest would be kinder to a flaky station, but losing a cold hour could then turn a mismatch into a match.
-- **Is a tolerance a hard limit?** Today it is, on every day of a stretch, unless a search asks for less than full agreement.
-- **Is there one owner?** Today there is, and each invited neighbor may read and search every station.
 - **May a station change its past?** Today its token can remove any of its days, or overwrite them with empty readings, so a stolen one can erase its history. The alternative is to leave removals, and uploads more than a few days old, to the owner. Restricting removals alone wouldn't help.
 - **Do two calm days agree on wind?** Today they don't, since a day with no direction is compared as missing. So a period with one calm day matches nothing at full agreement, not even its twin. The alternative is a wind of its own for "calm or variable", which agrees with itself.
 - **May a stretch start before the first day on record?** Today it can't, however little agreement is asked for, though it can start in any later gap. The alternative is to treat those days as missing too.
-- **What should happen when a time zone's rules are corrected?** Today nothing does. If a newer build moves the midnights of days that are already stored, rules 6 and 8 can break for them until they're all removed and uploaded again. The alternatives are to store each day's midnights, or to sum up again after such a build.
-- **Should a caller have a quota?** Today none does. One who sends hundreds of the largest requests at once can delay the others by several seconds, and a station can store a reading for every minute since 1900.
 
 ## Rules that must always hold
 1. No two stretches that I'm shown share a day, and none shares a day with the period that I asked about.
@@ -21,6 +16,7 @@
 8. A day's summary is always that of the readings that are stored for it, and a day with no readings has none.
 
 ## Other rules
+- There's one owner, and every neighbor sees every station. Nobody has a quota.
 - Frost is a reading at or below 0 °C, and rain is a reading above 0 mm.
 - The closest stretch is the one with the most comparisons that agree, then the fewest that are missing, then the least sum of differences, each divided by its tolerance. A tie goes to the more recent.
 - An earlier year is counted from the period's anniversary, so a search in late December can find a stretch from January of the same calendar year. February 29 has its anniversary on the 28th.

@@ -75,6 +75,10 @@ Lists of stations, neighbors and days come in pages. Pass a page's `next` as `af
 
 The reply has the `period`, and the `matches` with the closest first. A match has a comparison for each day and measure, with `now`, `then`, their `difference`, and a `verdict` of `agrees`, `differs` or `missing`. Its `after` says whether frost and rain followed, as `yes`, `no` or `unknown`, and `followed_by` counts those answers over the matches. If there are few matches, `stretches_with_gaps` says how many of the `stretches_searched` lacked a value on either side. A lower `agreement` lets some of those in.
 
+## Limits
+
+**A corrected time zone.** Nothing happens when a newer build corrects a zone's past rules. If that moves the midnights of days that are already stored, their summaries keep the old midnights, and a later upload to one of them can fail or count some rain in two days. To mend that, the owner saves the readings of all those days and the days beside them, removes the days, and uploads the readings again.
+
 ## What's proved, and what's tested
 
 The proofs cover three steps: checking an upload, summing up a day, and searching the summaries. They hold for any input on which the step returns, and don't rule out a panic, which would fail the request. The SQL between the steps, and the HTTP and JSON around them, are only tested.
