@@ -1,6 +1,6 @@
 import keys
 import server/scenarios { Reply, TestClient, anonymous }
-import ./scenes { add_station, fake_keys, hours, invite, owner, send, with_server }
+import ./scenes { add_station, fake_keys, hours, invite, ordinary, owner, send, with_server }
 
 with scenarios
 with Keys, keys.KeyChecks = fake_keys()
@@ -86,6 +86,23 @@ test "days without readings don't match other days without readings" {
     report = owner().get("/stations/1/matches?until=2027-01-15&agreement=1")
     expect report.int_at("stretches_searched") == 86 and report.int_at("stretches_with_gaps") == 86
     expect firsts(report).is_empty()
+  })
+}
+
+test "a stretch may start before the first day on record" {
+  with_server(() => {
+    station = add_station()
+    _ = send(station, hours("2025-10-19T00:00:00Z", 48, ordinary))
+    _ = send(station, hours("2026-10-18T00:00:00Z", 72, ordinary))
+
+    search = "/stations/1/matches?until=2026-10-20&days=3&season_days=0&agreement=60"
+    report = owner().get(search)
+    expect firsts(report) == ["2025-10-18"] and report.text_at("matches.0.last") == "2025-10-20"
+    expect report.int_at("matches.0.agrees") == 8 and report.int_at("matches.0.missing") == 4
+    expect report.int_at("stretches_searched") == 1 and report.int_at("stretches_with_gaps") == 1
+
+    expect send(station, [`{"at":"2020-01-01T05:00:00Z"}`]).status() == 200
+    expect owner().get(search).json_at("matches") == report.json_at("matches")
   })
 }
 

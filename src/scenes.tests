@@ -38,6 +38,8 @@ pub fn invite(name: Str) -> TestClient {
 
 pub const mild: Str = `"temperature_c":10,"pressure_hpa":1000,"wind_deg":270,"rain_mm":0`
 
+pub const ordinary: Str = `"temperature_c":10,"pressure_hpa":1012,"wind_deg":90,"rain_mm":0`
+
 // Returns a reading for each of `count` hours from `start`, all with the same JSON members.
 pub fn hours(start: Str, count: Size, members: Str = mild) -> List<Text> {
   first = time.parse(start) else panic("that's a time")
