@@ -275,14 +275,16 @@ fn History.score_season(self, question: Question) -> List<Scored> {
     one.stretch.last - one.stretch.first == question.period.last - question.period.first
   }
 
-  // These are the season's stretches, from the first day on record.
+  // These are the season's stretches that end on or after the first day on record.
   claim every one in result {
     stretches.is_in_season(one.stretch.first, question.period, question.season_days)
   }
 
   claim every first: DayNumber {
     if stretches.is_in_season(first, question.period, question.season_days)
-        and (any day in @days { day.date.day_number() <= first }) {
+        and (any day in @days {
+          day.date.day_number() <= first + question.period.last - question.period.first
+        }) {
       any one in result { one.stretch.first == first }
     }
   }

@@ -134,7 +134,7 @@ test "a search agrees with the model" {
 
   var season = List<Expected>()
   earliest = days.map(day => day.date.day_number()).min() else panic("there are days")
-  for first in earliest..question.period.first {
+  for first in earliest - (question.period.last - question.period.first)..question.period.first {
     if is_in_season(first, question) { season.push(expected_at(days, first, question)) }
   }
 
@@ -156,6 +156,22 @@ test "a search agrees with the model" {
     expect found.last.day_number() == last
     expect found.after.frost == overall(following.map(day => day.frost))
     expect found.after.rain == overall(following.map(day => day.rain))
+  }
+}
+
+test "a day on which nothing was measured changes no match, wherever it's added" {
+  var rng = random.new(u64(each(0..100)))
+  question = random_question(edit rng)
+
+  // The record starts in or near last year's season.
+  began = question.period.first - 370 + rng.below(20)
+  days = random_history(edit rng, question.period).filter(day => day.date.day_number() >= began)
+
+  for number in [began - 2000, began - 2, began - 1, began + rng.below(10), began + 2000] {
+    date = Date.from_day_number(number)
+    if days.any(day => day.date == date) { continue }
+    padded = days + [DayWeather { date, weather: Weather {} }]
+    expect run(padded, question).matches == run(days, question).matches
   }
 }
 
