@@ -3,7 +3,6 @@
 ## Open questions for the owner
 - **May a station change its past?** Today its token can remove any of its days, or overwrite them with empty readings, so a stolen one can erase its history. The alternative is to leave removals, and uploads more than a few days old, to the owner. Restricting removals alone wouldn't help.
 - **Do two calm days agree on wind?** Today they don't, since a day with no direction is compared as missing. So a period with one calm day matches nothing at full agreement, not even its twin. The alternative is a wind of its own for "calm or variable", which agrees with itself.
-- **May a stretch start before the first day on record?** Today it can't, however little agreement is asked for, though it can start in any later gap. The alternative is to treat those days as missing too.
 
 ## Rules that must always hold
 1. No two stretches that I'm shown share a day, and none shares a day with the period that I asked about.
@@ -20,6 +19,7 @@
 - Frost is a reading at or below 0 °C, and rain is a reading above 0 mm.
 - The closest stretch is the one with the most comparisons that agree, then the fewest that are missing, then the least sum of differences, each divided by its tolerance. A tie goes to the more recent.
 - An earlier year is counted from the period's anniversary, so a search in late December can find a stretch from January of the same calendar year. February 29 has its anniversary on the 28th.
+- A search takes in every stretch in season whose last day is on or after the first day on record. Its days before the record are missing, like any other gap.
 - A search looks only at that station's own history, and its period can't include today.
 - Until someone chooses, their tolerances are 4 °C, 8 hPa, 70° and 6 mm. They have to keep at least one, and each has at most three decimal places.
 - A day that was calm throughout, or whose winds cancel out to a tenth or less, has no wind direction. That's compared as missing.

@@ -99,7 +99,7 @@ The proofs cover three steps: checking an upload, summing up a day, and searchin
 - Two wind directions are compared by the shortest turn between them, so 359° and 1° are exactly 2° apart.
 - A match's `agrees`, `differs` and `missing` count the comparisons that it shows, and enough of those agree.
 - A match's `after` is about the days that follow it. It says yes if any of them does, and no only if all of them do. `followed_by` counts the matches' yes, no and unknown each as itself.
-- The matches are from the same season of earlier years, with the closest first, by the ranking in NOTES.md. Every such stretch is considered, from the first day on record. One that's alike enough is left out only if it overlaps the period or a match that's as close, or if the list is full of matches that are as close.
+- The matches are from the same season of earlier years, with the closest first, by the ranking in NOTES.md. Every such stretch is considered if it ends on or after the first day on record. One that's alike enough is left out only if it overlaps the period or a match that's as close, or if the list is full of matches that are as close.
 
 **Access.** It's proved that the check before an upload or a removal lets in the owner and that station, and no other signed-in caller. The compiler checks that only those two handlers ask src/access.stet for readings or summaries to write, and only after it has checked the token again. That second check, signing in, and who may use the other routes, are only tested.
 
@@ -112,6 +112,7 @@ The proofs cover three steps: checking an upload, summing up a day, and searchin
 - That a search has at least one tolerance. With none, the claims would let any stretch match.
 - Which uploads are accepted, time zones, and placing stored readings in their day.
 - That a search is given the right station's days, the caller's tolerances and the period that was asked for.
+- That adding a day on which nothing was measured changes no match.
 - That a tie goes to the more recent stretch, and the counts `stretches_searched` and `stretches_with_gaps`, against a slow model.
 
 With 126 years of hourly readings, a usual search took 0.07 s and the widest 0.2 s.

@@ -291,7 +291,8 @@ fn History.score_season(self, question: Question) -> List<Scored> {
 
   claim every one in result { is_score_of(one.score, @compare(one.stretch, question)) }
 
-  earliest = @by_day.keys().min() else return []
+  first_on_record = @by_day.keys().min() else return []
+  earliest = first_on_record - question.period.days() + 1
   stretches.in_same_season(question.period, question.season_days, earliest)
     .map(stretch => Scored { stretch, score: score_of(@compare(stretch, question)) })
 }

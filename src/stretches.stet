@@ -37,7 +37,7 @@ pub spec fn is_in_season(first: Int, period: Stretch, reach: Int) -> Bool {
 
 // Lists the stretches as long as `period` that start within `reach` days of its anniversary in an
 // earlier year, and not before `earliest`. The latest comes first.
-pub fn in_same_season(period: Stretch, reach: Size, earliest: DayNumber) -> List<Stretch> {
+pub fn in_same_season(period: Stretch, reach: Size, earliest: Int) -> List<Stretch> {
   claim every one in result { one.last - one.first == period.last - period.first }
   claim every one in result {
     one.first >= earliest and is_in_season(one.first, period, reach)

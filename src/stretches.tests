@@ -6,7 +6,7 @@ fn season_of(first: Str, reach: Size, earliest: Str) -> List<Text> {
   found.map(stretch => "{Date.from_day_number(stretch.first)}")
 }
 
-test "a season reaches across New Year, and back to the first day on record" {
+test "a season reaches across New Year, and back to the earliest start" {
   expect season_of("2027-01-01", 1, earliest: "2025-01-02")
     == ["2026-01-02", "2026-01-01", "2025-12-31", "2025-01-02"]
 }

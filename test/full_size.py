@@ -98,7 +98,7 @@ def check_searches():
     widest = f"{search}&days=31&season_days=90&after_days=31&agreement=1&limit=100"
     report = timed("the widest search", lambda: call(widest))
     check_report(report)
-    assert report["stretches_with_gaps"] == 0
+    assert report["stretches_with_gaps"] == 30  # Those that start before the record and end in it.
 
 
 def check_uploads():
