@@ -3,7 +3,7 @@ import json { Json }
 import sql { Row }
 import ./compass
 import ./units { Amount }
-import ./weather { Weather }
+import ./weather { DayLog, Weather }
 
 pub type Measure = temperature_c | pressure_trend_hpa | wind_deg | rain_mm
 
@@ -157,6 +157,29 @@ pub fn compare_days(now: Weather, then: Weather, tolerances: Tolerances) -> List
   claim result.size == Measure.all.count(measure => tolerances.get(measure) is not none)
 
   Measure.all.filter_map(measure => compare(now, then, measure, try tolerances.get(measure)))
+}
+
+spec fn was_measured_all_day(log: DayLog, measure: Measure) -> Bool {
+  match measure {
+    :temperature_c => weather.has_no_gap(log, :thermometer)
+    :pressure_trend_hpa => weather.has_no_gap(log, :barometer)
+    :wind_deg => weather.has_no_gap(log, :vane)
+    :rain_mm => weather.has_no_gap(log, :gauge)
+  }
+}
+
+// Whatever the weather was, a comparison is missing just when a day's readings have a gap in it.
+pub proof fn only_a_gap_is_missing(now: DayLog, then: DayLog, tolerances: Tolerances) {
+  claim every one in compare_days(weather.summarize(now), weather.summarize(then), tolerances) {
+    (one.verdict is not :missing)
+      == (was_measured_all_day(now, one.measure) and was_measured_all_day(then, one.measure))
+  }
+}
+
+pub proof fn what_was_measured_agrees_with_its_twin(log: DayLog, tolerances: Tolerances) {
+  claim every one in compare_days(weather.summarize(log), weather.summarize(log), tolerances) {
+    (one.verdict is :agrees) == was_measured_all_day(log, one.measure)
+  }
 }
 
 // Counts of a stretch's comparisons, and the sum of their known differences in millionths of a

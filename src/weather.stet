@@ -55,7 +55,7 @@ pub proof fn no_minute_is_in_two_samples(log: DayLog) {
   }
 }
 
-type Sensor = thermometer | barometer | vane | gauge
+pub type Sensor = thermometer | barometer | vane | gauge
 
 fn Values.has(self, sensor: Sensor) -> Bool {
   match sensor {
@@ -82,7 +82,7 @@ spec fn was_measured(samples: [Sample], sensor: Sensor, minute: Int) -> Bool {
   }
 }
 
-spec fn has_no_gap(log: DayLog, sensor: Sensor) -> Bool {
+pub spec fn has_no_gap(log: DayLog, sensor: Sensor) -> Bool {
   every minute in 0..log.minutes { was_measured(log.samples, sensor, minute) }
 }
 
