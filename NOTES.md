@@ -2,7 +2,6 @@
 
 ## Open questions for the owner
 - **May a station change its past?** Today its token can remove any of its days, or overwrite them with empty readings, so a stolen one can erase its history. The alternative is to leave removals, and uploads more than a few days old, to the owner. Restricting removals alone wouldn't help.
-- **Do two calm days agree on wind?** Today they don't, since a day with no direction is compared as missing. So a period with one calm day matches nothing at full agreement, not even its twin. The alternative is a wind of its own for "calm or variable", which agrees with itself.
 
 ## Rules that must always hold
 1. No two stretches that I'm shown share a day, and none shares a day with the period that I asked about.
@@ -13,16 +12,17 @@
 6. Rain is never counted twice, however often a station sends it.
 7. Only the owner and the neighbors who are still invited see the weather, and only a station or the owner can change its readings. Once I'm told that a token is replaced or a neighbor removed, nothing more is saved with it, and a busy station can't hold that off.
 8. A day's summary is always that of the readings that are stored for it, and a day with no readings has none.
+9. A wind that wasn't measured all day never counts as calm or variable, and never agrees.
 
 ## Other rules
 - There's one owner, and every neighbor sees every station. Nobody has a quota.
 - Frost is a reading at or below 0 °C, and rain is a reading above 0 mm.
-- The closest stretch is the one with the most comparisons that agree, then the fewest that are missing, then the least sum of differences, each divided by its tolerance. A tie goes to the more recent.
+- The closest stretch is the one with the most comparisons that agree, then the fewest that are missing, then the least sum of how far apart they are, each divided by its tolerance. A tie goes to the more recent.
 - An earlier year is counted from the period's anniversary, so a search in late December can find a stretch from January of the same calendar year. February 29 has its anniversary on the 28th.
 - A search takes in every stretch in season whose last day is on or after the first day on record. Its days before the record are missing, like any other gap.
 - A search looks only at that station's own history, and its period can't include today.
 - Until someone chooses, their tolerances are 4 °C, 8 hPa, 70° and 6 mm. They have to keep at least one, and each has at most three decimal places.
-- A day that was calm throughout, or whose winds cancel out to a tenth or less, has no wind direction. That's compared as missing.
+- A day's winds cancel out if they add up to a tenth or less of the time that they blew. Calm minutes aren't part of that, so one minute of wind on a still day prevails.
 - Readings are rounded to three decimal places. An upload is refused if a value is outside -95 to 70 °C, 300 to 1,150 hPa, 0 to 360° or 0 to 500 mm, if a time is before 1900 or over ten minutes ahead, or if it has one time twice.
 - An upload that would leave two readings covering the same minute gets 409. To load a day again at a longer interval, remove the day first.
 - A reading that replaces another replaces all of it, so a value that it leaves out becomes missing.

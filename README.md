@@ -60,7 +60,7 @@ Lists of stations, neighbors and days come in pages. Pass a page's `next` as `af
 
 **Readings.** Each covers the `interval_minutes` (1 to 60) that end at `at`, and its `rain_mm` is what fell in those. `at` is a whole minute, and the interval can't cross the station's midnight. Leave out what wasn't measured, or send null. When there's no wind, send `"calm": true` in place of `wind_deg`. A reading replaces one with the same time.
 
-**Days** run between the station's local midnights. A day has a mean temperature, a pressure trend (its last reading less its first), a prevailing wind and a total of rain. Each is null unless it was measured for the whole day.
+**Days** run between the station's local midnights. A day has a mean temperature, a pressure trend (its last reading less its first), a prevailing wind and a total of rain. Each is null unless it was measured for the whole day. Its `wind` is `unknown` if the wind has a gap, `calm` if every minute was calm, `variable` if its winds cancel out, and otherwise `prevailing`. Only a prevailing wind has a `wind_deg`.
 
 **A search** takes these in its query:
 
@@ -75,6 +75,8 @@ Lists of stations, neighbors and days come in pages. Pass a page's `next` as `af
 
 The reply has the `period`, and the `matches` with the closest first. A match has a comparison for each day and measure, with `now`, `then`, their `difference`, and a `verdict` of `agrees`, `differs` or `missing`. Its `after` says whether frost and rain followed, as `yes`, `no` or `unknown`, and `followed_by` counts those answers over the matches. If there are few matches, `stretches_with_gaps` says how many of the `stretches_searched` lacked a value on either side. A lower `agreement` lets some of those in.
 
+A wind's comparison also has the two kinds, as `now_wind` and `then_wind`, and is missing only if either is `unknown`. Its `now` and `then` are directions or null, and it has a `difference` only if both are directions. Otherwise two calm days or two variable ones count as 0° apart, and any other pair as 180°, for both the verdict and the ranking.
+
 ## Limits
 
 **A corrected time zone.** Nothing happens when a newer build corrects a zone's past rules. If that moves the midnights of days that are already stored, their summaries keep the old midnights, and a later upload to one of them can fail or count some rain in two days. To mend that, the owner saves the readings of all those days and the days beside them, removes the days, and uploads the readings again.
@@ -88,15 +90,17 @@ The proofs cover three steps: checking an upload, summing up a day, and searchin
 - Each reading's whole interval is in one of the days that are listed to be summed up again.
 
 **Proved of a day's summary** (src/weather.stet):
-- A day has a value, or is called dry or free of frost, only if that was measured in every minute. Frost and rain are reported exactly when a reading showed them.
+- A day has a value, or is called dry, free of frost, calm or variable, only if that was measured in every minute. Frost and rain are reported exactly when a reading showed them.
 - With no gap in the measure, it has the mean temperature of its minutes, to the nearest thousandth, its last pressure less its first, and the sum of its rain.
-- With no gap in the wind, each direction goes into the average for as long as it was read, and a calm doesn't. The average itself uses floats, and is only tested.
+- It's called calm exactly when every minute was, and its wind is unknown exactly when that has a gap.
+- With no gap in the wind, each direction goes into the average for as long as it was read, and a calm doesn't. The average itself uses floats, and is only tested. So is whether the winds cancel out.
 
 **Proved of a search's report,** for the summaries and the question that it's given (src/search.stet):
 - No two matches share a day, and none shares a day with the period.
-- Each day of a match is compared with the day that has its place in the period, once for each measure that has a tolerance. The values are those on record, and the difference and the verdict follow from them.
+- Each day of a match is compared with the day that has its place in the period, once for each measure that has a tolerance. The values and the kinds of wind are those on record, and the difference and the verdict follow from them.
 - A value that either day lacks is compared as missing and never agrees, and so is every value of a day that isn't on record. Losing a comparison always makes a stretch rank as further away, and never helps it reach `agreement`.
-- Two wind directions are compared by the shortest turn between them, so 359° and 1° are exactly 2° apart.
+- For days that were summed up as above, nothing but a gap in the readings makes a comparison missing, and whatever was measured all day agrees with an identical day.
+- Two wind directions are compared by the shortest turn between them, so 359° and 1° are exactly 2° apart. Other winds that were measured count as 0° apart if they're of one kind, and otherwise as 180°.
 - A match's `agrees`, `differs` and `missing` count the comparisons that it shows, and enough of those agree.
 - A match's `after` is about the days that follow it. It says yes if any of them does, and no only if all of them do. `followed_by` counts the matches' yes, no and unknown each as itself.
 - The matches are from the same season of earlier years, with the closest first, by the ranking in NOTES.md. Every such stretch is considered if it ends on or after the first day on record. One that's alike enough is left out only if it overlaps the period or a match that's as close, or if the list is full of matches that are as close.

@@ -68,5 +68,14 @@ pub Migrations is db.Schema {
           rain_mm numeric(9, 3))
         """,
     ),
+    // With no default, an older build that's still serving can't save a summary that lacks a wind.
+    db.step(
+      "add_day_summary_wind",
+      """
+        alter table day_summary add column wind text not null default 'unknown';
+        alter table day_summary alter column wind drop default;
+        update day_summary set wind = 'prevailing' where wind_deg is not null
+        """,
+    ).block_rollback(),
   ]
 }

@@ -3,7 +3,7 @@ import json { Json }
 import sql { Row }
 import ./compass
 import ./units { Amount }
-import ./weather { DayLog, Weather }
+import ./weather { DayLog, Weather, Wind }
 
 pub type Measure = temperature_c | pressure_trend_hpa | wind_deg | rain_mm
 
@@ -44,6 +44,8 @@ pub data Comparison {
   measure: Measure,
   now: Amount?,
   then: Amount?,
+  now_wind: Wind??,  // Only the wind's comparison has these two. A plain none is left out of JSON.
+  then_wind: Wind??,
   difference: Amount?,  // Positive if the past day's was higher, or further clockwise.
   tolerance: Tolerance,
   verdict: Verdict,
@@ -54,9 +56,8 @@ pub Comparison is Json { writes_null = true }
 fn compare(now: Weather, then: Weather, measure: Measure, tolerance: Tolerance) -> Comparison {
   // A value that's missing on either side, or on both, has no difference and doesn't agree.
   claim (result.difference is none) == (result.now is none or result.then is none)
-  claim (result.verdict is :missing) == (result.difference is none)
-  claim (result.verdict is :agrees)
-    == (result.difference is some(by) and -tolerance <= by <= tolerance)
+  claim (result.verdict is :missing) == (lacks(now, measure) or lacks(then, measure))
+  claim (result.verdict is :agrees) == (units_apart(result) is some(by) and by <= tolerance.units)
 
   claim if measure is not :wind_deg and result.now is some(a) and result.then is some(b) {
     result.difference is some(by) and a + by == b
@@ -66,20 +67,30 @@ fn compare(now: Weather, then: Weather, measure: Measure, tolerance: Tolerance) 
     result.difference == compass.turn(a, b)
   }
 
-  difference = subtract(now, then, measure)
-  verdict: Verdict = match difference {
-    none => :missing
-    some(by) => if by.abs() <= tolerance { :agrees } else { :differs }
-  }
-
-  Comparison {
+  var one = Comparison {
     measure,
     now: value_of(now, measure),
     then: value_of(then, measure),
-    difference,
+    now_wind: if measure is :wind_deg { some(some(now.wind)) } else { none },
+    then_wind: if measure is :wind_deg { some(some(then.wind)) } else { none },
+    difference: subtract(now, then, measure),
     tolerance,
-    verdict,
+    verdict: :missing,
   }
+
+  if one.apart() is some(by) {
+    one.verdict = if by <= tolerance { :agrees } else { :differs }
+  }
+
+  one
+}
+
+// This decides both the verdict and the ranking. It's none if either side has a gap.
+fn Comparison.apart(self) -> Amount? {
+  if @difference is some(by) { return by.abs() }
+
+  (now, then) = (try try @now_wind, try try @then_wind)
+  if now is :unknown or then is :unknown { none } else if now == then { 0 } else { 180 }
 }
 
 fn subtract(now: Weather, then: Weather, measure: Measure) -> Amount? {
@@ -91,7 +102,7 @@ spec fn lacks(day: Weather, measure: Measure) -> Bool {
   match measure {
     :temperature_c => day.temperature_c is none
     :pressure_trend_hpa => day.pressure_trend_hpa is none
-    :wind_deg => day.wind_deg is none
+    :wind_deg => day.wind is :unknown
     :rain_mm => day.rain_mm is none
   }
 }
@@ -102,15 +113,32 @@ spec fn is_difference(by: Amount, now: Amount, then: Amount, measure: Measure) -
   -180 < by <= 180 and (now + by == then or now + by == then + 360 or now + by == then - 360)
 }
 
-// Whether its difference and its verdict follow from the two values that it shows.
+// In thousandths. Winds that were measured and aren't both directions are 0° or 180° apart.
+spec fn units_apart(one: Comparison) -> Int? {
+  if one.difference is some(by) { return max(by.units, -by.units) }
+
+  some(some(now)) = one.now_wind else return none
+  some(some(then)) = one.then_wind else return none
+  if now is :unknown or then is :unknown { return none }
+  if now == then { 0 } else { 180_000 }
+}
+
+// Whether its difference and its verdict follow from the values and the winds that it shows.
 spec fn is_judged_fairly(one: Comparison) -> Bool {
-  if one.now is some(now) and one.then is some(then) {
-    one.difference is some(by)
-      and is_difference(by, now, then, one.measure)
-      and one.verdict == if -one.tolerance <= by <= one.tolerance { :agrees } else { :differs }
+  (if one.now is some(now) and one.then is some(then) {
+    one.difference is some(by) and is_difference(by, now, then, one.measure)
   } else {
-    one.difference is none and one.verdict is :missing
-  }
+    one.difference is none
+  })
+    and match units_apart(one) {
+      none => one.verdict is :missing
+      some(by) => one.verdict == if by <= one.tolerance.units { :agrees } else { :differs }
+    }
+}
+
+spec fn shows_winds(one: Comparison, now: Wind, then: Wind) -> Bool {
+  if one.measure is not :wind_deg { return one.now_wind is none and one.then_wind is none }
+  one.now_wind == some(some(now)) and one.then_wind == some(some(then))
 }
 
 // Whether the measure is compared once, with just these values, or not at all if it has no
@@ -143,7 +171,9 @@ pub spec fn are_comparisons_of(
     )
     and compares(all, :wind_deg, now.wind_deg, then.wind_deg, allowed.wind_deg)
     and compares(all, :rain_mm, now.rain_mm, then.rain_mm, allowed.rain_mm)
-    and every one in all { is_judged_fairly(one) }
+    and every one in all {
+      shows_winds(one, now.wind, then.wind) and is_judged_fairly(one)
+    }
 }
 
 pub fn compare_days(now: Weather, then: Weather, tolerances: Tolerances) -> List<Comparison> {
@@ -170,20 +200,26 @@ spec fn was_measured_all_day(log: DayLog, measure: Measure) -> Bool {
 
 // Whatever the weather was, a comparison is missing just when a day's readings have a gap in it.
 pub proof fn only_a_gap_is_missing(now: DayLog, then: DayLog, tolerances: Tolerances) {
-  claim every one in compare_days(weather.summarize(now), weather.summarize(then), tolerances) {
-    (one.verdict is not :missing)
-      == (was_measured_all_day(now, one.measure) and was_measured_all_day(then, one.measure))
+  claim if weather.summarize(now) returns a
+      and weather.summarize(then) returns b
+      and compare_days(a, b, tolerances) returns all {
+    every one in all {
+      (one.verdict is not :missing)
+        == (was_measured_all_day(now, one.measure) and was_measured_all_day(then, one.measure))
+    }
   }
 }
 
 pub proof fn what_was_measured_agrees_with_its_twin(log: DayLog, tolerances: Tolerances) {
-  claim every one in compare_days(weather.summarize(log), weather.summarize(log), tolerances) {
-    (one.verdict is :agrees) == was_measured_all_day(log, one.measure)
+  claim if weather.summarize(log) returns day and compare_days(day, day, tolerances) returns all {
+    every one in all {
+      (one.verdict is :agrees) == was_measured_all_day(log, one.measure)
+    }
   }
 }
 
-// Counts of a stretch's comparisons, and the sum of their known differences in millionths of a
-// tolerance.
+// Counts of a stretch's comparisons, and the sum of how far apart the known ones are, in millionths
+// of a tolerance.
 pub data Score { agrees: Size, differs: Size, missing: Size, distance: Int }
 
 pub spec fn tally(comparisons: [Comparison], verdict: Verdict) -> Int {
@@ -192,8 +228,7 @@ pub spec fn tally(comparisons: [Comparison], verdict: Verdict) -> Int {
 
 spec fn millionths_apart(one: Comparison) -> Int {
   opaque
-  by = one.difference else return 0
-  max(by.units, -by.units) * 1_000_000 / max(one.tolerance.units, 1)
+  (units_apart(one) else 0) * 1_000_000 / max(one.tolerance.units, 1)
 }
 
 pub spec fn total_distance(comparisons: [Comparison]) -> Int {
@@ -224,7 +259,7 @@ pub fn score(comparisons: [Comparison]) -> Score {
 fn Comparison.distance(self) -> Int? {
   claim (result else 0) == millionths_apart(self)
 
-  (try @difference).units.abs() * 1_000_000 / max(@tolerance.units, 1)
+  (try @apart()).units * 1_000_000 / max(@tolerance.units, 1)
 }
 
 // Lower is closer. Distances leave out what's missing, so they only decide between stretches that

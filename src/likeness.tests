@@ -1,11 +1,32 @@
 const usual = Tolerances { temperature_c: 2, pressure_trend_hpa: 4, wind_deg: 2, rain_mm: 0 }
-const zeros = Weather { temperature_c: 0, pressure_trend_hpa: 0, wind_deg: 0, rain_mm: 0 }
+
+const zeros = Weather {
+  temperature_c: 0,
+  pressure_trend_hpa: 0,
+  wind: :prevailing,
+  wind_deg: 0,
+  rain_mm: 0,
+}
 
 fn against_zeros(then: Weather) -> Score { score(compare_days(zeros, then, usual)) }
 
 test "a difference is the past less the present, and agrees up to its tolerance" {
-  now = Weather { temperature_c: 0.1, pressure_trend_hpa: 2, wind_deg: 359, rain_mm: 1 }
-  then = Weather { temperature_c: 2.1, pressure_trend_hpa: -2.001, wind_deg: 1, rain_mm: 1 }
+  now = Weather {
+    temperature_c: 0.1,
+    pressure_trend_hpa: 2,
+    wind: :prevailing,
+    wind_deg: 359,
+    rain_mm: 1,
+  }
+
+  then = Weather {
+    temperature_c: 2.1,
+    pressure_trend_hpa: -2.001,
+    wind: :prevailing,
+    wind_deg: 1,
+    rain_mm: 1,
+  }
+
   found = compare_days(now, then, usual)
   expect found.filter_map(one => one.difference) == [2, -4.001, 2, 0]
   expect found.map(one => one.verdict) == [:agrees, :differs, :agrees, :agrees]

@@ -62,8 +62,8 @@ fn save_summaries(station: HeldStation, edit tx: Tx, days: [Day]) {
   _ = tx.insert_all(access.own_summaries(station), rows, on_conflict: """
     (station_id, date) do update set
       temperature_c = excluded.temperature_c, pressure_trend_hpa = excluded.pressure_trend_hpa,
-      wind_deg = excluded.wind_deg, rain_mm = excluded.rain_mm, frost = excluded.frost,
-      rain = excluded.rain
+      wind = excluded.wind, wind_deg = excluded.wind_deg, rain_mm = excluded.rain_mm,
+      frost = excluded.frost, rain = excluded.rain
     """)
 }
 

@@ -53,6 +53,7 @@ spec fn recorded(days: [DayWeather], number: Int) -> Weather {
   days.last_where(day => day.date.day_number() == number)?.weather else Weather {
     temperature_c: none,
     pressure_trend_hpa: none,
+    wind: :unknown,
     wind_deg: none,
     rain_mm: none,
     frost: :unknown,

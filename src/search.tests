@@ -1,8 +1,8 @@
 // Checks the search against a slow model, which is written from the rules and calls none of the
 // program's functions.
 import random { Rng }
-import ./units { Amount }
-import ./weather { Answer }
+import ./units { Amount, Degrees }
+import ./weather { Answer, Wind }
 
 // With so few values, ties are common. One in eight is missing.
 fn sometimes(edit rng: Rng, choices: [Int]) -> Amount? {
@@ -11,10 +11,23 @@ fn sometimes(edit rng: Rng, choices: [Int]) -> Amount? {
 
 fn random_weather(edit rng: Rng) -> Weather {
   answers: List<Answer> = [:yes, :no, :no, :no, :unknown]
+  winds: List<Wind> = [
+    :unknown,
+    :calm,
+    :calm,
+    :variable,
+    :prevailing,
+    :prevailing,
+    :prevailing,
+    :prevailing,
+  ]
+  directions: List<Degrees> = [359, 0, 1, 180]
+  wind = winds[rng.below(8)]
   Weather {
     temperature_c: sometimes(edit rng, [-1, 0, 2]),
     pressure_trend_hpa: sometimes(edit rng, [-3, 0, 1]),
-    wind_deg: sometimes(edit rng, [359, 0, 1, 180]),
+    wind,
+    wind_deg: if wind is :prevailing { directions[rng.below(4)] } else { none },
     rain_mm: sometimes(edit rng, [0, 0, 3]),
     frost: answers[rng.below(5)],
     rain: answers[rng.below(5)],
@@ -41,7 +54,7 @@ fn random_question(edit rng: Rng) -> Question {
     tolerances: Tolerances {
       temperature_c: Amount(1 + rng.below(3)),
       pressure_trend_hpa: sometimes(edit rng, [1, 4]),
-      wind_deg: sometimes(edit rng, [1, 2, 179]),
+      wind_deg: sometimes(edit rng, [0, 1, 2, 179, 180]),
       rain_mm: sometimes(edit rng, [0, 3]),
     },
     agreement: [100, 75, 50, 1][rng.below(4)],
@@ -71,7 +84,7 @@ data Expected {
   agrees: Int = 0,
   missing: Int = 0,
   distance: Int = 0,
-  apart: List<Int?> = [],
+  differences: List<Int?> = [],
 }
 
 fn Expected.add(
@@ -85,13 +98,30 @@ fn Expected.add(
   if now is some(a) and then is some(b) {
     straight = (a.units - b.units).abs()
     apart = if is_angle { min(straight, 360_000 - straight) } else { straight }
-    @apart.push(apart)
-    @distance += apart * 1_000_000 / max(allowed.units, 1)
-    if apart <= allowed.units { @agrees += 1 }
+    @differences.push(apart)
+    @judge(apart, allowed)
   } else {
-    @apart.push(none)
+    @differences.push(none)
     @missing += 1
   }
+}
+
+fn Expected.add_wind(edit self, now: Weather, then: Weather, tolerance: Amount?) {
+  allowed = tolerance else return
+  match (now.wind, then.wind) {
+    (:unknown, _) | (_, :unknown) => return @add(none, none, tolerance)
+    (:prevailing, :prevailing) =>
+      return @add(now.wind_deg, then.wind_deg, tolerance, is_angle: true)
+    (:calm, :calm) | (:variable, :variable) => @judge(0, allowed)
+    else => @judge(180_000, allowed)
+  }
+
+  @differences.push(none)
+}
+
+fn Expected.judge(edit self, apart: Int, allowed: Amount) {
+  @distance += apart * 1_000_000 / max(allowed.units, 1)
+  if apart <= allowed.units { @agrees += 1 }
 }
 
 fn expected_at(days: [DayWeather], first: Int, question: Question) -> Expected {
@@ -102,7 +132,7 @@ fn expected_at(days: [DayWeather], first: Int, question: Question) -> Expected {
     then = weather_on(days, first + offset)
     one.add(now.temperature_c, then.temperature_c, allowed.temperature_c)
     one.add(now.pressure_trend_hpa, then.pressure_trend_hpa, allowed.pressure_trend_hpa)
-    one.add(now.wind_deg, then.wind_deg, allowed.wind_deg, is_angle: true)
+    one.add_wind(now, then, allowed.wind_deg)
     one.add(now.rain_mm, then.rain_mm, allowed.rain_mm)
   }
 
@@ -110,7 +140,7 @@ fn expected_at(days: [DayWeather], first: Int, question: Question) -> Expected {
 }
 
 fn expected_matches(season: [Expected], question: Question) -> List<Expected> {
-  var left = season.filter(one => one.agrees * 100 >= one.apart.size * question.agreement)
+  var left = season.filter(one => one.agrees * 100 >= one.differences.size * question.agreement)
   var chosen = List<Expected>()
   while chosen.size < question.limit {
     best = copy left.min_by(one => (-one.agrees, one.missing, one.distance, -one.first)) else break
@@ -148,7 +178,8 @@ test "a search agrees with the model" {
 
   for i, found in report.matches {
     comparisons = found.days.flat_map(day => day.comparisons)
-    expect comparisons.map(one => one.difference.map(by => by.units.abs())) == expected[i].apart
+    expect comparisons.map(one => one.difference.map(by => by.units.abs()))
+      == expected[i].differences
     expect found.agrees == expected[i].agrees and found.missing == expected[i].missing
 
     last = expected[i].first + question.period.last - question.period.first

@@ -101,8 +101,18 @@ fn sum_up(readings: [Reading], length: Int) -> Weather {
     day.pressure_trend_hpa = Amount.units(pressures[length - 1] - pressures[0])
   }
 
-  if eastward.size == length and eastward.sum().abs() * 10 > eastward.count(way => way != 0) {
-    day.wind_deg = if eastward.sum() > 0 { 270 } else { 90 }
+  if eastward.size == length {
+    if eastward.all(way => way == 0) {
+      day.wind = :calm
+    } else if eastward.sum().abs() * 10 <= eastward.count(way => way != 0) {
+      day.wind = :variable
+    } else {
+      day = Weather {
+        ..day,
+        wind: :prevailing,
+        wind_deg: if eastward.sum() > 0 { 270 } else { 90 },
+      }
+    }
   }
 
   if gauged == length { day.rain_mm = Amount.units(rain) }

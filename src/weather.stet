@@ -24,15 +24,21 @@ pub type Answer = yes | no | unknown
 pub Answer is Json
 pub Answer is Row
 
+// A variable wind is one whose directions cancel out, and an unknown one has a gap.
+pub type Wind = unknown | calm | variable | prevailing
+pub Wind is Json
+pub Wind is Row
+
 // The defaults are those of a day with no readings.
 pub data Weather is Row {
   temperature_c: Amount? = none,       // The mean.
   pressure_trend_hpa: Amount? = none,  // The last reading less the first.
-  wind_deg: Degrees? = none,           // The prevailing direction.
-  rain_mm: Amount? = none,             // The total.
+  wind: Wind = :unknown,
+  wind_deg: Degrees? = none,  // The prevailing direction.
+  rain_mm: Amount? = none,    // The total.
   frost: Answer = :unknown,
   rain: Answer = :unknown,
-}
+} where (wind is :prevailing) == (wind_deg is not none)
 
 pub Weather is Json { writes_null = true }
 
@@ -86,6 +92,12 @@ pub spec fn has_no_gap(log: DayLog, sensor: Sensor) -> Bool {
   every minute in 0..log.minutes { was_measured(log.samples, sensor, minute) }
 }
 
+spec fn was_calm(samples: [Sample], minute: Int) -> Bool {
+  any sample in samples {
+    sample.from <= minute < sample.to and sample.values.calm and sample.values.wind_deg is none
+  }
+}
+
 fn DayLog.is_complete(self, sensor: Sensor) -> Bool {
   claim result == has_no_gap(self, sensor)
   claim if result {
@@ -121,11 +133,12 @@ pub fn summarize(log: DayLog) -> Weather {
   // A gap never passes for a measurement.
   claim if result.temperature_c is not none or result.frost is :no { has_no_gap(log, :thermometer) }
   claim if result.pressure_trend_hpa is not none { has_no_gap(log, :barometer) }
-  claim if result.wind_deg is not none { has_no_gap(log, :vane) }
+  claim if result.wind is not :unknown { has_no_gap(log, :vane) }
   claim if result.rain_mm is not none or result.rain is :no { has_no_gap(log, :gauge) }
 
   // A day without gaps gets its answers.
   claim if has_no_gap(log, :thermometer) { result.frost is not :unknown }
+  claim if has_no_gap(log, :vane) { result.wind is not :unknown }
   claim if has_no_gap(log, :gauge) { result.rain is not :unknown }
 
   // It gets its values too. The mean is over its minutes, to the nearest thousandth.
@@ -142,6 +155,7 @@ pub fn summarize(log: DayLog) -> Weather {
   }
 
   claim if has_no_gap(log, :vane) { result.wind_deg == compass.prevailing(log.breezes()) }
+  claim (result.wind is :calm) == every minute in 0..log.minutes { was_calm(log.samples, minute) }
 
   claim if has_no_gap(log, :gauge) {
     result.rain_mm is some(total) and total.units == rainfall(log.samples)
@@ -161,10 +175,12 @@ pub fn summarize(log: DayLog) -> Weather {
 
   froze = log.samples.any(sample => sample.values.temperature_c is some(celsius) and celsius <= 0)
   rained = log.samples.any(sample => sample.values.rain_mm is some(fallen) and fallen > 0)
+  wind_deg = log.prevailing_wind()
   Weather {
     temperature_c: log.mean_temperature(),
     pressure_trend_hpa: log.pressure_trend(),
-    wind_deg: log.prevailing_wind(),
+    wind: log.wind(has_direction: wind_deg is not none),
+    wind_deg,
     rain_mm: log.total_rain(),
     frost: answer(froze, log.is_complete(:thermometer)),
     rain: answer(rained, log.is_complete(:gauge)),
@@ -201,6 +217,21 @@ fn DayLog.prevailing_wind(self) -> Degrees? {
   if not @is_complete(:vane) { return none }
 
   compass.prevailing(@breezes())
+}
+
+fn DayLog.wind(self, has_direction: Bool) -> Wind {
+  claim (result is :unknown) == not has_no_gap(self, :vane)
+  claim (result is :calm) == every minute in 0..@minutes { was_calm(@samples, minute) }
+
+  if not @is_complete(:vane) { return :unknown }
+
+  if @samples.first_where(sample => sample.values.wind_deg is not none) is some(windy) {
+    proof no_minute_is_in_two_samples(self)
+    prove not was_calm(@samples, windy.from)
+    return if has_direction { :prevailing } else { :variable }
+  }
+
+  :calm
 }
 
 fn DayLog.breezes(self) -> List<Breeze> {

@@ -13,6 +13,7 @@ test "a whole day has a mean, a trend, a prevailing wind and a total" {
   expect summary(samples) == Weather {
     temperature_c: 10.5,
     pressure_trend_hpa: -4.5,
+    wind: :prevailing,
     wind_deg: 270,
     rain_mm: 2.254,
     frost: :no,
@@ -42,7 +43,7 @@ test "one sensor's gap leaves the others' values" {
       Weather { ..whole, temperature_c: none, frost: :unknown },
     ),
     (Values { ..mild, pressure_hpa: none }, Weather { ..whole, pressure_trend_hpa: none }),
-    (Values { ..mild, wind_deg: none }, Weather { ..whole, wind_deg: none }),
+    (Values { ..mild, wind_deg: none }, Weather { ..whole, wind: :unknown, wind_deg: none }),
     (Values { ..mild, rain_mm: none }, Weather { ..whole, rain_mm: none, rain: :unknown }),
   )
 
@@ -51,13 +52,36 @@ test "one sensor's gap leaves the others' values" {
   expect whole != expected and summary(samples) == expected
 }
 
-test "a day that was calm throughout has no wind direction" {
+// Each hour has its direction, or else was calm.
+fn with_winds(directions: [Degrees?]) -> List<Sample> {
   var samples = hourly()
-  for edit sample in samples {
-    sample.values = Values { ..mild, wind_deg: none, calm: true }
+  for hour, edit sample in samples {
+    wind_deg = directions[hour % directions.size]
+    sample.values = Values { ..mild, wind_deg, calm: wind_deg is none }
   }
 
-  expect summary(samples) == Weather { ..summary(hourly()), wind_deg: none }
+  samples
+}
+
+test "a day that was calm throughout, or whose winds cancel out, has no wind direction" {
+  whole = summary(hourly())
+  expect summary(with_winds([none])) == Weather { ..whole, wind: :calm, wind_deg: none }
+  expect summary(with_winds([90, 270])) == Weather { ..whole, wind: :variable, wind_deg: none }
+  expect summary(with_winds([90, none, 270])).wind == :variable
+}
+
+test "one minute of wind ends a calm, and prevails" {
+  var samples = with_winds([none])
+  samples[0].from = 1
+  samples.insert(0, Sample { from: 0, to: 1, values: mild })
+  expect summary(samples) == summary(hourly())
+}
+
+test "a wind that lacks any one minute is neither calm nor variable" {
+  var samples = if each(false, true) { with_winds([none]) } else { with_winds([90, 270]) }
+  hour = each(0..24)
+  if each(false, true) { samples[hour].from += 1 } else { samples[hour].to -= 1 }
+  expect summary(samples).wind == :unknown
 }
 
 test "frost and rain that were seen count despite gaps" {
