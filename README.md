@@ -10,6 +10,8 @@ Set `DATABASE_URL` to a database on Postgres 14 or later. The server makes its o
     export OWNER_TOKEN=$(openssl rand -hex 16)
     tmp/main &
 
+To upgrade, stop the older build first. If a day's summary has changed since that build, the server sums up every stored day again before it listens, which took 5 s for 126 years. The older build then won't start on that database.
+
 ## Trying it
 
 Register a station and invite a neighbor. Each token is shown only once.
@@ -105,12 +107,13 @@ The proofs cover three steps: checking an upload, summing up a day, and searchin
 - A match's `after` is about the days that follow it. It says yes if any of them does, and no only if all of them do. `followed_by` counts the matches' yes, no and unknown each as itself.
 - The matches are from the same season of earlier years, with the closest first, by the ranking in NOTES.md. Every such stretch is considered if it ends on or after the first day on record. One that's alike enough is left out only if it overlaps the period or a match that's as close, or if the list is full of matches that are as close.
 
-**Access.** It's proved that the check before an upload or a removal lets in the owner and that station, and no other signed-in caller. The compiler checks that only those two handlers ask src/access.stet for readings or summaries to write, and only after it has checked the token again. That second check, signing in, and who may use the other routes, are only tested.
+**Access.** It's proved that the check before an upload or a removal lets in the owner and that station, and no other signed-in caller. The compiler checks that only those two handlers ask src/access.stet for readings or summaries to write, and only after it has checked the token again. An upgrade writes summaries too, before the server listens. That second check, signing in, and who may use the other routes, are only tested.
 
 **Checked at run time,** on every upload: that no two readings of a day cover the same minute, so that no rain is counted twice.
 
 **Only tested:**
 - That each stored summary stays true to its day's readings. src/summaries.tests compares both with a model after each of a random run of uploads, replacements, refusals, removals and restarts, and after changes that race or are interrupted.
+- That days stored by an older build are summed up again, even if a start is interrupted (src/wind.tests).
 - Who may do what. src/access.tests tries each route that needs a token as each kind of caller, including a stranger, a removed neighbor and a replaced token. It also checks that what a station or an outsider is sent doesn't depend on the weather that was measured.
 - That access ends at once. src/access.tests shuts a neighbor or a station out partway through each of their requests, and test/full_size.py replaces the token of a station that never stops uploading.
 - That a search has at least one tolerance. With none, the claims would let any stretch match.

@@ -85,6 +85,13 @@ pub fn hold_station(uploader: Uploader, edit tx: Tx) -> HeldStation {
   HeldStation { id }
 }
 
+// Returns a station with days that a migration has listed to be summed up again. No token is
+// involved, and there's none once the server is serving.
+pub fn hold_outdated_station(edit tx: Tx) -> HeldStation? {
+  id = try tx.one<Int>("select station_id from {OutdatedDays.rows()} order by station_id limit 1")
+  HeldStation { id }
+}
+
 // Waits for those who hold the station, and makes any others wait for this transaction. A row's
 // lock won't do, since new sharers go ahead of a waiting writer, and could keep it waiting forever.
 pub fn pause_uploads(_: Owner, edit tx: Tx, station_id: Int) {
@@ -150,6 +157,10 @@ pub fn own_readings(station: HeldStation) -> sql.Writable<Readings, sql.Everyone
   Readings.rows().restrict_to("station_id = {station.id}")
 }
 
+pub fn readings_to_sum_up(station: HeldStation) -> sql.Rows<Readings> {
+  Readings.rows().where("station_id = {station.id}").read_only()
+}
+
 pub fn readings(_: Person, station_id: Int) -> sql.Rows<Readings> {
   Readings.rows().where("station_id = {station_id}").read_only()
 }
@@ -163,6 +174,13 @@ pub fn own_summaries(station: HeldStation) -> sql.Writable<Summaries, sql.Everyo
 
 pub fn summaries(_: Person, station_id: Int) -> sql.Rows<Summaries> {
   Summaries.rows().where("station_id = {station_id}").read_only()
+}
+
+pub type OutdatedDays {}
+OutdatedDays is tables.Shared { name = "outdated_day" }
+
+pub fn own_outdated_days(station: HeldStation) -> sql.Writable<OutdatedDays, sql.Everyone> {
+  OutdatedDays.rows().restrict_to("station_id = {station.id}")
 }
 
 pub type SavedTolerances {}

@@ -77,5 +77,18 @@ pub Migrations is db.Schema {
         update day_summary set wind = 'prevailing' where wind_deg is not null
         """,
     ).block_rollback(),
+    // The server sums these days up again before it serves. Postgres can't, since its time zones
+    // may not be the server's. Whenever the rules of a summary change, list the days here again.
+    db.step(
+      "create_outdated_day",
+      """
+        create table outdated_day (
+          station_id bigint not null,
+          date date not null,
+          primary key (station_id, date),
+          foreign key (station_id, date) references day_summary on delete cascade);
+        insert into outdated_day select station_id, date from day_summary
+        """,
+    ),
   ]
 }

@@ -15,9 +15,14 @@ import ./readings
 import ./stations
 import ./tolerances
 
-// Only these two change readings or summaries. Add any other to the model in summaries.tests.
+// Only these change readings or summaries. Add any other route to the model in summaries.tests.
 claim never uses access.own_readings except [readings.store, readings.remove_day]
-claim never uses access.own_summaries except [readings.store, readings.remove_day]
+
+claim never uses access.own_summaries except [
+  readings.store,
+  readings.remove_day,
+  readings.refresh_summaries,
+]
 
 fn add_routes(edit router: http.Router<access.Caller>) {
   // Every write has a natural key, such as a name or a reading's time, so a retry adds nothing.
@@ -47,6 +52,7 @@ pub fn main() {
 
   var opened = db.open_from_settings(db.all_serializable())
   opened.migrate<database.Migrations>()
+  with Db = opened { readings.refresh_summaries() }
 
   cores.each(config.core_count(port), _ => {
     with Db = opened {

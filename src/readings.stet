@@ -3,6 +3,7 @@
 import error
 import json { Json }
 import sql { Row }
+import time { Date }
 import server/db { Page, Tx }
 import server/http
 import server/owned
@@ -44,21 +45,39 @@ fn store(uploader: Uploader, edit tx: Tx, sent: Upload) -> Stored {
       """,
   )
 
-  save_summaries(station, edit tx, checked.days)
+  summaries = checked.days.map(day => {
+    sum_up(station, edit tx, day) else fail error.conflict(
+      "readings overlap in the day that starts at {day.start}",
+      code: "overlap",
+    )
+  })
+
+  save_summaries(station, edit tx, summaries)
   Stored { readings: checked.readings.size, days: checked.days.size }
 }
 
-fn save_summaries(station: HeldStation, edit tx: Tx, days: [Day]) {
-  var rows = List<SummaryRow>()
-  for day in days {
-    summary = DayWeather {
-      date: day.date,
-      weather: weather.summarize(read_log(station, edit tx, day)),
-    }
+// Sums up again each day that a migration has listed. It goes a batch at a time, so a start that's
+// interrupted leaves the rest to the next one.
+pub fn refresh_summaries() {
+  while db.transaction(tx => refresh_batch(edit tx)) {}
+}
 
-    rows.push(SummaryRow { station_id: station.id, day: summary })
-  }
+// Returns false if there was nothing left to do.
+fn refresh_batch(edit tx: Tx) -> Bool {
+  station = access.hold_outdated_station(edit tx) else return false
+  local = stations.zone_of(edit tx, access.own_station(station), station.id)
+  outdated = access.own_outdated_days(station)
+  dates = tx.all<Date>("select date from {outdated} order by date limit 100")
 
+  // A day's readings only fail to fit if its zone has been corrected. It then keeps its summary.
+  summaries = dates.filter_map(date => sum_up(station, edit tx, calendar.day_on(local, date)))
+  save_summaries(station, edit tx, summaries)
+  tx.execute("delete from {outdated} where date = any({dates}::date[])")
+  true
+}
+
+fn save_summaries(station: HeldStation, edit tx: Tx, days: [DayWeather]) {
+  rows = days.map(day => SummaryRow { station_id: station.id, day })
   _ = tx.insert_all(access.own_summaries(station), rows, on_conflict: """
     (station_id, date) do update set
       temperature_c = excluded.temperature_c, pressure_trend_hpa = excluded.pressure_trend_hpa,
@@ -67,19 +86,21 @@ fn save_summaries(station: HeldStation, edit tx: Tx, days: [Day]) {
     """)
 }
 
-// Fails with 409 if two readings share a minute, since its rain would be counted twice.
-fn read_log(station: HeldStation, edit tx: Tx, day: Day) -> DayLog {
-  readings = readings_on(edit tx, access.own_readings(station).read_only(), day)
-  samples = readings.map(reading => {
+// Returns none if a reading shares a minute with another or with the day before, since its rain
+// would be counted twice.
+fn sum_up(station: HeldStation, edit tx: Tx, day: Day) -> DayWeather? {
+  var samples = List<Sample>()
+  for reading in readings_on(edit tx, access.readings_to_sum_up(station), day) {
     to = day.minutes_until(reading.at)
-    Sample { from: to - reading.minutes, to, values: reading.values }
-  })
-
-  if not weather.fits(day.minutes(), samples) {
-    fail error.conflict("readings overlap in the day that starts at {day.start}", code: "overlap")
+    if to < reading.minutes { return none }
+    samples.push(Sample { from: to - reading.minutes, to, values: reading.values })
   }
 
-  DayLog { minutes: day.minutes(), samples }
+  if not weather.fits(day.minutes(), samples) { return none }
+  DayWeather {
+    date: day.date,
+    weather: weather.summarize(DayLog { minutes: day.minutes(), samples }),
+  }
 }
 
 // A reading's time is the end of its interval, so the one at midnight closes the day before.

@@ -1,7 +1,12 @@
 // How days without a prevailing wind are shown and matched. Each day here is an October 20, and is
 // ordinary apart from its wind.
 import keys
-import server/scenarios { Reply }
+import sql
+import server/db { Schema }
+import server/scenarios { Reply, kill, start, wait }
+import server/test_db
+import ./database
+import ./main
 import ./scenes { add_station, fake_keys, hours, owner, send, with_server }
 
 with scenarios
@@ -88,5 +93,90 @@ test "a calm ranks behind a wind that's 170° off, and a variable day matches an
     record_variable(2026)
     record_variable(2025)
     expect years(search()) == ["2025"]
+  })
+}
+
+// ## Days that were stored before a summary had the kind of its wind
+
+// The yard has the five years above. The hill is nine hours ahead of UTC, and has 250 calm days.
+// On the roof's one day, the winds cancel out to exactly a tenth, and it was given a direction.
+const old_rows: Sql = """
+  insert into station (name, time_zone, token_hash)
+  values ('yard', 'UTC', '1'), ('hill', 'Asia/Tokyo', '2'), ('roof', 'UTC', '3');
+
+  insert into reading
+  select 1, make_timestamptz(year, 10, 20, 0, 0, 0, 'UTC') + hour * interval '1 hour', 60, 10, 1012,
+    case when year = 2024 and hour > 12 then 270 when year in (2023, 2024) then 90 end,
+    year > 2024 or (year = 2022 and hour <> 7), 0
+  from generate_series(2022, 2026) year, generate_series(1, 24) hour;
+  insert into day_summary
+  select 1, make_date(year, 10, 20), 10, 0, case when year = 2023 then 90 end, 0, 'no', 'no'
+  from generate_series(2022, 2026) year;
+
+  insert into reading (station_id, at, minutes, calm)
+  select 2, timestamptz '2026-01-01 00:00+09' + hour * interval '1 hour', 60, true
+  from generate_series(1, 250 * 24) hour;
+  insert into day_summary (station_id, date, frost, rain)
+  select 2, date '2026-01-01' + day, 'unknown', 'unknown' from generate_series(0, 249) day;
+
+  insert into reading (station_id, at, minutes, wind_deg, calm)
+  select 3, timestamptz '2026-01-01 00:00Z' + n * interval '36 minutes', 36,
+    case when n <= 22 then 90 else 270 end, false
+  from generate_series(1, 40) n;
+  insert into day_summary (station_id, date, wind_deg, frost, rain)
+  values (3, '2026-01-01', 90, 'unknown', 'unknown')
+  """
+
+fn before_starting_on(rows: [Sql], scene: fn()) {
+  old_steps = database.Migrations.steps[..6]
+  test_db.run(main.main, old_steps, autostart: false, inserts: rows, scene)
+}
+
+fn winds_at(station: Int) -> List<Text> {
+  listed = owner().get("/stations/{station}/days?limit=366")
+  List.filled_by(listed.int_at("items.size"), i => listed.text_at("items.{i}.weather.wind"))
+}
+
+fn wait_until_serving() {
+  scenarios.wait_for(1m, () => owner().get("/healthz").end is :status(200))
+}
+
+test "days that were already stored have their winds once the server has started" {
+  before_starting_on([old_rows], () => {
+    start([])
+    wait_until_serving()
+    expect_the_answers_for_five_years()
+    expect winds_at(2) == List.filled(250, "calm")
+    expect winds_at(3) == ["variable"]
+    expect owner().get("/stations/3/days").json_at("items.0.weather.wind_deg") == "null"
+    expect test_db.rows("select date from outdated_day").is_empty()
+  })
+}
+
+// This also works before there's a column for the wind.
+fn calm_days() -> Int {
+  test_db.rows("select date from day_summary one where to_jsonb(one) ->> 'wind' = 'calm'").size
+}
+
+test "a start that's interrupted leaves the rest of the old days to the next" {
+  before_starting_on([old_rows], () => {
+    start([])
+    while calm_days() < 100 { wait(5ms) }
+    kill()
+    expect calm_days() < 250
+
+    start([])
+    wait_until_serving()
+    expect winds_at(1) == ["unknown", "prevailing", "variable", "calm", "calm"]
+    expect winds_at(2) == List.filled(250, "calm") and winds_at(3) == ["variable"]
+  })
+}
+
+test "a day whose midnight has moved keeps its summary, and doesn't stop the server starting" {
+  moved: Sql = "update station set time_zone = 'Asia/Kolkata' where name = 'hill'"
+  before_starting_on([old_rows, moved], () => {
+    start([])
+    wait_until_serving()
+    expect winds_at(2) == List.filled(250, "unknown") and winds_at(3) == ["variable"]
   })
 }
