@@ -1,7 +1,9 @@
 import keys
 import tasks
 import server/scenarios { anonymous, kill, start }
-import ./scenes { add_station, fake_keys, hours, invite, owner, send, with_server }
+import ./scenes {
+  add_station, fake_keys, hours, invite, ordinary, owner, send, set_clock, with_server,
+}
 
 with scenarios
 with Keys, keys.KeyChecks = fake_keys()
@@ -131,5 +133,61 @@ test "removing a day leaves the days beside it, and other stations" {
     expect owner().get("/stations/2/days").int_at("items.size") == 3
     expect owner().get("/stations/2/days/2026-05-02/readings").int_at("size") == 24
     expect owner().delete("/stations/1/days/9999-12-31").status() == 404
+  })
+}
+
+// ## A station's past
+
+const october_12: Str = "2026-10-12T00:00:00Z"
+
+fn warmer(hour_count: Size) -> List<Text> {
+  hours(october_12, hour_count, ordinary.replace(":10,", ":11,"))
+}
+
+// Returns the date and the mean temperature of each day on record.
+fn means() -> List<Text> {
+  listed = owner().get("/stations/1/days")
+  List.filled_by(listed.int_at("items.size"), i => {
+    "{listed.text_at("items.{i}.date")} {listed.json_at("items.{i}.weather.temperature_c")}"
+  })
+}
+
+test "a station can replace the last week's readings, and no older ones" {
+  with_server(() => {
+    set_clock("2026-10-20T12:00:00Z")
+    station = add_station()
+    first = send(station, hours(october_12, 48, ordinary))
+    second = send(station, warmer(48))
+    expect means() == ["2026-10-12 10.000", "2026-10-13 11.000"]
+    expect first.body == `{"readings":48,"days":2,"skipped":0}`
+    expect second.body == `{"readings":24,"days":1,"skipped":24}`
+
+    stored = owner().get("/stations/1/days/2026-10-12/readings")
+    expect stored.text_at("23.at").starts_with("2026-10-13T00:00:00")
+    expect stored.json_at("23.values.temperature_c") == "10.000"
+
+    blanks = hours(october_12, 24, `"calm":null`)
+    expect send(station, blanks + hours("2026-10-19T00:00:00Z", 24, ordinary)).body
+      == `{"readings":24,"days":1,"skipped":24}`
+    expect send(station, [`{"at":"2026-10-12T05:30:00Z"}`]).status() == 409
+    expect send(station, [`{"at":"2026-10-12T05:00:00Z","temperature_c":-999}`]).status() == 400
+    expect owner().get("/stations/1/days/2026-10-12/readings").body == stored.body
+    expect means() == ["2026-10-12 10.000", "2026-10-13 11.000", "2026-10-19 10.000"]
+  })
+}
+
+test "only the owner can remove a day, or replace an old one" {
+  with_server(() => {
+    set_clock("2026-10-20T12:00:00Z")
+    station = add_station()
+    _ = send(station, hours(october_12, 24, ordinary) + hours("2026-10-19T00:00:00Z", 24, ordinary))
+    expect station.delete("/stations/1/days/2026-10-12").status() == 403
+    expect station.delete("/stations/1/days/2026-10-19").status() == 403
+    expect means() == ["2026-10-12 10.000", "2026-10-19 10.000"]
+
+    expect send(owner(), warmer(24)).body == `{"readings":24,"days":1,"skipped":0}`
+    expect means() == ["2026-10-12 11.000", "2026-10-19 10.000"]
+    expect owner().delete("/stations/1/days/2026-10-12").status() == 204
+    expect means() == ["2026-10-19 10.000"]
   })
 }

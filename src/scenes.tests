@@ -4,7 +4,7 @@ import json
 import keys { FakeKeys }
 import time
 import server/db { Schema }
-import server/scenarios { Reply, TestClient, as_user }
+import server/scenarios { Reply, TestClient, as_user, move_clock }
 import server/test_db
 import ./database
 import ./main
@@ -39,6 +39,10 @@ pub fn invite(name: Str) -> TestClient {
 pub const mild: Str = `"temperature_c":10,"pressure_hpa":1000,"wind_deg":270,"rain_mm":0`
 
 pub const ordinary: Str = `"temperature_c":10,"pressure_hpa":1012,"wind_deg":90,"rain_mm":0`
+
+pub fn set_clock(to: Str) {
+  move_clock((time.parse(to) else panic("that's a time")) - Clock.now())
+}
 
 // Returns a reading for each of `count` hours from `start`, all with the same JSON members.
 pub fn hours(start: Str, count: Size, members: Str = mild) -> List<Text> {
