@@ -40,7 +40,7 @@ const requests: List<(Text, Text, Text, List<Who>, Int)> = [
   ("GET", "/tolerances", "", [:owner, :neighbor], 200),
   ("PUT", "/tolerances", `{"rain_mm":1}`, [:owner, :neighbor], 200),
   ("POST", "/stations/1/readings", one_reading, [:owner, :yard], 200),
-  ("DELETE", "/stations/1/days/2027-02-28", "", [:owner, :yard], 204),
+  ("DELETE", "/stations/1/days/2027-02-28", "", [:owner], 204),
   ("POST", "/stations", `{"name":"shed","time_zone":"UTC"}`, [:owner], 201),
   ("POST", "/stations/1/token", "", [:owner], 201),
   ("POST", "/neighbors", `{"name":"cy"}`, [:owner], 201),
@@ -161,22 +161,27 @@ test "the server doesn't start with an owner's token that could be guessed"
 
 test "nothing that an outsider or a station is sent depends on the weather" {
   set_time_limit(5m)
+  (date, warm) = (
+    each("2027-02-28", "2027-02-21"),
+    `"temperature_c":21,"pressure_hpa":1030,"wind_deg":180,"rain_mm":0`,
+  )
+  start = "{date}T00:00:00Z"
   two_worlds.run(with_server, worlds => {
     clients = everyone()
     _ = worlds.secretly_either(
       owner: owner(),
       outsiders: clients[Int(Who.yard)..],
-      () => send(
-        owner(),
-        hours(yesterday, 24, `"temperature_c":21,"pressure_hpa":1030,"wind_deg":180,"rain_mm":0`),
-      ),
-      () => send(owner(), hours(yesterday, 24, `"temperature_c":-4,"calm":true,"rain_mm":3`)),
+      () => send(owner(), hours(start, 24, warm)),
+      () => send(owner(), hours(start, 24, `"temperature_c":-4,"calm":true,"rain_mm":3`)),
     )
 
     // This one is refused for what's stored, so it's the likeliest to say too much.
-    overlapping = hours("2027-02-28T03:30:00Z", 1)
+    overlapping = hours("{date}T03:30:00Z", 1)
     expect send(clients[Int(Who.yard)], overlapping).status() == 409
-    worlds.also_get(["/stations/1/days/2027-02-28/readings"])
+
+    // This is a right guess in one world, and a wrong one in the other.
+    expect send(clients[Int(Who.yard)], hours(start, 1, warm)).status() == 200
+    worlds.also_get(["/stations/1/days/{date}/readings"])
   })
 }
 
@@ -191,19 +196,24 @@ fn set_up(name: Str) -> Customer {
   (id, station) =
     (registered.int_at("id"), with_token("{name}'s station", registered.text_at("token")))
   _ = send(station, hours("2027-02-27T00:00:00Z", 48), station: id)
-  _ = station.delete("/stations/{id}/days/2027-02-27")
+  _ = owner().delete("/stations/{id}/days/2027-02-27")
+  _ = send(station, hours("2027-02-21T00:00:00Z", 24), station: id)
 
   neighbor = invite(name)
   for person in [owner(), copy neighbor] { _ = person.put("/tolerances", `{"wind_deg":10}`) }
   _ = neighbor.get("/stations/{id}/days/2027-02-28/readings")
   Customer {
     people: [owner(), neighbor, station],
-    refused: [(station, "GET /* except /healthz")],
+    refused: [(station, "GET DELETE /* except /healthz")],
     never_changes: [
       ([neighbor], "select * from reading"),
       ([neighbor], "select * from day_summary"),
       ([station], "select * from reading where station_id <> {id}"),
       ([station], "select * from day_summary where station_id <> {id}"),
+      (
+        [station],
+        "select * from reading where at between '2027-02-21 01:00Z' and '2027-02-22 00:00Z'",
+      ),
       ([neighbor, station], "select station::text from station"),
       ([neighbor, station], "select neighbor::text from neighbor"),
       ([neighbor, station], "select * from tolerance where person = 'owner'"),

@@ -5,8 +5,8 @@ import keys
 import random { Rng }
 import tasks
 import time { Date }
-import server/scenarios { kill, start }
-import ./scenes { add_station, fake_keys, owner, send, with_server }
+import server/scenarios { TestClient, kill, start }
+import ./scenes { add_station, fake_keys, owner, send, set_clock, with_server }
 import ./units { Amount }
 import ./upload { Reading }
 import ./weather { Answer, DayWeather, Values, Weather }
@@ -21,9 +21,16 @@ const dates: List<Text> = ["2026-10-24", "2026-10-25", "2026-10-26"]
 // Each station's midnights, in hours from the first date's in UTC. Oslo's second day has 25 hours.
 const midnights = [[-2, 22, 47, 71], [0, 24, 48, 72]]
 
-fn add_stations() {
-  _ = add_station("yard", "Europe/Oslo")
-  _ = add_station("roof", "UTC")
+// It's November 2 in Oslo and still the 1st in UTC, so the last week begins on these days.
+const now: Str = "2026-11-01T23:30:00Z"
+const first_open_day = [2, 1]
+
+fn add_stations() -> List<Model> {
+  set_clock(now)
+  [
+    Model { station: 1, client: add_station("yard", "Europe/Oslo") },
+    Model { station: 2, client: add_station("roof", "UTC") },
+  ]
 }
 
 fn date_of(day: Int) -> Date { Date.parse(dates[day]) else panic("that's a date") }
@@ -34,14 +41,38 @@ fn midnight(station: Int, day: Int) -> Moment {
 
 // ## The model
 
-data Batch { minutes: Int, readings: List<Reading>, is_spoiled: Bool = false }
-type Change = upload(Batch) | remove(Int)
+data Batch {
+  minutes: Int,
+  readings: List<Reading>,
+  is_spoiled: Bool = false,
+  is_by_station: Bool = false,
+}
+
+type Change = upload(Batch) | remove(Int) | remove_as_station(Int)
 
 // One station's readings, in order of time.
-data Model { station: Int, readings: List<Reading> = [] }
+data Model { station: Int, client: TestClient, readings: List<Reading> = [] }
 
 fn Model.on(self, day: Int) -> List<Reading> {
   @readings.filter(one => midnight(@station, day) < one.at <= midnight(@station, day + 1))
+}
+
+fn Model.past(self) -> List<Reading> {
+  @readings.filter(one => one.at <= midnight(@station, first_open_day[@station - 1]))
+}
+
+fn Model.not_skipped(self, batch: Batch) -> List<Reading> {
+  past = @past()
+  batch.readings.filter(new => not (batch.is_by_station and past.any(one => one.at == new.at)))
+}
+
+fn Model.reply_to(self, batch: Batch) -> Text {
+  saved = Model { ..copy self, readings: @not_skipped(batch) }
+  json.object()
+    .put("readings", saved.readings.size)
+    .put("days", [0, 1, 2].count(day => not saved.on(day).is_empty()))
+    .put("skipped", batch.readings.size - saved.readings.size)
+    .finish()
 }
 
 // Returns the status that the change should get.
@@ -49,8 +80,9 @@ fn Model.apply(edit self, change: Change) -> Int {
   match change {
     :upload(batch) => {
       if batch.is_spoiled { return 400 }
-      kept = @readings.filter(one => not batch.readings.any(new => new.at == one.at))
-      all = (kept + batch.readings).sorted_by(one => one.at)
+      saved = @not_skipped(batch)
+      kept = @readings.filter(one => not saved.any(new => new.at == one.at))
+      all = (kept + saved).sorted_by(one => one.at)
       if any i in 1..all.size { all[i].at - 1m * all[i].minutes < all[i - 1].at } { return 409 }
       @readings = all
       200
@@ -60,6 +92,7 @@ fn Model.apply(edit self, change: Change) -> Int {
       @readings.retain(one => not gone.has(one))
       if gone.is_empty() { 404 } else { 204 }
     }
+    :remove_as_station(_) => 403
   }
 }
 
@@ -146,16 +179,22 @@ fn shown_by_server(station: Int) -> Shown {
   }
 }
 
-fn request(station: Int, change: Change) -> scenarios.Reply {
+fn request(to: Model, change: Change) -> scenarios.Reply {
   match change {
     :upload(batch) => {
       var sent = batch.readings.map(
         one => "\{\"at\":\"{one.at}\",{json.encode(one.values).trim_prefix("\{")}"
       )
       if batch.is_spoiled { sent.push(`{"at":"2026-10-28T12:00:00Z","rain_mm":-999}`) }
-      send(owner(), sent, batch.minutes, station)
+      send(
+        if batch.is_by_station { copy to.client } else { owner() },
+        sent,
+        batch.minutes,
+        to.station,
+      )
     }
-    :remove(day) => owner().delete("/stations/{station}/days/{dates[day]}")
+    :remove(day) => owner().delete("/stations/{to.station}/days/{dates[day]}")
+    :remove_as_station(day) => to.client.delete("/stations/{to.station}/days/{dates[day]}")
   }
 }
 
@@ -185,6 +224,7 @@ fn steady(from: Moment, to: Moment, values: Values, minutes: Int = 60) -> Batch 
 fn random_change(edit rng: Rng, station: Int) -> Change {
   day = rng.below(dates.size)
   if rng.below(5) == 0 { return :remove(day) }
+  if rng.below(15) == 0 { return :remove_as_station(day) }
 
   (began, ended) = (midnight(station, day), midnight(station, day + 1))
   spans = [
@@ -201,6 +241,7 @@ fn random_change(edit rng: Rng, station: Int) -> Change {
   (from, to) = spans[rng.below(spans.size)]
   var batch = steady(from, to, skies[rng.below(skies.size)], [60, 60, 60, 30][rng.below(4)])
   batch.is_spoiled = rng.below(10) == 0
+  batch.is_by_station = rng.below(2) == 0
   rng.shuffle(edit batch.readings)
   :upload(batch)
 }
@@ -209,14 +250,17 @@ test "summaries stay true through uploads, replacements, refusals, removals and 
   set_time_limit(2m)
   var rng = random.new(u64(each(0..6)))
   with_server(() => {
-    add_stations()
-    var models = [Model { station: 1 }, Model { station: 2 }], statuses = Set<Int>()
+    var models = add_stations(), statuses = Set<Int>()
     for _ in 0..80 {
       station = 1 + rng.below(2)
       change = random_change(edit rng, station)
-      status = request(station, change).status()
-      expect status == models[station - 1].apply(change)
-      statuses.add(status)
+      reply = request(models[station - 1], change)
+      if change is :upload(batch) and reply.status() == 200 {
+        expect reply.body == models[station - 1].reply_to(batch)
+      }
+
+      expect reply.status() == models[station - 1].apply(change)
+      statuses.add(reply.status())
 
       if rng.below(20) == 0 {
         kill()
@@ -226,7 +270,29 @@ test "summaries stay true through uploads, replacements, refusals, removals and 
       for model in models { expect shown_by_server(model.station) == model.shown() }
     }
 
-    expect statuses.keys().sorted() == [200, 204, 400, 404, 409]
+    expect statuses.keys().sorted() == [200, 204, 400, 403, 404, 409]
+  })
+}
+
+// This only looks at what the server shows, so it doesn't share the model's rule about skipping.
+test "whatever a station sends, each reading from before the last week stays as it is" {
+  set_time_limit(2m)
+  var rng = random.new(u64(each(0..4)))
+  with_server(() => {
+    var model = copy add_stations()[rng.below(2)]
+    for _ in 0..40 {
+      change: Change = match random_change(edit rng, model.station) {
+        :upload(batch) => :upload(Batch { ..batch, is_by_station: true })
+        :remove(day) | :remove_as_station(day) => :remove_as_station(day)
+      }
+
+      past = model.past()
+      _ = request(model, change)
+      model.readings = shown_by_server(model.station).readings.flat_map(day => day)
+      expect past.all(one => model.readings.has(one))
+    }
+
+    expect not model.past().is_empty()
   })
 }
 
@@ -234,9 +300,8 @@ test "summaries stay true through uploads, replacements, refusals, removals and 
 
 // Leaves the yard with the first half of its first day.
 fn after_a_wet_morning() -> Model {
-  add_stations()
-  var model = Model { station: 1 }
-  expect request(1, on_first_day(0, 12)).status() == model.apply(on_first_day(0, 12))
+  var model = copy add_stations()[0]
+  expect request(model, on_first_day(0, 12)).status() == model.apply(on_first_day(0, 12))
   model
 }
 
@@ -245,8 +310,10 @@ fn on_first_day(
   to_hour: Int,
   minutes: Int = 60,
   values: Values = skies[2],
+  is_by_station: Bool = false,
 ) -> Change {
-  :upload(steady(midnight(1, 0) + 1h * from_hour, midnight(1, 0) + 1h * to_hour, values, minutes))
+  batch = steady(midnight(1, 0) + 1h * from_hour, midnight(1, 0) + 1h * to_hour, values, minutes)
+  :upload(Batch { ..batch, is_by_station })
 }
 
 const orders = [[0, 1, 2], [0, 2, 1], [1, 0, 2], [1, 2, 0], [2, 0, 1], [2, 1, 0]]
@@ -261,11 +328,18 @@ test "changes to one day that arrive at once end as if they had taken turns" {
       on_first_day(6, 7, values: skies[4]),
     ],
     [on_first_day(12, 24), on_first_day(12, 13, minutes: 25), on_first_day(23, 24, minutes: 45)],
+    [
+      on_first_day(6, 24, values: skies[1], is_by_station: true),
+      on_first_day(12, 18),
+      on_first_day(15, 24, values: skies[4], is_by_station: true),
+    ],
+    [on_first_day(6, 18, values: skies[1], is_by_station: true), on_first_day(12, 24), :remove(0)],
   )
 
   with_server(() => {
     before = after_a_wet_morning()
-    statuses = simulate(only: [], () => tasks.map(changes, change => request(1, change).status()))
+    statuses =
+      simulate(only: [], () => tasks.map(changes, change => request(before, change).status()))
     found = shown_by_server(1)
     expect orders.any(order => {
       var model = copy before
@@ -282,7 +356,7 @@ test "a change that's interrupted is saved whole or not at all, and whole if it 
     before = model.shown()
     status = model.apply(change)
 
-    reply = simulate(() => request(1, change))
+    reply = simulate(() => request(model, change))
     found = shown_by_server(1)
     expect found == model.shown() or (found == before and reply.end != :status(status))
   })
