@@ -25,7 +25,7 @@
 - A day's winds cancel out if they add up to a tenth or less of the time that they blew. Calm minutes aren't part of that, so one minute of wind on a still day prevails.
 - An upgrade that sums the stored days up again leaves a day as it was if its readings no longer fit between its midnights. If it had no direction, its wind is then unknown.
 - Readings are rounded to three decimal places. An upload is refused if a value is outside -95 to 70 °C, 300 to 1,150 hPa, 0 to 360° or 0 to 500 mm, if a time is before 1900 or over ten minutes ahead, or if it has one time twice.
-- An upload that would leave two readings covering the same minute gets 409. To load a day again at a longer interval, remove the day first.
+- An upload that would leave two readings covering the same minute gets 409. To load a day again at a longer interval, the owner removes the day first.
 - A reading that replaces another replaces all of it, so a value that it leaves out becomes missing.
 - No two stations share a name, and no two neighbors do. A station can't be removed or given another time zone.
 - A request that's still arriving when its token stops working gets 401. A read that has begun is finished.

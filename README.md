@@ -50,7 +50,7 @@ That finds October 18, 2025, which was 1 °C warmer, had its wind 2° further cl
 | `POST /stations/:id/token` | owner | Replaces that token |
 | `POST /neighbors`, `GET /neighbors`, `DELETE /neighbors/:id` | owner | Invites, lists and removes neighbors |
 | `POST /stations/:id/readings` | that station, owner | Stores up to 10,000 readings from up to 500 days, all or none |
-| `DELETE /stations/:id/days/:date` | that station, owner | Removes a day's readings |
+| `DELETE /stations/:id/days/:date` | owner | Removes a day's readings |
 | `GET /stations` | owner, neighbors | Lists the stations |
 | `GET /stations/:id/days?from=DATE` | owner, neighbors | Lists each day's summary |
 | `GET /stations/:id/days/:date/readings` | owner, neighbors | Shows a day's readings |
@@ -107,7 +107,7 @@ The proofs cover three steps: checking an upload, summing up a day, and searchin
 - A match's `after` is about the days that follow it. It says yes if any of them does, and no only if all of them do. `followed_by` counts the matches' yes, no and unknown each as itself.
 - The matches are from the same season of earlier years, with the closest first, by the ranking in NOTES.md. Every such stretch is considered if it ends on or after the first day on record. One that's alike enough is left out only if it overlaps the period or a match that's as close, or if the list is full of matches that are as close.
 
-**Access.** It's proved that the check before an upload or a removal lets in the owner and that station, and no other signed-in caller. The compiler checks that only those two handlers ask src/access.stet for readings or summaries to write, and only after it has checked the token again. An upgrade writes summaries too, before the server listens. That second check, signing in, and who may use the other routes, are only tested.
+**Access.** It's proved that the check before an upload lets in the owner and that station, and no other signed-in caller. The compiler checks that only the handlers of an upload and a removal ask src/access.stet for readings or summaries to write, and only after it has checked the token again. An upgrade writes summaries too, before the server listens. That second check, signing in, and who may use the other routes, are only tested.
 
 **Checked at run time,** on every upload: that no two readings of a day cover the same minute, so that no rain is counted twice.
 

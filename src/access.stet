@@ -66,6 +66,10 @@ pub Uploader is verbs.Caller<Caller> {
   }
 }
 
+pub fn as_uploader(_: Owner, station_id: Int) -> Uploader {
+  Uploader { caller: :owner, station_id }
+}
+
 // A station whose token can't be replaced until the transaction ends.
 pub check HeldStation { pub id: Int }
 

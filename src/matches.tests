@@ -125,7 +125,7 @@ test "a search follows a removal or a correction at once" {
     (station, path) = (station_with_history(), "/stations/1/matches")
     expect owner().get(path).json_at("followed_by.frost") == `{"yes":1,"no":1,"unknown":1}`
 
-    expect station.delete("/stations/1/days/2025-03-09").status() == 204
+    expect owner().delete("/stations/1/days/2025-03-09").status() == 204
     expect owner().get(path).json_at("followed_by.frost") == `{"yes":1,"no":0,"unknown":2}`
 
     record(station, "2025-03-10", days: 1, celsius: -1, wind: 200)

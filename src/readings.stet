@@ -8,7 +8,7 @@ import server/db { Page, Tx }
 import server/http
 import server/owned
 import server/verbs { Verbs }
-import ./access { HeldStation, Person, Readings, Uploader }
+import ./access { HeldStation, Owner, Person, Readings, Uploader }
 import ./calendar { Day, KnownDate }
 import ./stations
 import ./upload { Reading, Upload }
@@ -130,8 +130,8 @@ fn list_readings(person: Person, edit tx: Tx, id: Int, date: KnownDate) -> List<
   readings_on(edit tx, access.readings(person, id), day)
 }
 
-fn remove_day(uploader: Uploader, edit tx: Tx, id: Int, date: KnownDate) {
-  station = access.hold_station(uploader, edit tx)
+fn remove_day(owner: Owner, edit tx: Tx, id: Int, date: KnownDate) {
+  station = access.hold_station(access.as_uploader(owner, id), edit tx)
   day = calendar.day_on(stations.zone_of(edit tx, access.own_station(station), id), date)
   tx.execute("delete from {access.own_readings(station)} where {is_on(day)}")
   tx.must_change("delete from {access.own_summaries(station)} where date = {date}")
