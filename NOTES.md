@@ -1,7 +1,7 @@
 # Notes
 
 ## Open questions for the owner
-- **May a station change its past?** Today its token can remove any of its days, or overwrite them with empty readings, so a stolen one can erase its history. The alternative is to leave removals, and uploads more than a few days old, to the owner. Restricting removals alone wouldn't help.
+None.
 
 ## Rules that must always hold
 1. No two stretches that I'm shown share a day, and none shares a day with the period that I asked about.
@@ -13,6 +13,7 @@
 7. Only the owner and the neighbors who are still invited see the weather, and only a station or the owner can change its readings. Once I'm told that a token is replaced or a neighbor removed, nothing more is saved with it, and a busy station can't hold that off.
 8. A day's summary is always that of the readings that are stored for it, and a day with no readings has none.
 9. A wind that wasn't measured all day never counts as calm or variable, and never agrees.
+10. Nothing done with a station's token changes or removes a stored reading from before the last seven days, or reveals its values.
 
 ## Other rules
 - There's one owner, and every neighbor sees every station. Nobody has a quota.
@@ -26,6 +27,8 @@
 - An upgrade that sums the stored days up again leaves a day as it was if its readings no longer fit between its midnights. If it had no direction, its wind is then unknown.
 - Readings are rounded to three decimal places. An upload is refused if a value is outside -95 to 70 °C, 300 to 1,150 hPa, 0 to 360° or 0 to 500 mm, if a time is before 1900 or over ten minutes ahead, or if it has one time twice.
 - An upload that would leave two readings covering the same minute gets 409. To load a day again at a longer interval, the owner removes the day first.
+- A station's last week is reckoned when its upload is saved, and not when it began to send it.
+- An overlap is judged on what would end up stored, so a skipped reading neither causes nor avoids one. An invalid reading refuses the whole upload even if it would be skipped, and skipped readings count toward an upload's limits.
 - A reading that replaces another replaces all of it, so a value that it leaves out becomes missing.
 - No two stations share a name, and no two neighbors do. A station can't be removed or given another time zone.
 - A request that's still arriving when its token stops working gets 401. A read that has begun is finished.

@@ -60,7 +60,9 @@ That finds October 18, 2025, which was 1 °C warmer, had its wind 2° further cl
 
 Lists of stations, neighbors and days come in pages. Pass a page's `next` as `after` to get the next one.
 
-**Readings.** Each covers the `interval_minutes` (1 to 60) that end at `at`, and its `rain_mm` is what fell in those. `at` is a whole minute, and the interval can't cross the station's midnight. Leave out what wasn't measured, or send null. When there's no wind, send `"calm": true` in place of `wind_deg`. A reading replaces one with the same time.
+**Readings.** Each covers the `interval_minutes` (1 to 60) that end at `at`, and its `rain_mm` is what fell in those. `at` is a whole minute, and the interval can't cross the station's midnight. Leave out what wasn't measured, or send null. When there's no wind, send `"calm": true` in place of `wind_deg`.
+
+A reading replaces one with the same time, if the owner sends it, or if its day is today or one of the seven before by the station's calendar. On older days, a station's reading for a time that's already stored is skipped, and the rest are saved. The reply counts the `readings` that were saved, their `days`, and how many were `skipped`.
 
 **Days** run between the station's local midnights. A day has a mean temperature, a pressure trend (its last reading less its first), a prevailing wind and a total of rain. Each is null unless it was measured for the whole day. Its `wind` is `unknown` if the wind has a gap, `calm` if every minute was calm, `variable` if its winds cancel out, and otherwise `prevailing`. Only a prevailing wind has a `wind_deg`.
 
@@ -81,6 +83,8 @@ A wind's comparison also has the two kinds, as `now_wind` and `then_wind`, and i
 
 ## Limits
 
+**A stolen station.** Its token can still spoil the last week, and add false readings where there were none. It can also tell which times have readings, though not their values. Replace the token, and then remove or upload again the days that it touched.
+
 **A corrected time zone.** Nothing happens when a newer build corrects a zone's past rules. If that moves the midnights of days that are already stored, their summaries keep the old midnights, and a later upload to one of them can fail or count some rain in two days. To mend that, the owner saves the readings of all those days and the days beside them, removes the days, and uploads the readings again.
 
 ## What's proved, and what's tested
@@ -90,6 +94,7 @@ The proofs cover three steps: checking an upload, summing up a day, and searchin
 **Proved of an upload that's accepted** (src/upload.stet):
 - Each reading has the time and the rounded values that were sent, and what was left out is missing.
 - Each reading's whole interval is in one of the days that are listed to be summed up again.
+- Given the times to skip, just the readings at those are left out, and just the days that have no others.
 
 **Proved of a day's summary** (src/weather.stet):
 - A day has a value, or is called dry, free of frost, calm or variable, only if that was measured in every minute. Frost and rain are reported exactly when a reading showed them.
@@ -107,12 +112,13 @@ The proofs cover three steps: checking an upload, summing up a day, and searchin
 - A match's `after` is about the days that follow it. It says yes if any of them does, and no only if all of them do. `followed_by` counts the matches' yes, no and unknown each as itself.
 - The matches are from the same season of earlier years, with the closest first, by the ranking in NOTES.md. Every such stretch is considered if it ends on or after the first day on record. One that's alike enough is left out only if it overlaps the period or a match that's as close, or if the list is full of matches that are as close.
 
-**Access.** It's proved that the check before an upload lets in the owner and that station, and no other signed-in caller. The compiler checks that only the handlers of an upload and a removal ask src/access.stet for readings or summaries to write, and only after it has checked the token again. An upgrade writes summaries too, before the server listens. That second check, signing in, and who may use the other routes, are only tested.
+**Access.** It's proved that the check before an upload lets in the owner and that station, and no other signed-in caller, and that only the owner is let off the limit of a week. The compiler checks that only the handlers of an upload and a removal ask src/access.stet for readings or summaries to write, and only after it has checked the token again. An upgrade writes summaries too, before the server listens. That second check, signing in, and who may use the other routes, are only tested.
 
 **Checked at run time,** on every upload: that no two readings of a day cover the same minute, so that no rain is counted twice.
 
 **Only tested:**
 - That each stored summary stays true to its day's readings. src/summaries.tests compares both with a model after each of a random run of uploads, replacements, refusals, removals and restarts, and after changes that race or are interrupted.
+- That a station can't change its past: where its last week begins, finding the times to skip, and the SQL that keeps its writes from older readings. src/summaries.tests sends random changes with a station's token, and races them with the owner's.
 - That days stored by an older build are summed up again, even if a start is interrupted (src/wind.tests).
 - Who may do what. src/access.tests tries each route that needs a token as each kind of caller, including a stranger, a removed neighbor and a replaced token. It also checks that what a station or an outsider is sent doesn't depend on the weather that was measured.
 - That access ends at once. src/access.tests shuts a neighbor or a station out partway through each of their requests, and test/full_size.py replaces the token of a station that never stops uploading.

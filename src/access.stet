@@ -4,11 +4,13 @@
 import error
 import keys
 import sql
+import zone { Zone }
 import server/auth
 import server/db { Tx }
 import server/http { SignedIn }
 import server/tables
 import server/verbs
+import ./calendar
 
 // ## Callers
 
@@ -71,29 +73,41 @@ pub fn as_uploader(_: Owner, station_id: Int) -> Uploader {
 }
 
 // A station whose token can't be replaced until the transaction ends.
-pub check HeldStation { pub id: Int }
+pub check HeldStation {
+  pub id: Int,
+  pub local: Zone,
+  // The holder can't change a reading from this time or before.
+  pub readonly sealed_until: Moment?,
+}
+
+data StationRow is sql.Row { id: Int, time_zone: Text, token_hash: List<u8> }
 
 // Fails if the uploader's token has been replaced since it signed in. This isn't part of `admit`,
 // which also runs before the body is read, in a snapshot that can't lock a row.
 pub fn hold_station(uploader: Uploader, edit tx: Tx) -> HeldStation {
   claim if succeeds { result.id == uploader.station_id }
+  claim if succeeds { (result.sealed_until is none) == (uploader.caller is :owner) }
 
   id = uploader.station_id
   tx.execute("select pg_advisory_xact_lock_shared(hashtextextended(current_schema(), {id}))")
 
   // Without `for share`, this would see the token as it was before the wait.
-  current = error.found(
-    tx.one<List<u8>>("select token_hash from {Stations.rows()} where id = {id} for share")
-  )
-  if uploader.caller is :station(_, hash) and hash[..] != current { fail token_ended() }
-  HeldStation { id }
+  current =
+    error.found(tx.one<StationRow>("select * from {Stations.rows()} where id = {id} for share"))
+  if uploader.caller is :station(_, hash) and hash[..] != current.token_hash { fail token_ended() }
+
+  local = calendar.stored_zone(current.time_zone)
+  week_began = calendar.start_of_last_week(local, Clock.now())
+  HeldStation { id, local, sealed_until: if uploader.caller is :owner { none } else { week_began } }
 }
 
 // Returns a station with days that a migration has listed to be summed up again. No token is
 // involved, and there's none once the server is serving.
 pub fn hold_outdated_station(edit tx: Tx) -> HeldStation? {
-  id = try tx.one<Int>("select station_id from {OutdatedDays.rows()} order by station_id limit 1")
-  HeldStation { id }
+  station = try tx.one<StationRow>("""
+    select * from {Stations.rows()} where id = (select min(station_id) from {OutdatedDays.rows()})
+    """)
+  HeldStation { id: station.id, local: calendar.stored_zone(station.time_zone), sealed_until: none }
 }
 
 // Waits for those who hold the station, and makes any others wait for this transaction. A row's
@@ -145,10 +159,6 @@ Stations is tables.Shared {
 pub fn managed_stations(_: Owner) -> sql.Writable<Stations, sql.Everyone> { Stations.rows() }
 pub fn stations(_: Person) -> sql.Rows<Stations> { Stations.rows().read_only() }
 
-pub fn own_station(station: HeldStation) -> sql.Rows<Stations> {
-  Stations.rows().where("id = {station.id}").read_only()
-}
-
 pub type Neighbors {}
 Neighbors is tables.Shared { name = "neighbor" }
 
@@ -157,8 +167,21 @@ pub fn neighbors(_: Owner) -> sql.Writable<Neighbors, sql.Everyone> { Neighbors.
 pub type Readings {}
 Readings is tables.Shared { name = "reading" }
 
+// A reading of any age can be added to these, but no statement can change or remove a sealed one.
 pub fn own_readings(station: HeldStation) -> sql.Writable<Readings, sql.Everyone> {
-  Readings.rows().restrict_to("station_id = {station.id}")
+  own = Readings.rows().restrict_to("station_id = {station.id}")
+  if station.sealed_until is some(last) { own.where("at > {last}") } else { own }
+}
+
+// Returns those of `times` at which there's a sealed reading, and nothing of its values.
+pub fn sealed_among(station: HeldStation, edit tx: Tx, times: [Moment]) -> List<Moment> {
+  last = station.sealed_until else return []
+  past = times.filter(at => at <= last)
+  if past.is_empty() { return [] }
+
+  tx.all<Moment>(
+    "select at from {Readings.rows()} where station_id = {station.id} and at = any({past})"
+  )
 }
 
 pub fn readings_to_sum_up(station: HeldStation) -> sql.Rows<Readings> {

@@ -1,5 +1,6 @@
 // A station's days, which run from one of its local midnights to the next.
 import time { Date }
+import tzdata
 import zone { Zone }
 
 pub const first_year = 1900
@@ -9,6 +10,10 @@ pub type KnownDate = Date where first_year <= it.year <= 9000
 
 pub fn shift(date: Date, days: Int) -> Date {
   date.plus_days(days) else panic("dates near the calendar's ends are refused as they come in")
+}
+
+pub fn stored_zone(name: Str) -> Zone {
+  tzdata.load(name) else panic("the zone was checked when it was stored")
 }
 
 pub data Day { date: Date, start: Moment, end: Moment }
@@ -24,6 +29,11 @@ pub fn day_at(local: Zone, moment: Moment) -> Day {
 
   // Where clocks go back just after midnight, they show the old date again for a while.
   if moment < day.end { day } else { day_on(local, shift(day.date, 1)) }
+}
+
+// The last week is today and the seven days before it.
+pub fn start_of_last_week(local: Zone, now: Moment) -> Moment {
+  local.start_of_day(shift(day_at(local, now).date, -7))
 }
 
 pub fn Day.minutes_until(self, moment: Moment) -> Int { (moment - @start).seconds() / 60 }

@@ -70,7 +70,8 @@ test "a search goes by its caller's tolerances, and by its query" {
 test "one lost rain reading ends a match, and ranks it last if less agreement will do" {
   with_server(() => {
     no_gauge = `"temperature_c":5,"pressure_hpa":1000,"wind_deg":1`
-    _ = send(station_with_history(), hours("2025-03-06T12:00:00Z", 1, no_gauge))
+    _ = station_with_history()
+    _ = send(owner(), hours("2025-03-06T12:00:00Z", 1, no_gauge))
     expect firsts(owner().get("/stations/1/matches")) == ["2026-02-22", "2024-02-28"]
 
     report = owner().get("/stations/1/matches?agreement=90")
@@ -122,13 +123,14 @@ test "a search looks only at that station's own history" {
 
 test "a search follows a removal or a correction at once" {
   with_server(() => {
-    (station, path) = (station_with_history(), "/stations/1/matches")
+    _ = station_with_history()
+    path = "/stations/1/matches"
     expect owner().get(path).json_at("followed_by.frost") == `{"yes":1,"no":1,"unknown":1}`
 
     expect owner().delete("/stations/1/days/2025-03-09").status() == 204
     expect owner().get(path).json_at("followed_by.frost") == `{"yes":1,"no":0,"unknown":2}`
 
-    record(station, "2025-03-10", days: 1, celsius: -1, wind: 200)
+    record(owner(), "2025-03-10", days: 1, celsius: -1, wind: 200)
     expect owner().get(path).json_at("followed_by.frost") == `{"yes":2,"no":0,"unknown":1}`
   })
 }

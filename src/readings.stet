@@ -27,16 +27,18 @@ pub fn add_routes(edit router: http.Router<access.Caller>) {
 data ReadingRow is Row { station_id: Int, reading: Reading }
 data SummaryRow is Row { station_id: Int, day: DayWeather }
 
-data Stored is Json { readings: Int, days: Int }
+data Stored is Json { readings: Int, days: Int, skipped: Int }
 
-// A reading replaces the one with the same time, so it's safe to send it again.
+// A reading replaces the one with the same time, or is skipped if that's sealed. Either way, it's
+// safe to send it again.
 fn store(uploader: Uploader, edit tx: Tx, sent: Upload) -> Stored {
   station = access.hold_station(uploader, edit tx)
-  checked =
-    sent.check(stations.zone_of(edit tx, access.own_station(station), station.id), Clock.now())
+  checked = sent.check(station.local, Clock.now())
+  sealed = access.sealed_among(station, edit tx, checked.readings.map(reading => reading.at))
+  saving = checked.without(Set.of(sealed))
   _ = tx.insert_all(
     access.own_readings(station),
-    checked.readings.map(reading => ReadingRow { station_id: station.id, reading }),
+    saving.readings.map(reading => ReadingRow { station_id: station.id, reading }),
     on_conflict: """
       (station_id, at) do update set
         minutes = excluded.minutes, temperature_c = excluded.temperature_c,
@@ -45,7 +47,7 @@ fn store(uploader: Uploader, edit tx: Tx, sent: Upload) -> Stored {
       """,
   )
 
-  summaries = checked.days.map(day => {
+  summaries = saving.days.map(day => {
     sum_up(station, edit tx, day) else fail error.conflict(
       "readings overlap in the day that starts at {day.start}",
       code: "overlap",
@@ -53,7 +55,7 @@ fn store(uploader: Uploader, edit tx: Tx, sent: Upload) -> Stored {
   })
 
   save_summaries(station, edit tx, summaries)
-  Stored { readings: checked.readings.size, days: checked.days.size }
+  Stored { readings: saving.readings.size, days: saving.days.size, skipped: sealed.size }
 }
 
 // Sums up again each day that a migration has listed. It goes a batch at a time, so a start that's
@@ -65,12 +67,12 @@ pub fn refresh_summaries() {
 // Returns false if there was nothing left to do.
 fn refresh_batch(edit tx: Tx) -> Bool {
   station = access.hold_outdated_station(edit tx) else return false
-  local = stations.zone_of(edit tx, access.own_station(station), station.id)
   outdated = access.own_outdated_days(station)
   dates = tx.all<Date>("select date from {outdated} order by date limit 100")
 
   // A day's readings only fail to fit if its zone has been corrected. It then keeps its summary.
-  summaries = dates.filter_map(date => sum_up(station, edit tx, calendar.day_on(local, date)))
+  summaries =
+    dates.filter_map(date => sum_up(station, edit tx, calendar.day_on(station.local, date)))
   save_summaries(station, edit tx, summaries)
   tx.execute("delete from {outdated} where date = any({dates}::date[])")
   true
@@ -132,7 +134,7 @@ fn list_readings(person: Person, edit tx: Tx, id: Int, date: KnownDate) -> List<
 
 fn remove_day(owner: Owner, edit tx: Tx, id: Int, date: KnownDate) {
   station = access.hold_station(access.as_uploader(owner, id), edit tx)
-  day = calendar.day_on(stations.zone_of(edit tx, access.own_station(station), id), date)
+  day = calendar.day_on(station.local, date)
   tx.execute("delete from {access.own_readings(station)} where {is_on(day)}")
   tx.must_change("delete from {access.own_summaries(station)} where date = {date}")
 }

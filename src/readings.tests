@@ -18,7 +18,7 @@ fn first_day(name: Str) -> Text {
 test "a day gets its values when its last reading arrives, and keeps them after a restart" {
   with_server(() => {
     (station, readings) = (add_station(), hours(may_day, 24))
-    expect send(station, readings[1..].reversed()).body == `{"readings":23,"days":1}`
+    expect send(station, readings[1..].reversed()).body == `{"readings":23,"days":1,"skipped":0}`
     expect first_day("rain_mm") == "null" and first_day("frost") == `"unknown"`
 
     expect send(station, readings[..1]).status() == 200
@@ -58,8 +58,9 @@ test "days are listed in order, from a date" {
 
 test "an upload that's sent again doesn't count its rain twice, whatever became of the first" {
   set_time_limit(2m)
+  began = each(may_day, "2027-02-28T00:00:00Z")
   with_server(() => {
-    (station, readings) = (add_station(), hours(may_day, 24, drizzle))
+    (station, readings) = (add_station(), hours(began, 24, drizzle))
     _ = simulate(() => send(station, readings))
     expect send(station, readings).status() == 200
     expect first_day("rain_mm") == "12.000"
@@ -104,6 +105,7 @@ test "only the station itself or the owner uploads to it" {
 
 test "a day's readings can be looked at, and a corrected one replaces the old one whole" {
   with_server(() => {
+    set_clock("2026-05-03T12:00:00Z")
     station = add_station()
     _ = send(station, hours("2026-04-30T00:00:00Z", 72))
     _ = send(station, hours(may_day, 1, drizzle))
@@ -189,5 +191,36 @@ test "only the owner can remove a day, or replace an old one" {
     expect means() == ["2026-10-12 11.000", "2026-10-19 10.000"]
     expect owner().delete("/stations/1/days/2026-10-12").status() == 204
     expect means() == ["2026-10-19 10.000"]
+  })
+}
+
+test "a station can fill an old day's gap, and a skipped reading's interval doesn't matter" {
+  with_server(() => {
+    (station, whole) = (add_station(), hours(may_day, 24, drizzle))
+    _ = send(station, whole[..23])
+    _ = send(station, hours("2026-05-01T22:30:00Z", 1, drizzle) + whole[23..], minutes: 30)
+    expect first_day("rain_mm") == "12.500"
+
+    // The last of these would overlap the reading at 23:30, if it were saved.
+    expect send(station, whole).body == `{"readings":0,"days":0,"skipped":24}`
+    expect send(owner(), whole).status() == 409
+
+    // And this one would make room for the other.
+    halves = hours("2026-05-01T03:30:00Z", 1) + whole[4..5]
+    expect send(station, halves, minutes: 30).status() == 409
+    expect first_day("rain_mm") == "12.500"
+  })
+}
+
+test "a day is sealed at the station's own midnight, even for an upload that's on its way" {
+  with_server(() => {
+    // The clocks go back during this week, so it's an hour longer than most.
+    set_clock("2026-10-27T23:59:50+01:00")
+    (station, readings) =
+      (add_station(time_zone: "Europe/Oslo"), hours("2026-10-20T00:00:00+02:00", 48))
+    expect send(station, readings).int_at("skipped") == 0
+    expect send(station, readings).int_at("skipped") == 0
+    expect send(station.with_slow_body(20s), readings).body
+      == `{"readings":24,"days":1,"skipped":24}`
   })
 }

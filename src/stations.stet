@@ -10,6 +10,7 @@ import server/http
 import server/owned
 import server/verbs { Verbs }
 import ./access { Owner, Person }
+import ./calendar
 
 pub fn add_routes(edit router: http.Router<access.Caller>) {
   router.change("POST /stations", register)
@@ -52,6 +53,5 @@ fn replace_token(owner: Owner, edit tx: Tx, id: Int) -> http.Response {
 
 // Fails with 404 if there's no such station.
 pub fn zone_of(edit tx: Tx, stations: sql.Rows<access.Stations>, id: Int) -> zone.Zone {
-  station = error.found(tx.find<Station>(stations, id))
-  tzdata.load(station.time_zone) else panic("the zone was checked when it was stored")
+  calendar.stored_zone(error.found(tx.find<Station>(stations, id)).time_zone)
 }

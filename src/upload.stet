@@ -90,6 +90,21 @@ pub fn Upload.check(self, local: Zone, now: Moment) -> Checked {
   Checked { readings, days: days.keys() }
 }
 
+// Leaves out the readings at those times, and any day that has no others.
+pub fn Checked.without(self, times: Set<Moment>) -> Checked {
+  claim every reading in result.readings { @readings.has(reading) and not times.has(reading.at) }
+  claim every reading in @readings { times.has(reading.at) or result.readings.has(reading) }
+
+  // No summary goes stale, and no day is counted if nothing is saved in it.
+  claim every day in @days {
+    result.days.has(day) == any reading in result.readings { day.start < reading.at <= day.end }
+  }
+
+  readings = @readings.filter(reading => not times.has(reading.at))
+  days = @days.filter(day => readings.any(reading => day.start < reading.at <= day.end))
+  Checked { readings, days }
+}
+
 fn refusal(field: Str, take reason: error.Sentence) -> error.Error {
   error.with_field(error.bad_request(reason), field)
 }

@@ -115,6 +115,20 @@ def check_uploads():
     assert call(f"{path}/readings", too_many, status=400)["field"] == "readings"
 
 
+def check_resending():
+    """Has a station send the largest upload again, with half of its times already stored."""
+    station = call("/stations", {"name": "archive", "time_zone": "UTC"}, status=201)
+    path = f"/stations/{station['id']}/readings"
+    times = [MIDNIGHT - timedelta(days=day, hours=hour) for day in range(500) for hour in range(20)]
+    readings = [{"at": at.isoformat(), "rain_mm": 1} for at in times]
+    call(path, {"interval_minutes": 60, "readings": readings[: BATCH // 2]}, station["token"])
+
+    body = {"interval_minutes": 60, "readings": readings}
+    for saved, days in [(BATCH // 2, 250), (0, 0)]:
+        reply = timed("resending an archive", lambda: call(path, body, station["token"]))
+        assert reply == {"readings": saved, "days": days, "skipped": BATCH - saved}, reply
+
+
 def check_shutting_out(senders=12):
     """Replaces the token of a station that always has several uploads under way."""
     station = call("/stations", {"name": "stolen", "time_zone": "UTC"}, status=201)
@@ -157,6 +171,7 @@ with subprocess.Popen([os.environ["PROGRAM"]], env={**os.environ, "OWNER_TOKEN":
         wait_until_up(server)
         check_searches()
         check_uploads()
+        check_resending()
         check_shutting_out()
     finally:
         server.terminate()
