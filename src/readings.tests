@@ -224,3 +224,20 @@ test "a day is sealed at the station's own midnight, even for an upload that's o
       == `{"readings":24,"days":1,"skipped":24}`
   })
 }
+
+// No day since 1900 was longer. It had 47 hours, since the island moved across the date line.
+test "whether a station can fill the longest day doesn't depend on the rain that's stored in it" {
+  stored = each(0, 500)
+  with_server(() => {
+    station = add_station(time_zone: "Pacific/Kwajalein")
+    began = time.parse("1969-09-30T00:00:00+11:00") else panic("that's a time")
+    minutes = List.filled_by(47 * 60, i => {
+      fallen = if i == 0 { stored } else if i < 2000 { 500 } else { 0 }
+      "\{\"at\":\"{began + 1m * (i + 1)}\",\"rain_mm\":{fallen}}"
+    })
+
+    expect send(owner(), minutes[..1], minutes: 1).status() == 200
+    expect send(station, minutes[1..], minutes: 1).status() == 200
+    expect first_day("rain_mm") == "{999_500 + stored}.000"
+  })
+}
