@@ -225,19 +225,35 @@ test "a day is sealed at the station's own midnight, even for an upload that's o
   })
 }
 
-// No day since 1900 was longer. It had 47 hours, since the island moved across the date line.
+// No day since 1900 was longer than this one at Kwajalein, which moved across the date line.
+fn minutes_of_longest_day(members: fn(Int) -> Text) -> List<Text> {
+  began = time.parse("1969-09-30T00:00:00+11:00") else panic("that's a time")
+  List.filled_by(47 * 60, i => "\{\"at\":\"{began + 1m * (i + 1)}\",{members(i)}}")
+}
+
 test "whether a station can fill the longest day doesn't depend on the rain that's stored in it" {
   stored = each(0, 500)
   with_server(() => {
     station = add_station(time_zone: "Pacific/Kwajalein")
-    began = time.parse("1969-09-30T00:00:00+11:00") else panic("that's a time")
-    minutes = List.filled_by(47 * 60, i => {
+    minutes = minutes_of_longest_day(i => {
       fallen = if i == 0 { stored } else if i < 2000 { 500 } else { 0 }
-      "\{\"at\":\"{began + 1m * (i + 1)}\",\"rain_mm\":{fallen}}"
+      "\"rain_mm\":{fallen}"
     })
 
     expect send(owner(), minutes[..1], minutes: 1).status() == 200
     expect send(station, minutes[1..], minutes: 1).status() == 200
     expect first_day("rain_mm") == "{999_500 + stored}.000"
+  })
+}
+
+// Otherwise a refusal would depend on the values that are stored.
+test "the most extreme summaries that valid readings can have are all stored" {
+  least: Str = `"temperature_c":-95,"pressure_hpa":300,"wind_deg":0,"rain_mm":0`
+  most: Str = `"temperature_c":70,"pressure_hpa":1150,"wind_deg":359.999,"rain_mm":500`
+  (first, rest) = (each(least, most), each(least, most))
+  with_server(() => {
+    minutes = minutes_of_longest_day(i => if i == 0 { copy first } else { copy rest })
+    expect send(add_station(time_zone: "Pacific/Kwajalein"), minutes, minutes: 1).status() == 200
+    expect first_day("rain_mm") != "null"
   })
 }
