@@ -90,5 +90,9 @@ pub Migrations is db.Schema {
         insert into outdated_day select station_id, date from day_summary
         """,
     ),
+    db.step(
+      "widen_day_summary_rain",
+      "alter table day_summary alter column rain_mm type numeric(12, 3)",
+    ),
   ]
 }
