@@ -10,7 +10,7 @@ Set `DATABASE_URL` to a database on Postgres 14 or later. The server makes its o
     export OWNER_TOKEN=$(openssl rand -hex 16)
     tmp/main &
 
-To upgrade, stop the older build first. If a day's summary has changed since that build, the server sums up every stored day again before it listens, which took 5 s for 126 years. The older build then won't start on that database.
+To upgrade, stop the older build first. If a day's summary has changed since that build, the server sums up every stored day again before it listens, which took 5 to 10 s for 126 years. The older build then won't start on that database.
 
 ## Trying it
 
@@ -94,7 +94,7 @@ The proofs cover three steps: checking an upload, summing up a day, and searchin
 **Proved of an upload that's accepted** (src/upload.stet):
 - Each reading has the time and the rounded values that were sent, and what was left out is missing.
 - Each reading's whole interval is in one of the days that are listed to be summed up again.
-- Given the times to skip, just the readings at those are left out, and just the days that have no others.
+- Given the times that the database saved, just the readings at those are kept for the reply's count, and just their days are summed up again.
 
 **Proved of a day's summary** (src/weather.stet):
 - A day has a value, or is called dry, free of frost, calm or variable, only if that was measured in every minute. Frost and rain are reported exactly when a reading showed them.
@@ -118,7 +118,7 @@ The proofs cover three steps: checking an upload, summing up a day, and searchin
 
 **Only tested:**
 - That each stored summary stays true to its day's readings. src/summaries.tests compares both with a model after each of a random run of uploads, replacements, refusals, removals and restarts, and after changes that race or are interrupted.
-- That a station can't change its past: where its last week begins, finding the times to skip, and the SQL that keeps its writes from older readings. src/summaries.tests sends random changes with a station's token, and races them with the owner's.
+- That a station can't change its past: where its last week begins, and the SQL that keeps its writes from older readings. src/summaries.tests sends random changes with a station's token, and races them with the owner's.
 - That days stored by an older build are summed up again, even if a start is interrupted (src/wind.tests).
 - Who may do what. src/access.tests tries each route that needs a token as each kind of caller, including a stranger, a removed neighbor and a replaced token. It also checks that what a station or an outsider is sent doesn't depend on the weather that was measured.
 - That access ends at once. src/access.tests shuts a neighbor or a station out partway through each of their requests, and test/full_size.py replaces the token of a station that never stops uploading.

@@ -173,17 +173,6 @@ pub fn own_readings(station: HeldStation) -> sql.Writable<Readings, sql.Everyone
   if station.sealed_until is some(last) { own.where("at > {last}") } else { own }
 }
 
-// Returns those of `times` at which there's a sealed reading, and nothing of its values.
-pub fn sealed_among(station: HeldStation, edit tx: Tx, times: [Moment]) -> List<Moment> {
-  last = station.sealed_until else return []
-  past = times.filter(at => at <= last)
-  if past.is_empty() { return [] }
-
-  tx.all<Moment>(
-    "select at from {Readings.rows()} where station_id = {station.id} and at = any({past})"
-  )
-}
-
 pub fn readings_to_sum_up(station: HeldStation) -> sql.Rows<Readings> {
   Readings.rows().where("station_id = {station.id}").read_only()
 }

@@ -24,7 +24,6 @@ pub fn add_routes(edit router: http.Router<access.Caller>) {
   router.change("DELETE /stations/:id/days/:date", remove_day)
 }
 
-data ReadingRow is Row { station_id: Int, reading: Reading }
 data SummaryRow is Row { station_id: Int, day: DayWeather }
 
 data Stored is Json { readings: Int, days: Int, skipped: Int }
@@ -34,20 +33,8 @@ data Stored is Json { readings: Int, days: Int, skipped: Int }
 fn store(uploader: Uploader, edit tx: Tx, sent: Upload) -> Stored {
   station = access.hold_station(uploader, edit tx)
   checked = sent.check(station.local, Clock.now())
-  sealed = access.sealed_among(station, edit tx, checked.readings.map(reading => reading.at))
-  saving = checked.without(Set.of(sealed))
-  _ = tx.insert_all(
-    access.own_readings(station),
-    saving.readings.map(reading => ReadingRow { station_id: station.id, reading }),
-    on_conflict: """
-      (station_id, at) do update set
-        minutes = excluded.minutes, temperature_c = excluded.temperature_c,
-        pressure_hpa = excluded.pressure_hpa, wind_deg = excluded.wind_deg, calm = excluded.calm,
-        rain_mm = excluded.rain_mm
-      """,
-  )
-
-  summaries = saving.days.map(day => {
+  saved = checked.only_at(Set.of(save_readings(station, edit tx, checked.readings)))
+  summaries = saved.days.map(day => {
     sum_up(station, edit tx, day) else fail error.conflict(
       "readings overlap in the day that starts at {day.start}",
       code: "overlap",
@@ -55,7 +42,34 @@ fn store(uploader: Uploader, edit tx: Tx, sent: Upload) -> Stored {
   })
 
   save_summaries(station, edit tx, summaries)
-  Stored { readings: saving.readings.size, days: saving.days.size, skipped: sealed.size }
+  Stored {
+    readings: saved.readings.size,
+    days: saved.days.size,
+    skipped: checked.readings.size - saved.readings.size,
+  }
+}
+
+// Returns the times of those that were saved. `insert_all` would only count them, and looking for
+// sealed readings first makes uploads that run side by side conflict.
+fn save_readings(station: HeldStation, edit tx: Tx, readings: [Reading]) -> List<Moment> {
+  values = readings.map(reading => reading.values)
+  tx.execute_all<Moment>("""
+    insert into {access.own_readings(station)}
+      (station_id, at, minutes, temperature_c, pressure_hpa, wind_deg, calm, rain_mm)
+    select {station.id}::bigint, * from unnest(
+      {readings.map(reading => reading.at)}::timestamptz[],
+      {readings.map(reading => reading.minutes)}::bigint[],
+      {values.map(one => one.temperature_c)}::numeric[],
+      {values.map(one => one.pressure_hpa)}::numeric[],
+      {values.map(one => one.wind_deg)}::numeric[],
+      {values.map(one => one.calm)}::boolean[],
+      {values.map(one => one.rain_mm)}::numeric[])
+    on conflict (station_id, at) do update set
+      minutes = excluded.minutes, temperature_c = excluded.temperature_c,
+      pressure_hpa = excluded.pressure_hpa, wind_deg = excluded.wind_deg, calm = excluded.calm,
+      rain_mm = excluded.rain_mm
+    returning at
+    """)
 }
 
 // Sums up again each day that a migration has listed. It goes a batch at a time, so a start that's

@@ -90,17 +90,19 @@ pub fn Upload.check(self, local: Zone, now: Moment) -> Checked {
   Checked { readings, days: days.keys() }
 }
 
-// Leaves out the readings at those times, and any day that has no others.
-pub fn Checked.without(self, times: Set<Moment>) -> Checked {
-  claim every reading in result.readings { @readings.has(reading) and not times.has(reading.at) }
-  claim every reading in @readings { times.has(reading.at) or result.readings.has(reading) }
+// Keeps the readings at those times, and the days that have one of them.
+pub fn Checked.only_at(self, times: Set<Moment>) -> Checked {
+  claim every reading in result.readings { @readings.has(reading) and times.has(reading.at) }
+  claim every reading in @readings {
+    if times.has(reading.at) { result.readings.has(reading) }
+  }
 
   // No summary goes stale, and no day is counted if nothing is saved in it.
   claim every day in @days {
     result.days.has(day) == any reading in result.readings { day.start < reading.at <= day.end }
   }
 
-  readings = @readings.filter(reading => not times.has(reading.at))
+  readings = @readings.filter(reading => times.has(reading.at))
   days = @days.filter(day => readings.any(reading => day.start < reading.at <= day.end))
   Checked { readings, days }
 }
