@@ -94,7 +94,7 @@ The proofs cover three steps: checking an upload, summing up a day, and searchin
 **Proved of an upload that's accepted** (src/upload.stet):
 - Each reading has the time and the rounded values that were sent, and what was left out is missing.
 - Each reading's whole interval is in one of the days that are listed to be summed up again.
-- Given the times that the database saved, just the readings at those are kept for the reply's count, and just their days are summed up again.
+- Given the times that the database saved, just the readings at those are kept, and just their days stay listed.
 
 **Proved of a day's summary** (src/weather.stet):
 - A day has a value, or is called dry, free of frost, calm or variable, only if that was measured in every minute. Frost and rain are reported exactly when a reading showed them.
@@ -105,14 +105,14 @@ The proofs cover three steps: checking an upload, summing up a day, and searchin
 **Proved of a search's report,** for the summaries and the question that it's given (src/search.stet):
 - No two matches share a day, and none shares a day with the period.
 - Each day of a match is compared with the day that has its place in the period, once for each measure that has a tolerance. The values and the kinds of wind are those on record, and the difference and the verdict follow from them.
-- A value that either day lacks is compared as missing and never agrees, and so is every value of a day that isn't on record. Losing a comparison always makes a stretch rank as further away, and never helps it reach `agreement`.
+- A value that either day lacks is compared as missing and never agrees, and so is every value of a day that isn't on record. A day lacks its wind only if that's unknown. Losing a comparison always makes a stretch rank as further away, and never helps it reach `agreement`.
 - For days that were summed up as above, nothing but a gap in the readings makes a comparison missing, and whatever was measured all day agrees with an identical day.
 - Two wind directions are compared by the shortest turn between them, so 359° and 1° are exactly 2° apart. Other winds that were measured count as 0° apart if they're of one kind, and otherwise as 180°.
 - A match's `agrees`, `differs` and `missing` count the comparisons that it shows, and enough of those agree.
 - A match's `after` is about the days that follow it. It says yes if any of them does, and no only if all of them do. `followed_by` counts the matches' yes, no and unknown each as itself.
 - The matches are from the same season of earlier years, with the closest first, by the ranking in NOTES.md. Every such stretch is considered if it ends on or after the first day on record. One that's alike enough is left out only if it overlaps the period or a match that's as close, or if the list is full of matches that are as close.
 
-**Access.** It's proved that the check before an upload lets in the owner and that station, and no other signed-in caller, and that only the owner is let off the limit of a week. The compiler checks that only the handlers of an upload and a removal ask src/access.stet for readings or summaries to write, and only after it has checked the token again. An upgrade writes summaries too, before the server listens. That second check, signing in, and who may use the other routes, are only tested.
+**Access.** It's proved that the check before an upload lets in the owner and that station, and no other signed-in caller, and that only the owner is given no cutoff for replacing readings. That the cutoff is right, and is kept to, is only tested. The compiler checks that only the handlers of an upload and a removal ask src/access.stet for readings or summaries to write, and only after it has checked the token again. An upgrade writes summaries too, before the server listens. The second check of the token, signing in, and who may use the other routes, are only tested.
 
 **Checked at run time,** on every upload: that no two readings of a day cover the same minute, so that no rain is counted twice.
 

@@ -98,6 +98,7 @@ pub fn Checked.only_at(self, times: Set<Moment>) -> Checked {
   }
 
   // No summary goes stale, and no day is counted if nothing is saved in it.
+  claim every day in result.days { @days.has(day) }
   claim every day in @days {
     result.days.has(day) == any reading in result.readings { day.start < reading.at <= day.end }
   }
