@@ -66,6 +66,8 @@ A reading replaces one with the same time, if the owner sends it, or if its day 
 
 **Days** run between the station's local midnights. A day has a mean temperature, a pressure trend (its last reading less its first), a prevailing wind and a total of rain. Each is null unless it was measured for the whole day. Its `wind` is `unknown` if the wind has a gap, `calm` if every minute was calm, `variable` if its winds cancel out, and otherwise `prevailing`. Only a prevailing wind has a `wind_deg`.
 
+A day's `seen` is what its readings showed, even if it has gaps. `low_c` and `high_c` are the lowest and highest temperatures, and `rain_mm` is the sum of the rain. Each is null if no reading has that measure. `temperature_minutes` and `rain_minutes` count the minutes that were measured, out of 1,440 unless the clocks changed that day.
+
 **A search** takes these in its query:
 
 | Name | Default | Meaning |

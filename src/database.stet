@@ -94,5 +94,22 @@ pub Migrations is db.Schema {
       "widen_day_summary_rain",
       "alter table day_summary alter column rain_mm type numeric(12, 3)",
     ),
+    // As with the wind, there's no default for an older build to save. Some days may still be
+    // listed from an earlier step.
+    db.step(
+      "add_day_summary_seen",
+      """
+        alter table day_summary
+          add column low_c numeric(9, 3),
+          add column high_c numeric(9, 3),
+          add column seen_rain_mm numeric(12, 3),
+          add column temperature_minutes integer not null default 0,
+          add column rain_minutes integer not null default 0;
+        alter table day_summary
+          alter column temperature_minutes drop default,
+          alter column rain_minutes drop default;
+        insert into outdated_day select station_id, date from day_summary on conflict do nothing
+        """,
+    ).block_rollback(),
   ]
 }

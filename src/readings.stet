@@ -98,7 +98,9 @@ fn save_summaries(station: HeldStation, edit tx: Tx, days: [DayWeather]) {
     (station_id, date) do update set
       temperature_c = excluded.temperature_c, pressure_trend_hpa = excluded.pressure_trend_hpa,
       wind = excluded.wind, wind_deg = excluded.wind_deg, rain_mm = excluded.rain_mm,
-      frost = excluded.frost, rain = excluded.rain
+      frost = excluded.frost, rain = excluded.rain,
+      low_c = excluded.low_c, high_c = excluded.high_c, seen_rain_mm = excluded.seen_rain_mm,
+      temperature_minutes = excluded.temperature_minutes, rain_minutes = excluded.rain_minutes
     """)
 }
 

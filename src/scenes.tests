@@ -24,6 +24,10 @@ pub fn with_token(name: Str, token: Str) -> TestClient {
 
 pub fn owner() -> TestClient { with_token("owner", owner_token) }
 
+pub fn wait_until_serving() {
+  scenarios.wait_for(1m, () => owner().get("/healthz").end is :status(200))
+}
+
 // Stations get the ids 1, 2 and so on.
 pub fn add_station(name: Str = "yard", time_zone: Str = "UTC") -> TestClient {
   body = json.object().put("name", name).put("time_zone", time_zone).finish()

@@ -4,7 +4,7 @@ import time { Date, DayNumber }
 import ./aftermath { Aftermath }
 import ./likeness { Comparison, Percent, Score, Tolerances, Verdict }
 import ./stretches { Scored, Stretch }
-import ./weather { DayWeather, Weather }
+import ./weather { DayWeather, Seen, Weather }
 
 pub data Question {
   period: Stretch,
@@ -58,6 +58,13 @@ spec fn recorded(days: [DayWeather], number: Int) -> Weather {
     rain_mm: none,
     frost: :unknown,
     rain: :unknown,
+    seen: Seen {
+      low_c: none,
+      high_c: none,
+      rain_mm: none,
+      temperature_minutes: 0,
+      rain_minutes: 0,
+    },
   }
 }
 

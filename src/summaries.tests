@@ -9,7 +9,7 @@ import server/scenarios { TestClient, kill, start }
 import ./scenes { add_station, fake_keys, owner, send, set_clock, with_server }
 import ./units { Amount }
 import ./upload { Reading }
-import ./weather { Answer, DayWeather, Values, Weather }
+import ./weather { Answer, DayWeather, Seen, Values, Weather }
 
 with scenarios
 with Keys, keys.KeyChecks = fake_keys()
@@ -124,6 +124,13 @@ fn sum_up(readings: [Reading], length: Int) -> Weather {
   var day = Weather {
     frost: answer(temperatures.any(units => units <= 0), temperatures.size == length),
     rain: answer(rain > 0, gauged == length),
+    seen: Seen {
+      low_c: if temperatures.min() is some(units) { Amount.units(units) } else { none },
+      high_c: if temperatures.max() is some(units) { Amount.units(units) } else { none },
+      rain_mm: if gauged > 0 { Amount.units(rain) } else { none },
+      temperature_minutes: temperatures.size,
+      rain_minutes: gauged,
+    },
   }
 
   if temperatures.size == length {

@@ -1,5 +1,6 @@
 // Sums up one day's readings. A day only has a value for a measure if that was measured in every
-// minute of it, since anything else would be a guess about the gap.
+// minute of it, since anything else would be a guess about the gap. What its readings did show is
+// kept apart, in `seen`.
 import json { Json }
 import sql { Row }
 import time { Date }
@@ -29,6 +30,18 @@ pub type Wind = unknown | calm | variable | prevailing
 pub Wind is Json
 pub Wind is Row
 
+// What a day's readings showed, whatever gaps they have. A value is none if no reading had it.
+pub data Seen {
+  low_c: Celsius? = none,
+  high_c: Celsius? = none,
+  rain_mm: Amount? = none,
+  temperature_minutes: Int = 0,
+  rain_minutes: Int = 0,
+}
+
+pub Seen is Json { writes_null = true }
+pub Seen is Row { rain_mm as "seen_rain_mm" }
+
 // The defaults are those of a day with no readings.
 pub data Weather is Row {
   temperature_c: Amount? = none,       // The mean.
@@ -38,6 +51,7 @@ pub data Weather is Row {
   rain_mm: Amount? = none,    // The total.
   frost: Answer = :unknown,
   rain: Answer = :unknown,
+  seen: Seen = Seen {},
 } where (wind is :prevailing) == (wind_deg is not none)
 
 pub Weather is Json { writes_null = true }
@@ -120,13 +134,40 @@ fn DayLog.is_complete(self, sensor: Sensor) -> Bool {
   reached == @minutes
 }
 
-// These two are in thousandths, and are only asked of a day whose samples all have the value.
+// These two are in thousandths, and leave out a sample that lacks the value.
 spec fn degree_minutes(samples: [Sample]) -> Int {
   samples.sum(sample => (sample.values.temperature_c?.units else 0) * (sample.to - sample.from))
 }
 
 spec fn rainfall(samples: [Sample]) -> Int {
   samples.sum(sample => sample.values.rain_mm?.units else 0)
+}
+
+spec fn is_lowest(low: Celsius?, samples: [Sample]) -> Bool {
+  least = low else return every sample in samples { sample.values.temperature_c is none }
+  (any sample in samples { sample.values.temperature_c == least }) and every sample in samples {
+    if sample.values.temperature_c is some(celsius) { least <= celsius }
+  }
+}
+
+spec fn is_highest(high: Celsius?, samples: [Sample]) -> Bool {
+  most = high else return every sample in samples { sample.values.temperature_c is none }
+  (any sample in samples { sample.values.temperature_c == most }) and every sample in samples {
+    if sample.values.temperature_c is some(celsius) { celsius <= most }
+  }
+}
+
+spec fn minutes_with(samples: [Sample], sensor: Sensor) -> Int {
+  samples.sum(sample => if is_silent(sensor, sample.values) { 0 } else { sample.to - sample.from })
+}
+
+spec fn is_seen_in(seen: Seen, samples: [Sample]) -> Bool {
+  is_lowest(seen.low_c, samples)
+    and is_highest(seen.high_c, samples)
+    and (seen.rain_mm is none) == (every sample in samples { sample.values.rain_mm is none })
+    and (seen.rain_mm?.units else 0) == rainfall(samples)
+    and seen.temperature_minutes == minutes_with(samples, :thermometer)
+    and seen.rain_minutes == minutes_with(samples, :gauge)
 }
 
 pub fn summarize(log: DayLog) -> Weather {
@@ -173,17 +214,21 @@ pub fn summarize(log: DayLog) -> Weather {
   claim (result.rain is :yes)
     == any sample in log.samples { sample.values.rain_mm is some(fallen) and fallen > 0 }
 
+  claim is_seen_in(result.seen, log.samples)
+
   froze = log.samples.any(sample => sample.values.temperature_c is some(celsius) and celsius <= 0)
   rained = log.samples.any(sample => sample.values.rain_mm is some(fallen) and fallen > 0)
   wind_deg = log.prevailing_wind()
+  seen = log.seen()
   Weather {
     temperature_c: log.mean_temperature(),
     pressure_trend_hpa: log.pressure_trend(),
     wind: log.wind(has_direction: wind_deg is not none),
     wind_deg,
-    rain_mm: log.total_rain(),
+    rain_mm: if log.is_complete(:gauge) { seen.rain_mm } else { none },
     frost: answer(froze, log.is_complete(:thermometer)),
     rain: answer(rained, log.is_complete(:gauge)),
+    seen,
   }
 }
 
@@ -250,10 +295,30 @@ fn DayLog.breezes(self) -> List<Breeze> {
   })
 }
 
-fn DayLog.total_rain(self) -> Amount? {
-  if not @is_complete(:gauge) { return none }
+fn DayLog.seen(self) -> Seen {
+  claim is_seen_in(result, @samples)
+
+  temperatures = @samples.filter_map(sample => sample.values.temperature_c)
+  Seen {
+    low_c: temperatures.min(),
+    high_c: temperatures.max(),
+    rain_mm: @rain_seen(),
+    temperature_minutes: @minutes_measured(:thermometer),
+    rain_minutes: @minutes_measured(:gauge),
+  }
+}
+
+fn DayLog.rain_seen(self) -> Amount? {
+  if not @samples.any(sample => sample.values.has(:gauge)) { return none }
 
   var total: Amount = 0
-  for sample in @samples { total += try sample.values.rain_mm }
+  for sample in @samples {
+    if sample.values.rain_mm is some(fallen) { total += fallen }
+  }
+
   total
+}
+
+fn DayLog.minutes_measured(self, sensor: Sensor) -> Int {
+  @samples.sum(sample => if sample.values.has(sensor) { sample.minutes() } else { 0 })
 }

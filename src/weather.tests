@@ -6,6 +6,10 @@ fn hourly() -> List<Sample> {
 
 fn summary(take samples: List<Sample>) -> Weather { summarize(DayLog { minutes: 1440, samples }) }
 
+fn mild_for(temperature_minutes: Int, rain_minutes: Int) -> Seen {
+  Seen { low_c: 10, high_c: 10, rain_mm: 0, temperature_minutes, rain_minutes }
+}
+
 test "a whole day has a mean, a trend, a prevailing wind and a total" {
   var samples = hourly()
   samples[0].values = Values { temperature_c: 22, pressure_hpa: 1004.5, calm: true, rain_mm: 0.254 }
@@ -18,6 +22,7 @@ test "a whole day has a mean, a trend, a prevailing wind and a total" {
     rain_mm: 2.254,
     frost: :no,
     rain: :yes,
+    seen: Seen { ..mild_for(1440, 1440), high_c: 22, rain_mm: 2.254 },
   }
 }
 
@@ -31,7 +36,7 @@ test "a temperature counts for as long as its reading lasted" {
 test "a day that lacks any one reading isn't dry or free of frost" {
   var samples = hourly()
   _ = samples.remove(each(0..24))
-  expect summary(samples) == Weather {}
+  expect summary(samples) == Weather { seen: mild_for(1380, 1380) }
   expect summary([]) == Weather {}
 }
 
@@ -40,11 +45,14 @@ test "one sensor's gap leaves the others' values" {
   (values, expected) = each(
     (
       Values { ..mild, temperature_c: none },
-      Weather { ..whole, temperature_c: none, frost: :unknown },
+      Weather { ..whole, temperature_c: none, frost: :unknown, seen: mild_for(1380, 1440) },
     ),
     (Values { ..mild, pressure_hpa: none }, Weather { ..whole, pressure_trend_hpa: none }),
     (Values { ..mild, wind_deg: none }, Weather { ..whole, wind: :unknown, wind_deg: none }),
-    (Values { ..mild, rain_mm: none }, Weather { ..whole, rain_mm: none, rain: :unknown }),
+    (
+      Values { ..mild, rain_mm: none },
+      Weather { ..whole, rain_mm: none, rain: :unknown, seen: mild_for(1440, 1380) },
+    ),
   )
 
   var samples = hourly()
@@ -86,11 +94,13 @@ test "a wind that lacks any one minute is neither calm nor variable" {
 
 test "frost and rain that were seen count despite gaps" {
   sleet = Sample { from: 300, to: 305, values: Values { temperature_c: 0, rain_mm: 0.001 } }
-  expect summary([sleet]) == Weather { frost: :yes, rain: :yes }
+  seen = Seen { low_c: 0, high_c: 0, rain_mm: 0.001, temperature_minutes: 5, rain_minutes: 5 }
+  expect summary([sleet]) == Weather { frost: :yes, rain: :yes, seen }
 }
 
 test "24 hours of readings don't fill a day of 25" {
-  expect summarize(DayLog { minutes: 1500, samples: hourly() }) == Weather {}
+  expect summarize(DayLog { minutes: 1500, samples: hourly() })
+    == Weather { seen: mild_for(1440, 1440) }
 }
 
 test "samples that overlap, or run past the day's end, don't fit" {

@@ -7,7 +7,7 @@ import server/scenarios { Reply, kill, start, wait }
 import server/test_db
 import ./database
 import ./main
-import ./scenes { add_station, fake_keys, hours, owner, send, with_server }
+import ./scenes { add_station, fake_keys, hours, owner, send, wait_until_serving, with_server }
 
 with scenarios
 with Keys, keys.KeyChecks = fake_keys()
@@ -135,10 +135,6 @@ fn before_starting_on(rows: [Sql], scene: fn()) {
 fn winds_at(station: Int) -> List<Text> {
   listed = owner().get("/stations/{station}/days?limit=366")
   List.filled_by(listed.int_at("items.size"), i => listed.text_at("items.{i}.weather.wind"))
-}
-
-fn wait_until_serving() {
-  scenarios.wait_for(1m, () => owner().get("/healthz").end is :status(200))
 }
 
 test "days that were already stored have their winds once the server has started" {

@@ -1,0 +1,142 @@
+// How cold and how wet it was, on each day and after a stretch, as the server shows it.
+import keys
+import sql
+import server/db { Schema }
+import server/scenarios { Reply, start }
+import server/test_db
+import ./database
+import ./main
+import ./scenes {
+  add_station, fake_keys, hours, ordinary, owner, send, wait_until_serving, with_server,
+}
+
+with scenarios
+with Keys, keys.KeyChecks = fake_keys()
+
+const the_search: Str = "/stations/1/matches?until=2026-10-20&days=1&season_days=0&after_days=2"
+
+// How the reading at an hour differs from an ordinary one.
+type Oddity = celsius(hour: Int, value: F64) | rain(hour: Int, mm: F64) | lost(hour: Int)
+
+fn record(date: Str, oddities: [Oddity] = []) {
+  var readings = hours("{date}T00:00:00Z", 24, ordinary)
+  for oddity in oddities {
+    match oddity {
+      :celsius(hour, value) => readings[hour - 1] = readings[hour - 1].replace(":10,", ":{value},")
+      :rain(hour, mm) => readings[hour - 1] = readings[hour - 1].replace(":0}", ":{mm}}")
+      :lost(hour) => readings[hour - 1].clear()
+    }
+  }
+
+  expect send(owner(), readings.filter(reading => not reading.is_empty())).status() == 200
+}
+
+const showery: List<Oddity> = [:celsius(5, 2), :celsius(15, 18), :rain(8, 1.5), :rain(9, 1.5)]
+
+// ## What was seen each day
+
+const seen_when_showery: Str =
+  `{"low_c":2.000,"high_c":18.000,"rain_mm":3.000,"temperature_minutes":1440,"rain_minutes":1440}`
+
+const nothing_seen: Str =
+  `{"low_c":null,"high_c":null,"rain_mm":null,"temperature_minutes":0,"rain_minutes":0}`
+
+fn listed(date: Str, field: Str) -> Text {
+  owner().get("/stations/1/days?from={date}").json_at("items.0.weather.{field}")
+}
+
+test "a day shows what was seen, even if it has gaps" {
+  with_server(() => {
+    _ = add_station()
+    record("2026-10-18", showery)
+    expect listed("2026-10-18", "seen") == seen_when_showery
+
+    record("2026-10-19", showery + [Oddity.lost(12)])
+    expect listed("2026-10-19", "seen") == seen_when_showery.replace("1440", "1380")
+    expect listed("2026-10-19", "temperature_c") == "null"
+    expect listed("2026-10-19", "rain_mm") == "null"
+
+    _ = send(owner(), hours("2026-10-20T00:00:00Z", 1, `"pressure_hpa":1012`))
+    expect listed("2026-10-20", "seen") == nothing_seen
+  })
+}
+
+test "the day that the clocks go back has 1,500 minutes to measure" {
+  with_server(() => {
+    station = add_station(time_zone: "America/New_York")
+    expect send(station, hours("2025-11-02T00:00:00-04:00", 25)).int_at("days") == 1
+    expect listed("2025-11-02", "seen.temperature_minutes") == "1500"
+    expect listed("2025-11-02", "seen.rain_minutes") == "1500"
+  })
+}
+
+test "a search shows what was seen, which is nothing on a day that isn't on record" {
+  with_server(() => {
+    _ = add_station()
+    for date in ["2026-10-20", "2025-10-20", "2025-10-21"] { record(date, showery) }
+
+    report = owner().get(the_search)
+    expect report.json_at("period.0.weather.seen") == seen_when_showery
+    expect report.json_at("matches.0.after.days.0.weather.seen") == seen_when_showery
+    expect report.json_at("matches.0.after.days.1.weather.seen") == nothing_seen
+  })
+}
+
+// ## Days that were stored before a summary had `seen`
+
+// One of them is still listed, from an earlier upgrade that was interrupted.
+const old_rows: Sql = """
+  insert into station (name, time_zone, token_hash) values ('yard', 'UTC', '1');
+
+  insert into day_summary
+  select 1, date::date, mean, 0, case when mean is not null then 90 end, total, frost, rain,
+    case when mean is null then 'unknown' else 'prevailing' end
+  from (values
+    ('2023-10-20', 20, 0, 'no', 'no'),
+    ('2023-10-21', 10, 0, 'no', 'no'),
+    ('2023-10-22', 10, 0, 'no', 'no'),
+    ('2024-10-20', 10, 0, 'no', 'no'),
+    ('2024-10-21', null, null, 'unknown', 'unknown'),
+    ('2024-10-22', 9.542, 6, 'yes', 'yes'),
+    ('2025-10-20', 10, 0, 'no', 'no'),
+    ('2025-10-21', 10, 3, 'no', 'yes'),
+    ('2025-10-22', 10, 2, 'no', 'yes'),
+    ('2026-10-20', 10, 0, 'no', 'no')) days (date, mean, total, frost, rain);
+  update day_summary set pressure_trend_hpa = null where temperature_c is null;
+  insert into outdated_day values (1, '2026-10-20');
+
+  insert into reading
+  select 1, (date + hour * interval '1 hour') at time zone 'UTC', 60,
+    case when date = '2023-10-20' then 20 else 10 end, 1012, 90, false, 0
+  from day_summary, generate_series(1, 24) hour;
+  delete from reading where at = '2024-10-21 12:00Z';
+  update reading set temperature_c = -1 where at = '2024-10-22 05:00Z';
+  update reading set rain_mm = 6 where at = '2024-10-22 08:00Z';
+  update reading set temperature_c = 2 where at = '2025-10-21 05:00Z';
+  update reading set temperature_c = 18 where at = '2025-10-21 15:00Z';
+  update reading set rain_mm = 1.5 where at in ('2025-10-21 08:00Z', '2025-10-21 09:00Z');
+  update reading set rain_mm = 2 where at = '2025-10-22 08:00Z'
+  """
+
+fn after_upgrading(rows: [Sql], scene: fn()) {
+  test_db.run(main.main, database.Migrations.steps[..9], autostart: false, inserts: rows, () => {
+    start([])
+    wait_until_serving()
+    scene()
+  })
+}
+
+test "days that were already stored give the same answers once the server has started" {
+  after_upgrading([old_rows], () => {
+    expect listed("2025-10-21", "seen") == seen_when_showery
+    expect listed("2024-10-21", "seen.rain_minutes") == "1380"
+  })
+}
+
+test "a day that an upgrade has to leave as it was has nothing seen" {
+  moved: Sql = "update station set time_zone = 'Asia/Kolkata'"
+  after_upgrading([old_rows, moved], () => {
+    expect listed("2024-10-22", "seen") == nothing_seen
+    expect listed("2024-10-22", "frost") == `"yes"` and listed("2024-10-22", "rain_mm") == "6.000"
+  })
+}
