@@ -55,6 +55,7 @@ That finds October 18, 2025, which was 1 °C warmer, had its wind 2° further cl
 | `GET /stations/:id/days?from=DATE` | owner, neighbors | Lists each day's summary |
 | `GET /stations/:id/days/:date/readings` | owner, neighbors | Shows a day's readings |
 | `GET /tolerances`, `PUT /tolerances` | owner, neighbors | The caller's own tolerances. A measure that's left out isn't compared |
+| `GET /thresholds`, `PUT /thresholds` | owner, neighbors | The caller's own `frost_c` and `rain_mm` |
 | `GET /stations/:id/matches` | owner, neighbors | Searches |
 | `GET /healthz` | anyone | Says whether the server is up. It doesn't check the database |
 
@@ -67,6 +68,8 @@ A reading replaces one with the same time, if the owner sends it, or if its day 
 **Days** run between the station's local midnights. A day has a mean temperature, a pressure trend (its last reading less its first), a prevailing wind and a total of rain. Each is null unless it was measured for the whole day. Its `wind` is `unknown` if the wind has a gap, `calm` if every minute was calm, `variable` if its winds cancel out, and otherwise `prevailing`. Only a prevailing wind has a `wind_deg`.
 
 A day's `seen` is what its readings showed, even if it has gaps. `low_c` and `high_c` are the lowest and highest temperatures, and `rain_mm` is the sum of the rain. Each is null if no reading has that measure. `temperature_minutes` and `rain_minutes` count the minutes that were measured, out of 1,440 unless the clocks changed that day.
+
+**Thresholds** are 0 and 0 until they're chosen. A PUT needs both as JSON numbers, with `frost_c` from -20 to 20, `rain_mm` from 0 to 500, and at most three decimal places. They don't change a day's own `frost` and `rain`, which are a reading at or below 0 °C and one above 0 mm.
 
 **A search** takes these in its query:
 

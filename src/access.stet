@@ -20,7 +20,7 @@ pub type Role = station | neighbor | owner
 // Whose token a request came with.
 pub type Caller = owner | neighbor(id: Int) | station(id: Int, token_hash: [u8; 32])
 
-// Tolerances are stored under these names, so they can't change.
+// Tolerances and thresholds are stored under these names, so they can't change.
 fn Caller.account(self) -> Text {
   match self {
     :owner => "owner"
@@ -208,4 +208,15 @@ pub fn own_tolerances(person: Person) -> sql.Writable<SavedTolerances, sql.Every
 
 pub fn forget_tolerances(_: Owner, neighbor_id: Int) -> sql.Statement {
   "delete from {SavedTolerances.rows()} where person = {Caller.neighbor(neighbor_id).account()}"
+}
+
+pub type SavedThresholds {}
+SavedThresholds is tables.Shared { name = "threshold" }
+
+pub fn own_thresholds(person: Person) -> sql.Writable<SavedThresholds, sql.Everyone> {
+  SavedThresholds.rows().restrict_to("person = {person.id}")
+}
+
+pub fn forget_thresholds(_: Owner, neighbor_id: Int) -> sql.Statement {
+  "delete from {SavedThresholds.rows()} where person = {Caller.neighbor(neighbor_id).account()}"
 }

@@ -39,6 +39,8 @@ const requests: List<(Text, Text, Text, List<Who>, Int)> = [
   ("GET", "/stations/1/matches", "", [:owner, :neighbor], 200),
   ("GET", "/tolerances", "", [:owner, :neighbor], 200),
   ("PUT", "/tolerances", `{"rain_mm":1}`, [:owner, :neighbor], 200),
+  ("GET", "/thresholds", "", [:owner, :neighbor], 200),
+  ("PUT", "/thresholds", `{"frost_c":2,"rain_mm":5}`, [:owner, :neighbor], 200),
   ("POST", "/stations/1/readings", one_reading, [:owner, :yard], 200),
   ("DELETE", "/stations/1/days/2027-02-28", "", [:owner], 204),
   ("POST", "/stations", `{"name":"shed","time_zone":"UTC"}`, [:owner], 201),
@@ -116,6 +118,7 @@ test "once the owner is told that a caller is shut out, no write of theirs is sa
     expect reply.status() == status or reply.status() == 401
     expect test_db.read_rows() == once_told
     expect test_db.rows("select person from tolerance").is_empty()
+    expect test_db.rows("select person from threshold").is_empty()
   })
 }
 
@@ -200,7 +203,11 @@ fn set_up(name: Str) -> Customer {
   _ = send(station, hours("2027-02-21T00:00:00Z", 24), station: id)
 
   neighbor = invite(name)
-  for person in [owner(), copy neighbor] { _ = person.put("/tolerances", `{"wind_deg":10}`) }
+  for person in [owner(), copy neighbor] {
+    _ = person.put("/tolerances", `{"wind_deg":10}`)
+    _ = person.put("/thresholds", `{"frost_c":2,"rain_mm":5}`)
+  }
+
   _ = neighbor.get("/stations/{id}/days/2027-02-28/readings")
   Customer {
     people: [owner(), neighbor, station],
@@ -217,6 +224,7 @@ fn set_up(name: Str) -> Customer {
       ([neighbor, station], "select station::text from station"),
       ([neighbor, station], "select neighbor::text from neighbor"),
       ([neighbor, station], "select * from tolerance where person = 'owner'"),
+      ([neighbor, station], "select * from threshold where person = 'owner'"),
     ],
   }
 }

@@ -1,6 +1,14 @@
 // What happened in the days after a stretch.
 import json { Json }
+import sql { Row }
+import ./units { Amount }
 import ./weather { Answer, DayWeather }
+
+pub type FrostThreshold = Amount where -20 <= it <= 20
+pub type RainThreshold = Amount where 0 <= it <= 500
+
+// Frost is a reading at or below `frost_c`, and rain is a total of more than `rain_mm`.
+pub data Thresholds is Json, Row { frost_c: FrostThreshold, rain_mm: RainThreshold }
 
 pub data Aftermath is Json { frost: Answer, rain: Answer, days: List<DayWeather> }
 

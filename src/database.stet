@@ -111,5 +111,14 @@ pub Migrations is db.Schema {
         insert into outdated_day select station_id, date from day_summary on conflict do nothing
         """,
     ).block_rollback(),
+    db.step(
+      "create_threshold",
+      """
+        create table threshold (
+          person text primary key,
+          frost_c numeric(9, 3) not null,
+          rain_mm numeric(9, 3) not null)
+        """,
+    ),
   ]
 }

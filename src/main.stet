@@ -13,6 +13,7 @@ import ./matches
 import ./neighbors
 import ./readings
 import ./stations
+import ./thresholds
 import ./tolerances
 
 // Only these change readings or summaries. Add any other route to the model in summaries.tests.
@@ -32,6 +33,7 @@ fn add_routes(edit router: http.Router<access.Caller>) {
   neighbors.add_routes(edit router)
   readings.add_routes(edit router)
   tolerances.add_routes(edit router)
+  thresholds.add_routes(edit router)
   matches.add_routes(edit router)
   router.health("/healthz", () => true)
 }

@@ -16,6 +16,7 @@ fn set_up(name: Str) -> Customer {
 
   neighbor = invite(name)
   _ = neighbor.put("/tolerances", `{"wind_deg":10}`)
+  _ = neighbor.put("/thresholds", `{"frost_c":2,"rain_mm":5}`)
   _ = neighbor.get("/stations/{station}/matches?days=1")
   _ = neighbor.get("/stations/{station}/days/2027-02-28/readings")
   Customer { people: [owner(), neighbor] }

@@ -38,4 +38,5 @@ fn list(owner: Owner, paging: owned.Wanted<100>) -> Page<Neighbor> {
 fn remove(owner: Owner, edit tx: Tx, id: Int) {
   tx.must_change("delete from {access.neighbors(owner)} where id = {id}")
   tx.execute(access.forget_tolerances(owner, id))
+  tx.execute(access.forget_thresholds(owner, id))
 }
