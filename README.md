@@ -82,15 +82,17 @@ A day's `seen` is what its readings showed, even if it has gaps. `low_c` and `hi
 | `agreement` | 100 | The percentage of a stretch's comparisons that must be within tolerance |
 | `limit` | 10 | The most matches to return, up to 100 |
 
-The reply has the `period`, and the `matches` with the closest first. A match has a comparison for each day and measure, with `now`, `then`, their `difference`, and a `verdict` of `agrees`, `differs` or `missing`. Its `after` says whether frost and rain followed, as `yes`, `no` or `unknown`, and `followed_by` counts those answers over the matches. If there are few matches, `stretches_with_gaps` says how many of the `stretches_searched` lacked a value on either side. A lower `agreement` lets some of those in.
+The reply has the `period`, and the `matches` with the closest first. A match has a comparison for each day and measure, with `now`, `then`, their `difference`, and a `verdict` of `agrees`, `differs` or `missing`. If there are few matches, `stretches_with_gaps` says how many of the `stretches_searched` lacked a value on either side. A lower `agreement` lets some of those in.
 
 A wind's comparison also has the two kinds, as `now_wind` and `then_wind`, and is missing only if either is `unknown`. Its `now` and `then` are directions or null, and it has a `difference` only if both are directions. Otherwise two calm days or two variable ones count as 0° apart, and any other pair as 180°, for both the verdict and the ranking.
+
+**What followed.** A match's `after` goes by the caller's `thresholds`, which the reply shows. Its `frost` is `yes` if any reading in the `after_days` was at or below `frost_c`, and its `rain` is `yes` if the rain seen in them adds up to more than `rain_mm`. Otherwise each is `no` if it was measured in every minute of those days, and `unknown` if not. Its `low_c` and `rain_mm` are the lowest temperature and the total rain, and each is null if its measure has a gap. `followed_by` counts the answers over the matches.
 
 ## Limits
 
 **A stolen station.** Its token can still spoil the last week, and add false readings where there were none. It can also tell which times have readings, though not their values. Replace the token, and then remove or upload again the days that it touched.
 
-**A corrected time zone.** Nothing happens when a newer build corrects a zone's past rules. If that moves the midnights of days that are already stored, their summaries keep the old midnights, and a later upload to one of them can fail or count some rain in two days. To mend that, the owner saves the readings of all those days and the days beside them, removes the days, and uploads the readings again.
+**A corrected time zone.** Nothing happens when a newer build corrects a zone's past rules. If that moves the midnights of days that are already stored, their summaries keep the old midnights, and a later upload to one of them can fail or count some rain in two days. A day that the upgrade to `seen` has to leave as it was has nothing seen, and counts as unmeasured in what followed a stretch. To mend that, the owner saves the readings of all those days and the days beside them, removes the days, and uploads the readings again.
 
 ## What's proved, and what's tested
 

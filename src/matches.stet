@@ -10,6 +10,7 @@ import ./likeness { Percent }
 import ./search { Question, Report }
 import ./stations
 import ./stretches { Stretch }
+import ./thresholds
 import ./tolerances
 import ./weather { DayWeather }
 
@@ -33,12 +34,16 @@ data Wanted is http.Query {
 }
 
 fn find(person: Person, request: http.Request, id: Int, wanted: Wanted) -> Report {
-  (question, days) = db.snapshot(tx => {
+  (question, chosen, days) = db.snapshot(tx => {
     asked = wanted.question(person, edit tx, id)
-    (asked, tx.all<DayWeather>("select * from {access.summaries(person, id)}"))
+    (
+      asked,
+      thresholds.chosen_by(person, edit tx),
+      tx.all<DayWeather>("select * from {access.summaries(person, id)}"),
+    )
   })
 
-  request.compute(() => search.run(days, question))
+  request.compute(() => search.run(days, question, chosen))
 }
 
 fn Wanted.question(self, person: Person, edit tx: Tx, station_id: Int) -> Question {

@@ -2,12 +2,12 @@
 import keys
 import sql
 import server/db { Schema }
-import server/scenarios { Reply, start }
+import server/scenarios { Reply, TestClient, start }
 import server/test_db
 import ./database
 import ./main
 import ./scenes {
-  add_station, fake_keys, hours, ordinary, owner, send, wait_until_serving, with_server,
+  add_station, fake_keys, hours, invite, ordinary, owner, send, wait_until_serving, with_server,
 }
 
 with scenarios
@@ -82,6 +82,94 @@ test "a search shows what was seen, which is nothing on a day that isn't on reco
   })
 }
 
+// ## What followed
+
+fn record_four_octobers() {
+  _ = add_station()
+  for date in ["2026-10-20", "2025-10-20", "2024-10-20", "2023-10-21", "2023-10-22"] {
+    record(date)
+  }
+
+  _ = send(owner(), hours("2023-10-20T00:00:00Z", 24, ordinary.replace(":10,", ":20,")))
+  record("2025-10-21", showery)
+  record("2025-10-22", [:rain(8, 2)])
+  record("2024-10-21", [:lost(12)])
+  record("2024-10-22", [:celsius(5, -1), :rain(8, 6)])
+}
+
+// Returns each match's year, and the frost, rain, low_c and rain_mm after it.
+fn afters(report: Reply) -> List<Text> {
+  List.filled_by(report.int_at("matches.size"), i => {
+    fields =
+      ["frost", "rain", "low_c", "rain_mm"].map(name => report.json_at("matches.{i}.after.{name}"))
+    "{report.text_at("matches.{i}.first")[..4]} {fields.join(" ").replace(`"`, "")}"
+  })
+}
+
+// Returns the counts of frost and then of rain, each as yes/no/unknown.
+fn counts(report: Reply, path: Str) -> Text {
+  ["frost", "rain"]
+    .map(
+      kind => ["yes", "no", "unknown"]
+        .map(answer => report.json_at("{path}.{kind}.{answer}"))
+        .join("/")
+    )
+    .join(" ")
+}
+
+fn expect_the_usual_answers(report: Reply) {
+  expect report.json_at("thresholds") == `{"frost_c":0.000,"rain_mm":0.000}`
+  expect report.int_at("stretches_searched") == 3
+  expect afters(report) == ["2025 no yes 2.000 5.000", "2024 yes yes null null"]
+  expect counts(report, "followed_by") == "1/1/0 2/0/0"
+}
+
+fn search_with(neighbor: TestClient, thresholds: Str) -> Reply {
+  owners = owner().get(the_search).body
+  saved = neighbor.put("/thresholds", thresholds)
+  expect owner().get(the_search).body == owners
+
+  report = neighbor.get(the_search)
+  expect report.json_at("thresholds") == saved.body
+  report
+}
+
+fn expect_answers_by_thresholds() {
+  ann = invite("ann")
+  for person in [owner(), copy ann] { expect_the_usual_answers(person.get(the_search)) }
+
+  level = search_with(ann, `{"frost_c":2,"rain_mm":5}`)
+  expect afters(level) == ["2025 yes no 2.000 5.000", "2024 yes yes null null"]
+  expect counts(level, "followed_by") == "2/0/0 1/1/0"
+  expect level.text_at("matches.0.after.days.0.weather.frost") == "no"
+  expect level.text_at("matches.0.after.days.0.weather.rain") == "yes"
+
+  just_under = search_with(ann, `{"frost_c":1.999,"rain_mm":4.999}`)
+  expect afters(just_under) == ["2025 no yes 2.000 5.000", "2024 yes yes null null"]
+
+  expect afters(search_with(ann, `{"frost_c":-2,"rain_mm":6}`))
+    == ["2025 no no 2.000 5.000", "2024 unknown unknown null null"]
+}
+
+test "what followed a match goes by the caller's own thresholds" {
+  with_server(() => {
+    record_four_octobers()
+    expect_answers_by_thresholds()
+  })
+}
+
+test "filling a gap or correcting a reading changes what followed, one measure at a time" {
+  with_server(() => {
+    record_four_octobers()
+    _ = send(owner(), [`{"at":"2024-10-21T12:00:00Z","temperature_c":10}`])
+    expect afters(owner().get(the_search))[1] == "2024 yes yes -1.000 null"
+
+    _ = send(owner(), hours("2024-10-22T04:00:00Z", 1, ordinary))
+    corrected = owner().get(the_search)
+    expect afters(corrected)[1] == "2024 no yes 10.000 null"
+  })
+}
+
 // ## Days that were stored before a summary had `seen`
 
 // One of them is still listed, from an earlier upgrade that was interrupted.
@@ -130,13 +218,23 @@ test "days that were already stored give the same answers once the server has st
   after_upgrading([old_rows], () => {
     expect listed("2025-10-21", "seen") == seen_when_showery
     expect listed("2024-10-21", "seen.rain_minutes") == "1380"
+    expect_answers_by_thresholds()
   })
 }
 
-test "a day that an upgrade has to leave as it was has nothing seen" {
-  moved: Sql = "update station set time_zone = 'Asia/Kolkata'"
+test "a day that an upgrade has to leave as it was has nothing seen, and counts as unmeasured" {
+  // Each day now begins at 18:30 UTC, partway through a reading.
+  moved: Sql = """
+    update station set time_zone = 'Asia/Kolkata';
+    insert into reading (station_id, at, minutes, calm)
+    select 1, make_timestamptz(year, 10, 19, 19, 0, 0, 'UTC'), 60, false
+    from generate_series(2023, 2026) year
+    """
   after_upgrading([old_rows, moved], () => {
     expect listed("2024-10-22", "seen") == nothing_seen
     expect listed("2024-10-22", "frost") == `"yes"` and listed("2024-10-22", "rain_mm") == "6.000"
+
+    report = owner().get(the_search)
+    expect afters(report) == ["2025 unknown unknown null null", "2024 unknown unknown null null"]
   })
 }

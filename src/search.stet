@@ -1,7 +1,7 @@
 // Searches a station's days for stretches like a given period, and writes the report.
 import json { Json }
 import time { Date, DayNumber }
-import ./aftermath { Aftermath }
+import ./aftermath { Aftermath, Thresholds }
 import ./likeness { Comparison, Percent, Score, Tolerances, Verdict }
 import ./stretches { Scored, Stretch }
 import ./weather { DayWeather, Seen, Weather }
@@ -30,6 +30,7 @@ pub data Match {
 pub data Report {
   period: List<DayWeather>,
   tolerances: Tolerances,
+  thresholds: Thresholds,
   stretches_searched: Int,
   stretches_with_gaps: Int,  // This tells a patchy record from weather that's never been seen.
   followed_by: aftermath.Tally,
@@ -127,7 +128,8 @@ spec fn is_shown_or_outranked(candidate: Scored, matches: [Match], question: Que
 
 // ## The search
 
-pub fn run(days: [DayWeather], question: Question) -> Report {
+// The thresholds are kept out of the question, so that nothing which picks a stretch can see them.
+pub fn run(days: [DayWeather], question: Question, thresholds: Thresholds) -> Report {
   // No day is in two matches, or in a match and the period.
   claim every i in 0..result.matches.size {
     every j in 0..i {
@@ -146,7 +148,7 @@ pub fn run(days: [DayWeather], question: Question) -> Report {
     every found in result.matches { found.differs == 0 and found.missing == 0 }
   }
 
-  claim result.tolerances == question.tolerances
+  claim result.tolerances == question.tolerances and result.thresholds == thresholds
 
   // The period, each match's comparisons and the days after it are those of the record.
   claim are_days_from(
@@ -162,7 +164,7 @@ pub fn run(days: [DayWeather], question: Question) -> Report {
 
   claim every found in result.matches {
     are_days_from(found.after.days, days, found.last.day_number() + 1, question.after_days)
-      and aftermath.is_true_to_its_days(found.after)
+      and aftermath.is_true_to_its_days(found.after, thresholds)
   }
 
   // A match's counts are those of the comparisons that it shows, and enough of those agree.
@@ -204,7 +206,7 @@ pub fn run(days: [DayWeather], question: Question) -> Report {
   searched = history.score_season(question)
   alike = searched.filter(candidate => candidate.score.reaches(question.agreement))
   shown = stretches.closest(alike, question.period, question.limit)
-  matches = shown.map(one => history.describe(one, question))
+  matches = shown.map(one => history.describe(one, question, thresholds))
   prove every i, one in shown {
     matches[i].first.day_number() == one.stretch.first
       and matches[i].last.day_number() == one.stretch.last
@@ -229,6 +231,7 @@ pub fn run(days: [DayWeather], question: Question) -> Report {
   Report {
     period: history.days_of(question.period),
     tolerances: question.tolerances,
+    thresholds,
     stretches_searched: searched.size,
     stretches_with_gaps: searched.count(candidate => candidate.score.missing > 0),
     followed_by: aftermath.tally(matches.map(found => found.after)),
@@ -311,7 +314,7 @@ fn score_of(days: [ComparedDay]) -> Score {
   likeness.score(days.flat_map(day => day.comparisons))
 }
 
-fn History.describe(self, found: Scored, question: Question) -> Match {
+fn History.describe(self, found: Scored, question: Question, thresholds: Thresholds) -> Match {
   following = stretches.starting(found.stretch.last + 1, question.after_days)
   Match {
     first: Date.from_day_number(found.stretch.first),
@@ -320,6 +323,6 @@ fn History.describe(self, found: Scored, question: Question) -> Match {
     differs: found.score.differs,
     missing: found.score.missing,
     days: @compare(found.stretch, question),
-    after: aftermath.of(@days_of(following)),
+    after: aftermath.of(@days_of(following), thresholds),
   }
 }

@@ -23,7 +23,7 @@ fn random_weather(edit rng: Rng) -> Weather {
   ]
   directions: List<Degrees> = [359, 0, 1, 180]
   wind = winds[rng.below(8)]
-  Weather {
+  var day = Weather {
     temperature_c: sometimes(edit rng, [-1, 0, 2]),
     pressure_trend_hpa: sometimes(edit rng, [-3, 0, 1]),
     wind,
@@ -32,6 +32,26 @@ fn random_weather(edit rng: Rng) -> Weather {
     frost: answers[rng.below(5)],
     rain: answers[rng.below(5)],
   }
+
+  // The others stand for days that an upgrade left as they were.
+  if rng.below(20) > 0 { day.seen = random_seen(edit rng, day) }
+  day
+}
+
+// Every day here has 1,440 minutes.
+fn random_seen(edit rng: Rng, day: Weather) -> Seen {
+  var seen = Seen {
+    temperature_minutes: if day.temperature_c is none { [0, 1439][rng.below(2)] } else { 1440 },
+    rain_minutes: if day.rain_mm is none { [0, 1439][rng.below(2)] } else { 1440 },
+  }
+
+  if seen.temperature_minutes > 0 { seen.low_c = Amount(rng.below(8) - 2) }
+  if seen.rain_minutes > 0 { seen.rain_mm = day.rain_mm else Amount(rng.below(4)) }
+  seen
+}
+
+fn random_thresholds(edit rng: Rng) -> Thresholds {
+  Thresholds { frost_c: Amount(rng.below(5) - 3), rain_mm: Amount(rng.below(7)) }
 }
 
 // Three years up to the period's end, with some days not on record.
@@ -153,14 +173,37 @@ fn expected_matches(season: [Expected], question: Question) -> List<Expected> {
   chosen
 }
 
-fn overall(answers: [Answer]) -> Answer {
-  if answers.has(:yes) { :yes } else if answers.has(:unknown) { :unknown } else { :no }
+// The amounts are in thousandths.
+data Followed {
+  frost: Answer = :unknown,
+  rain: Answer = :unknown,
+  low: Int? = none,
+  total: Int? = none,
+}
+
+fn expected_after(following: [Weather], thresholds: Thresholds) -> Followed {
+  lows = following.filter_map(day => day.seen.low_c?.units)
+  total = following.filter_map(day => day.seen.rain_mm?.units).sum()
+
+  var one = Followed {}
+  if following.all(day => day.seen.temperature_minutes == 1440) {
+    one = Followed { ..one, frost: :no, low: lows.min() }
+  }
+
+  if following.all(day => day.seen.rain_minutes == 1440) {
+    one = Followed { ..one, rain: :no, total }
+  }
+
+  if lows.any(low => low <= thresholds.frost_c.units) { one.frost = :yes }
+  if total > thresholds.rain_mm.units { one.rain = :yes }
+  one
 }
 
 test "a search agrees with the model" {
   var rng = random.new(u64(each(0..300)))
   question = random_question(edit rng)
   days = random_history(edit rng, question.period)
+  thresholds = random_thresholds(edit rng)
 
   var season = List<Expected>()
   earliest = days.map(day => day.date.day_number()).min() else panic("there are days")
@@ -168,7 +211,7 @@ test "a search agrees with the model" {
     if is_in_season(first, question) { season.push(expected_at(days, first, question)) }
   }
 
-  (report, expected) = (run(days, question), expected_matches(season, question))
+  (report, expected) = (run(days, question, thresholds), expected_matches(season, question))
   expect report.stretches_searched == season.size
   expect report.stretches_with_gaps == season.count(one => one.missing > 0)
   expect report.matches.map(found => Int(found.first.day_number()))
@@ -185,8 +228,12 @@ test "a search agrees with the model" {
     last = expected[i].first + question.period.last - question.period.first
     following = List.filled_by(question.after_days, n => weather_on(days, last + 1 + n))
     expect found.last.day_number() == last
-    expect found.after.frost == overall(following.map(day => day.frost))
-    expect found.after.rain == overall(following.map(day => day.rain))
+    expect expected_after(following, thresholds) == Followed {
+      frost: found.after.frost,
+      rain: found.after.rain,
+      low: found.after.low_c?.units,
+      total: found.after.rain_mm?.units,
+    }
   }
 }
 
@@ -197,17 +244,18 @@ test "a day on which nothing was measured changes no match, wherever it's added"
   // The record starts in or near last year's season.
   began = question.period.first - 370 + rng.below(20)
   days = random_history(edit rng, question.period).filter(day => day.date.day_number() >= began)
+  thresholds = random_thresholds(edit rng)
 
   for number in [began - 2000, began - 2, began - 1, began + rng.below(10), began + 2000] {
     date = Date.from_day_number(number)
     if days.any(day => day.date == date) { continue }
     padded = days + [DayWeather { date, weather: Weather {} }]
-    expect run(padded, question).matches == run(days, question).matches
+    expect run(padded, question, thresholds).matches == run(days, question, thresholds).matches
   }
 }
 
 test "a station with no readings has no matches" {
   var rng = random.new(1)
-  report = run([], random_question(edit rng))
+  report = run([], random_question(edit rng), random_thresholds(edit rng))
   expect report.stretches_searched == 0 and report.matches.is_empty()
 }

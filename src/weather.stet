@@ -56,6 +56,14 @@ pub data Weather is Row {
 
 pub Weather is Json { writes_null = true }
 
+// A mean or a total shows that there was no gap, however long the day was. But a day that an
+// upgrade had to leave as it was can have those with nothing seen, and it counts as unmeasured.
+pub fn Weather.saw_every_temperature(self) -> Bool {
+  @temperature_c is not none and @seen.low_c is not none
+}
+
+pub fn Weather.saw_all_rain(self) -> Bool { @rain_mm is not none and @seen.rain_mm is not none }
+
 pub data DayWeather is Json, Row { date: Date, weather: Weather }
 
 // A day's samples, in order and with no minute in two of them. A day isn't always 1,440 minutes
@@ -232,7 +240,7 @@ pub fn summarize(log: DayLog) -> Weather {
   }
 }
 
-table answer(was_seen: Bool, is_complete: Bool) -> Answer {
+pub table answer(was_seen: Bool, is_complete: Bool) -> Answer {
   true  | _     => :yes
   false | true  => :no
   false | false => :unknown
