@@ -88,6 +88,18 @@ A wind's comparison also has the two kinds, as `now_wind` and `then_wind`, and i
 
 **What followed.** A match's `after` goes by the caller's `thresholds`, which the reply shows. Its `frost` is `yes` if any reading in the `after_days` was at or below `frost_c`, and its `rain` is `yes` if the rain seen in them adds up to more than `rain_mm`. Otherwise each is `no` if it was measured in every minute of those days, and `unknown` if not. Its `low_c` and `rain_mm` are the lowest temperature and the total rain, and each is null if its measure has a gap. `followed_by` counts the answers over the matches.
 
+**The outlook** says how soon, and how unusual that is. It has an entry for each number of days from 1 to `after_days`, even if nothing matches:
+
+```json
+{"within_days": 2,
+ "matches": {"frost": {"yes": 3, "no": 6, "unknown": 1}, "rain": {"yes": 4, "no": 6, "unknown": 0}},
+ "season": {"frost": {"yes": 40, "no": 380, "unknown": 10}, "rain": {"yes": 170, "no": 255, "unknown": 5}}}
+```
+
+`matches` is what `followed_by` would be with that many `after_days`. `season` has the same counts over all of the `stretches_searched`, alike or not, so it's what usually follows at this time of year. Here frost came within two days of 3 matches in 10, and of about 1 in 10 of the season's stretches, so it's a warning. Rain followed 4 in 10 of both, which is just the season. An `unknown` could have been either, so don't read it as a no.
+
+The season's stretches overlap, so one frost can count for several of them. Those 40 may be only 20 frosty days.
+
 ## Limits
 
 **A stolen station.** Its token can still spoil the last week, and add false readings where there were none. It can also tell which times have readings, though not their values. Replace the token, and then remove or upload again the days that it touched.

@@ -84,6 +84,21 @@ pub fn of(days: [DayWeather], thresholds: Thresholds) -> Aftermath {
   }
 }
 
+pub data Answers { frost: Answer, rain: Answer }
+
+// Returns the answers within one day, within two, and so on.
+pub fn day_by_day(days: [DayWeather], thresholds: Thresholds) -> List<Answers> {
+  claim result.size == days.size and every i, one in result {
+    one.frost == frost_in(days[..i + 1], thresholds)
+      and one.rain == rain_in(days[..i + 1], thresholds)
+  }
+
+  List.filled_by(days.size, i => Answers {
+    frost: judge_frost(days[..i + 1], thresholds),
+    rain: judge_rain(days[..i + 1], thresholds),
+  })
+}
+
 fn judge_frost(days: [DayWeather], thresholds: Thresholds) -> Answer {
   claim result == frost_in(days, thresholds)
 
@@ -121,7 +136,7 @@ pub spec fn are_counts_of(counts: Counts, answers: [Answer]) -> Bool {
     and counts.unknown == answers.count_of(:unknown)
 }
 
-pub fn tally(all: [Aftermath]) -> Tally {
+pub fn tally(all: [Answers]) -> Tally {
   claim are_counts_of(result.frost, all.map(one => one.frost))
   claim are_counts_of(result.rain, all.map(one => one.rain))
 
@@ -137,3 +152,8 @@ fn count(answers: [Answer]) -> Counts {
     unknown: answers.count(answer => answer is :unknown),
   }
 }
+
+// ## The outlook
+
+// What followed the matches, and what followed all of the season's stretches.
+pub data Outlook is Json { within_days: Int, matches: Tally, season: Tally }

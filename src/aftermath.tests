@@ -34,11 +34,11 @@ test "rain adds up across days, including those with gaps" {
 }
 
 test "an unknown is counted apart from a no" {
-  expect tally([after([[Values { ..dry, temperature_c: 0 }]]), after([[dry]]), after([[wet]])])
-    == Tally {
-      frost: Counts { yes: 1, no: 0, unknown: 2 },
-      rain: Counts { yes: 1, no: 2, unknown: 0 },
-    }
+  all: List<(Answer, Answer)> = [(:yes, :no), (:unknown, :no), (:unknown, :yes)]
+  expect tally(all.map(((frost, rain)) => Answers { frost, rain })) == Tally {
+    frost: Counts { yes: 1, no: 0, unknown: 2 },
+    rain: Counts { yes: 1, no: 2, unknown: 0 },
+  }
 }
 
 test "losing any readings never gives the opposite answer, or another low or total" {

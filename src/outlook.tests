@@ -117,11 +117,22 @@ fn counts(report: Reply, path: Str) -> Text {
     .join(" ")
 }
 
+fn outlook(report: Reply, side: Str) -> List<Text> {
+  List.filled_by(report.int_at("outlook.size"), i => {
+    expect report.int_at("outlook.{i}.within_days") == i + 1
+    counts(report, "outlook.{i}.{side}")
+  })
+}
+
 fn expect_the_usual_answers(report: Reply) {
   expect report.json_at("thresholds") == `{"frost_c":0.000,"rain_mm":0.000}`
   expect report.int_at("stretches_searched") == 3
   expect afters(report) == ["2025 no yes 2.000 5.000", "2024 yes yes null null"]
   expect counts(report, "followed_by") == "1/1/0 2/0/0"
+  expect report.json_at("outlook.0")
+    == `{"within_days":1,"matches":{"frost":{"yes":0,"no":1,"unknown":1},"rain":{"yes":1,"no":0,"unknown":1}},"season":{"frost":{"yes":0,"no":2,"unknown":1},"rain":{"yes":1,"no":1,"unknown":1}}}`
+  expect outlook(report, "matches") == ["0/1/1 1/0/1", "1/1/0 2/0/0"]
+  expect outlook(report, "season") == ["0/2/1 1/1/1", "1/2/0 2/1/0"]
 }
 
 fn search_with(neighbor: TestClient, thresholds: Str) -> Reply {
@@ -146,6 +157,7 @@ fn expect_answers_by_thresholds() {
 
   just_under = search_with(ann, `{"frost_c":1.999,"rain_mm":4.999}`)
   expect afters(just_under) == ["2025 no yes 2.000 5.000", "2024 yes yes null null"]
+  expect just_under.json_at("outlook.0.matches.rain") == `{"yes":0,"no":1,"unknown":1}`
 
   expect afters(search_with(ann, `{"frost_c":-2,"rain_mm":6}`))
     == ["2025 no no 2.000 5.000", "2024 unknown unknown null null"]
@@ -158,6 +170,35 @@ test "what followed a match goes by the caller's own thresholds" {
   })
 }
 
+fn expect_answers_by_query() {
+  closest = owner().get("{the_search}&limit=1")
+  expect outlook(closest, "matches") == ["0/1/0 1/0/0", "0/1/0 1/0/0"]
+  expect outlook(closest, "season") == ["0/2/1 1/1/1", "1/2/0 2/1/0"]
+
+  longer = owner().get(the_search.replace("after_days=2", "after_days=3"))
+  expect outlook(longer, "matches") == ["0/1/1 1/0/1", "1/1/0 2/0/0", "1/0/1 2/0/0"]
+  expect outlook(longer, "season") == ["0/2/1 1/1/1", "1/2/0 2/1/0", "1/0/2 2/0/1"]
+  expect afters(longer) == ["2025 unknown yes null null", "2024 yes yes null null"]
+
+  unmatched = owner().get("/stations/1/matches?until=2026-10-21&days=1&season_days=0&after_days=1")
+  expect afters(unmatched).is_empty() and outlook(unmatched, "matches") == ["0/0/0 0/0/0"]
+  expect outlook(unmatched, "season") == ["1/2/0 2/1/0"]
+}
+
+test "the season takes in every stretch that was searched, whichever of them match" {
+  with_server(() => {
+    record_four_octobers()
+    expect_answers_by_query()
+  })
+}
+
+test "a station with no readings still has an outlook" {
+  with_server(() => {
+    _ = add_station()
+    expect outlook(owner().get(the_search), "season") == ["0/0/0 0/0/0", "0/0/0 0/0/0"]
+  })
+}
+
 test "filling a gap or correcting a reading changes what followed, one measure at a time" {
   with_server(() => {
     record_four_octobers()
@@ -167,6 +208,7 @@ test "filling a gap or correcting a reading changes what followed, one measure a
     _ = send(owner(), hours("2024-10-22T04:00:00Z", 1, ordinary))
     corrected = owner().get(the_search)
     expect afters(corrected)[1] == "2024 no yes 10.000 null"
+    expect outlook(corrected, "season")[1] == "0/3/0 2/1/0"
   })
 }
 
@@ -219,6 +261,7 @@ test "days that were already stored give the same answers once the server has st
     expect listed("2025-10-21", "seen") == seen_when_showery
     expect listed("2024-10-21", "seen.rain_minutes") == "1380"
     expect_answers_by_thresholds()
+    expect_answers_by_query()
   })
 }
 
@@ -236,5 +279,6 @@ test "a day that an upgrade has to leave as it was has nothing seen, and counts 
 
     report = owner().get(the_search)
     expect afters(report) == ["2025 unknown unknown null null", "2024 unknown unknown null null"]
+    expect outlook(report, "season") == ["0/0/3 0/0/3", "0/0/3 0/0/3"]
   })
 }

@@ -1,7 +1,7 @@
 // Searches a station's days for stretches like a given period, and writes the report.
 import json { Json }
 import time { Date, DayNumber }
-import ./aftermath { Aftermath, Thresholds }
+import ./aftermath { Aftermath, Answers, Outlook, Tally, Thresholds }
 import ./likeness { Comparison, Percent, Score, Tolerances, Verdict }
 import ./stretches { Scored, Stretch }
 import ./weather { DayWeather, Seen, Weather }
@@ -33,7 +33,8 @@ pub data Report {
   thresholds: Thresholds,
   stretches_searched: Int,
   stretches_with_gaps: Int,  // This tells a patchy record from weather that's never been seen.
-  followed_by: aftermath.Tally,
+  followed_by: Tally,
+  outlook: List<Outlook>,
   matches: List<Match>,
 }
 
@@ -234,7 +235,11 @@ pub fn run(days: [DayWeather], question: Question, thresholds: Thresholds) -> Re
     thresholds,
     stretches_searched: searched.size,
     stretches_with_gaps: searched.count(candidate => candidate.score.missing > 0),
-    followed_by: aftermath.tally(matches.map(found => found.after)),
+    followed_by: aftermath.tally(matches.map(found => Answers {
+      frost: found.after.frost,
+      rain: found.after.rain,
+    })),
+    outlook: history.outlook(shown, searched, question.after_days, thresholds),
     matches,
   }
 }
@@ -315,7 +320,6 @@ fn score_of(days: [ComparedDay]) -> Score {
 }
 
 fn History.describe(self, found: Scored, question: Question, thresholds: Thresholds) -> Match {
-  following = stretches.starting(found.stretch.last + 1, question.after_days)
   Match {
     first: Date.from_day_number(found.stretch.first),
     last: Date.from_day_number(found.stretch.last),
@@ -323,6 +327,37 @@ fn History.describe(self, found: Scored, question: Question, thresholds: Thresho
     differs: found.score.differs,
     missing: found.score.missing,
     days: @compare(found.stretch, question),
-    after: aftermath.of(@days_of(following), thresholds),
+    after: aftermath.of(@days_after(found.stretch, question.after_days), thresholds),
   }
+}
+
+fn History.days_after(self, stretch: Stretch, count: Size) -> List<DayWeather> {
+  @days_of(stretches.starting(stretch.last + 1, count))
+}
+
+fn History.outlook(
+  self,
+  shown: [Scored],
+  searched: [Scored],
+  after_days: Size,
+  thresholds: Thresholds,
+) -> List<Outlook> {
+  matches = @tally_by_day(shown, after_days, thresholds)
+  season = @tally_by_day(searched, after_days, thresholds)
+  List.filled_by(after_days, i => Outlook {
+    within_days: i + 1,
+    matches: matches[i],
+    season: season[i],
+  })
+}
+
+// Counts what followed the stretches within one day, within two, and so on.
+fn History.tally_by_day(
+  self,
+  all: [Scored],
+  after_days: Size,
+  thresholds: Thresholds,
+) -> List<Tally> {
+  answers = all.map(one => aftermath.day_by_day(@days_after(one.stretch, after_days), thresholds))
+  List.filled_by(after_days, i => aftermath.tally(answers.map(by_day => by_day[i])))
 }

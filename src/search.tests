@@ -105,6 +105,7 @@ data Expected {
   missing: Int = 0,
   distance: Int = 0,
   differences: List<Int?> = [],
+  following: List<Weather>,
 }
 
 fn Expected.add(
@@ -145,7 +146,9 @@ fn Expected.judge(edit self, apart: Int, allowed: Amount) {
 }
 
 fn expected_at(days: [DayWeather], first: Int, question: Question) -> Expected {
-  var one = Expected { first }
+  last = first + question.period.last - question.period.first
+  following = List.filled_by(question.after_days, n => weather_on(days, last + 1 + n))
+  var one = Expected { first, following }
   allowed = question.tolerances
   for offset in 0..=question.period.last - question.period.first {
     now = weather_on(days, question.period.first + offset)
@@ -199,6 +202,27 @@ fn expected_after(following: [Weather], thresholds: Thresholds) -> Followed {
   one
 }
 
+fn counted(answers: [Answer]) -> aftermath.Counts {
+  var counts = aftermath.Counts { yes: 0, no: 0, unknown: 0 }
+  for answer in answers {
+    match answer {
+      :yes => counts.yes += 1
+      :no => counts.no += 1
+      :unknown => counts.unknown += 1
+    }
+  }
+
+  counts
+}
+
+fn expected_tally(all: [Expected], within_days: Size, thresholds: Thresholds) -> Tally {
+  followed = all.map(one => expected_after(one.following[..within_days], thresholds))
+  Tally {
+    frost: counted(followed.map(one => one.frost)),
+    rain: counted(followed.map(one => one.rain)),
+  }
+}
+
 test "a search agrees with the model" {
   var rng = random.new(u64(each(0..300)))
   question = random_question(edit rng)
@@ -218,6 +242,11 @@ test "a search agrees with the model" {
     == expected.map(one => one.first)
   expect report.followed_by.frost.yes == report.matches.count(found => found.after.frost is :yes)
   expect report.followed_by.rain.no == report.matches.count(found => found.after.rain is :no)
+  expect report.outlook == List.filled_by(question.after_days, i => Outlook {
+    within_days: i + 1,
+    matches: expected_tally(expected, i + 1, thresholds),
+    season: expected_tally(season, i + 1, thresholds),
+  })
 
   for i, found in report.matches {
     comparisons = found.days.flat_map(day => day.comparisons)
@@ -226,14 +255,26 @@ test "a search agrees with the model" {
     expect found.agrees == expected[i].agrees and found.missing == expected[i].missing
 
     last = expected[i].first + question.period.last - question.period.first
-    following = List.filled_by(question.after_days, n => weather_on(days, last + 1 + n))
     expect found.last.day_number() == last
-    expect expected_after(following, thresholds) == Followed {
+    expect expected_after(expected[i].following, thresholds) == Followed {
       frost: found.after.frost,
       rain: found.after.rain,
       low: found.after.low_c?.units,
       total: found.after.rain_mm?.units,
     }
+  }
+}
+
+test "an outlook's entry is what a search with that many days after would say" {
+  var rng = random.new(u64(each(0..20)))
+  question = Question { ..random_question(edit rng), after_days: 31 }
+  (days, thresholds) = (random_history(edit rng, question.period), random_thresholds(edit rng))
+
+  outlook = run(days, question, thresholds).outlook
+  for after_days in 1..=31 {
+    shorter = run(days, Question { ..question, after_days }, thresholds)
+    expect shorter.followed_by == outlook[after_days - 1].matches
+    expect shorter.outlook == outlook[..after_days]
   }
 }
 

@@ -86,6 +86,10 @@ def check_report(report):
     assert len(dates) == len(set(dates))
     for counts in report["followed_by"].values():
         assert sum(counts.values()) == len(report["matches"]) > 0
+    assert report["outlook"][-1]["matches"] == report["followed_by"]
+    for entry in report["outlook"]:
+        for counts in entry["season"].values():
+            assert sum(counts.values()) == report["stretches_searched"]
 
 
 def check_searches():
@@ -99,6 +103,7 @@ def check_searches():
     report = timed("the widest search", lambda: call(widest))
     check_report(report)
     assert report["stretches_with_gaps"] == 30  # Those that start before the record and end in it.
+    assert [entry["within_days"] for entry in report["outlook"]] == list(range(1, 32))
 
 
 def check_uploads():
