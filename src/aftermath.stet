@@ -2,7 +2,7 @@
 import json { Json }
 import sql { Row }
 import ./units { Amount, Celsius }
-import ./weather { Answer, DayWeather }
+import ./weather { Answer, DayWeather, Weather }
 
 pub type FrostThreshold = Amount where -20 <= it <= 20
 pub type RainThreshold = Amount where 0 <= it <= 500
@@ -22,72 +22,66 @@ pub Aftermath is Json { writes_null = true }
 
 // ## What it has to say
 
-spec fn has_every_temperature(days: [DayWeather]) -> Bool {
-  every day in days {
-    day.weather.temperature_c is not none and day.weather.seen.low_c is not none
-  }
+spec fn has_every_temperature(days: [Weather]) -> Bool {
+  every day in days { day.temperature_c is not none and day.seen.low_c is not none }
 }
 
-spec fn has_all_rain(days: [DayWeather]) -> Bool {
-  every day in days {
-    day.weather.rain_mm is not none and day.weather.seen.rain_mm is not none
-  }
+spec fn has_all_rain(days: [Weather]) -> Bool {
+  every day in days { day.rain_mm is not none and day.seen.rain_mm is not none }
 }
 
 // In thousandths.
-spec fn rainfall(days: [DayWeather]) -> Int {
-  days.sum(day => day.weather.seen.rain_mm?.units else 0)
-}
+spec fn rainfall(days: [Weather]) -> Int { days.sum(day => day.seen.rain_mm?.units else 0) }
 
 // What was seen is enough for a yes, and it takes every minute to make a no.
-pub spec fn frost_in(days: [DayWeather], thresholds: Thresholds) -> Answer {
-  if any day in days {
-    day.weather.seen.low_c is some(low) and low <= thresholds.frost_c
-  } {
-    return :yes
-  }
+pub spec fn frost_in(days: [Weather], thresholds: Thresholds) -> Answer {
+  opaque
+  if any day in days { day.seen.low_c is some(low) and low <= thresholds.frost_c } { return :yes }
 
   if has_every_temperature(days) { :no } else { :unknown }
 }
 
-pub spec fn rain_in(days: [DayWeather], thresholds: Thresholds) -> Answer {
+pub spec fn rain_in(days: [Weather], thresholds: Thresholds) -> Answer {
+  opaque
   if rainfall(days) > thresholds.rain_mm.units { return :yes }
   if has_all_rain(days) { :no } else { :unknown }
 }
 
-spec fn is_lowest(least: Celsius, days: [DayWeather]) -> Bool {
-  (any day in days { day.weather.seen.low_c == least })
-    and every day in days { day.weather.seen.low_c is some(low) and least <= low }
+spec fn is_lowest(least: Celsius, days: [Weather]) -> Bool {
+  (any day in days { day.seen.low_c == least })
+    and every day in days { day.seen.low_c is some(low) and least <= low }
 }
 
 pub spec fn is_true_to_its_days(after: Aftermath, thresholds: Thresholds) -> Bool {
-  after.frost == frost_in(after.days, thresholds)
-    and after.rain == rain_in(after.days, thresholds)
-    and (after.low_c is not none) == (after.days.size > 0 and has_every_temperature(after.days))
-    and (after.rain_mm is not none) == has_all_rain(after.days)
-    and (if after.low_c is some(least) { is_lowest(least, after.days) })
-    and (if after.rain_mm is some(total) { total.units == rainfall(after.days) })
+  days = after.days.map(day => day.weather)
+  after.frost == frost_in(days, thresholds)
+    and after.rain == rain_in(days, thresholds)
+    and (after.low_c is not none) == (days.size > 0 and has_every_temperature(days))
+    and (after.rain_mm is not none) == has_all_rain(days)
+    and (if after.low_c is some(least) { is_lowest(least, days) })
+    and (if after.rain_mm is some(total) { total.units == rainfall(days) })
 }
 
 // ## Judging the days
 
-pub fn of(days: [DayWeather], thresholds: Thresholds) -> Aftermath {
-  claim result.days == days and is_true_to_its_days(result, thresholds)
+pub fn of(dated: [DayWeather], thresholds: Thresholds) -> Aftermath {
+  claim result.days == dated and is_true_to_its_days(result, thresholds)
 
-  lows = days.filter_map(day => day.weather.seen.low_c)
+  days = dated.map(day => day.weather)
+  lows = days.filter_map(day => day.seen.low_c)
   Aftermath {
     frost: judge_frost(days, thresholds),
     rain: judge_rain(days, thresholds),
-    low_c: if days.all(day => day.weather.saw_every_temperature()) { lows.min() } else { none },
-    rain_mm: if days.all(day => day.weather.saw_all_rain()) { rain_seen(days) } else { none },
-    days,
+    low_c: if days.all(day => day.saw_every_temperature()) { lows.min() } else { none },
+    rain_mm: if days.all(day => day.saw_all_rain()) { rain_seen(days) } else { none },
+    days: dated,
   }
 }
 
 pub data Answers { frost: Answer, rain: Answer }
 
 // Returns the answers within one day, within two, and so on.
-pub fn day_by_day(days: [DayWeather], thresholds: Thresholds) -> List<Answers> {
+pub fn day_by_day(days: [Weather], thresholds: Thresholds) -> List<Answers> {
   claim result.size == days.size and every i, one in result {
     one.frost == frost_in(days[..i + 1], thresholds)
       and one.rain == rain_in(days[..i + 1], thresholds)
@@ -99,25 +93,25 @@ pub fn day_by_day(days: [DayWeather], thresholds: Thresholds) -> List<Answers> {
   })
 }
 
-fn judge_frost(days: [DayWeather], thresholds: Thresholds) -> Answer {
+fn judge_frost(days: [Weather], thresholds: Thresholds) -> Answer {
   claim result == frost_in(days, thresholds)
 
-  froze = days.any(day => day.weather.seen.low_c is some(low) and low <= thresholds.frost_c)
-  weather.answer(froze, days.all(day => day.weather.saw_every_temperature()))
+  froze = days.any(day => day.seen.low_c is some(low) and low <= thresholds.frost_c)
+  weather.answer(froze, days.all(day => day.saw_every_temperature()))
 }
 
-fn judge_rain(days: [DayWeather], thresholds: Thresholds) -> Answer {
+fn judge_rain(days: [Weather], thresholds: Thresholds) -> Answer {
   claim result == rain_in(days, thresholds)
 
-  weather.answer(rain_seen(days) > thresholds.rain_mm, days.all(day => day.weather.saw_all_rain()))
+  weather.answer(rain_seen(days) > thresholds.rain_mm, days.all(day => day.saw_all_rain()))
 }
 
-fn rain_seen(days: [DayWeather]) -> Amount {
+fn rain_seen(days: [Weather]) -> Amount {
   claim result.units == rainfall(days)
 
   var total: Amount = 0
   for day in days {
-    if day.weather.seen.rain_mm is some(fallen) { total += fallen }
+    if day.seen.rain_mm is some(fallen) { total += fallen }
   }
 
   total

@@ -127,6 +127,29 @@ spec fn is_shown_or_outranked(candidate: Scored, matches: [Match], question: Que
       and every found in matches { rank(found) <= candidate.score.rank() })
 }
 
+spec fn recorded_after(days: [DayWeather], last: Int, count: Int) -> [Weather] {
+  range_list(0, count).map(offset => recorded(days, last + 1 + offset))
+}
+
+// Whether it counts once, for each of `lasts`, what followed within that many days of it.
+spec fn is_tally_after(
+  found: Tally,
+  days: [DayWeather],
+  lasts: [DayNumber],
+  within_days: Int,
+  thresholds: Thresholds,
+) -> Bool {
+  opaque
+  aftermath.are_counts_of(
+    found.frost,
+    lasts.map(last => aftermath.frost_in(recorded_after(days, last, within_days), thresholds)),
+  )
+    and aftermath.are_counts_of(
+      found.rain,
+      lasts.map(last => aftermath.rain_in(recorded_after(days, last, within_days), thresholds)),
+    )
+}
+
 // ## The search
 
 // The thresholds are kept out of the question, so that nothing which picks a stretch can see them.
@@ -189,6 +212,21 @@ pub fn run(days: [DayWeather], question: Question, thresholds: Thresholds) -> Re
     result.matches.map(found => found.after.rain),
   )
 
+  // The outlook counts each match, and each stretch that was searched, by one rule.
+  claim result.stretches_searched == History(days).score_season(question).size
+  claim result.outlook.size == question.after_days
+    and every i, entry in result.outlook { entry.within_days == i + 1 }
+
+  claim every entry in result.outlook {
+    lasts = result.matches.map(found => found.last.day_number())
+    is_tally_after(entry.matches, days, lasts, entry.within_days, thresholds)
+  }
+
+  claim every entry in result.outlook {
+    lasts = History(days).score_season(question).map(one => one.stretch.last)
+    is_tally_after(entry.season, days, lasts, entry.within_days, thresholds)
+  }
+
   // The matches are from the same season of earlier years, with the closest first.
   claim result.matches.size <= question.limit and every found in result.matches {
     stretches.is_in_season(found.first.day_number(), question.period, question.season_days)
@@ -203,10 +241,13 @@ pub fn run(days: [DayWeather], question: Question, thresholds: Thresholds) -> Re
     }
   }
 
+  // Which stretches are shown, and in what order, doesn't depend on the thresholds.
+  claim result.matches.map(found => found.first.day_number())
+    == choose(History(days).score_season(question), question).map(one => one.stretch.first)
+
   history = History(days)
   searched = history.score_season(question)
-  alike = searched.filter(candidate => candidate.score.reaches(question.agreement))
-  shown = stretches.closest(alike, question.period, question.limit)
+  shown = choose(searched, question)
   matches = shown.map(one => history.describe(one, question, thresholds))
   prove every i, one in shown {
     matches[i].first.day_number() == one.stretch.first
@@ -229,6 +270,8 @@ pub fn run(days: [DayWeather], question: Question, thresholds: Thresholds) -> Re
     }
   }
 
+  prove matches.map(found => found.last.day_number()) == shown.map(one => one.stretch.last)
+
   Report {
     period: history.days_of(question.period),
     tolerances: question.tolerances,
@@ -242,6 +285,11 @@ pub fn run(days: [DayWeather], question: Question, thresholds: Thresholds) -> Re
     outlook: history.outlook(shown, searched, question.after_days, thresholds),
     matches,
   }
+}
+
+fn choose(searched: [Scored], question: Question) -> List<Scored> {
+  alike = searched.filter(candidate => candidate.score.reaches(question.agreement))
+  stretches.closest(alike, question.period, question.limit)
 }
 
 // `days` is the record that it was made from, which only claims read.
@@ -305,6 +353,12 @@ fn History.score_season(self, question: Question) -> List<Scored> {
     }
   }
 
+  claim if question.season_days <= 182 {
+    every j in 0..result.size {
+      every i in 0..j { result[i].stretch != result[j].stretch }
+    }
+  }
+
   claim every one in result { is_score_of(one.score, @compare(one.stretch, question)) }
 
   first_on_record = @by_day.keys().min() else return []
@@ -320,6 +374,7 @@ fn score_of(days: [ComparedDay]) -> Score {
 }
 
 fn History.describe(self, found: Scored, question: Question, thresholds: Thresholds) -> Match {
+  following = stretches.starting(found.stretch.last + 1, question.after_days)
   Match {
     first: Date.from_day_number(found.stretch.first),
     last: Date.from_day_number(found.stretch.last),
@@ -327,12 +382,14 @@ fn History.describe(self, found: Scored, question: Question, thresholds: Thresho
     differs: found.score.differs,
     missing: found.score.missing,
     days: @compare(found.stretch, question),
-    after: aftermath.of(@days_after(found.stretch, question.after_days), thresholds),
+    after: aftermath.of(@days_of(following), thresholds),
   }
 }
 
-fn History.days_after(self, stretch: Stretch, count: Size) -> List<DayWeather> {
-  @days_of(stretches.starting(stretch.last + 1, count))
+fn History.weather_after(self, stretch: Stretch, count: Size) -> List<Weather> {
+  claim result == recorded_after(@days, stretch.last, count)
+
+  List.filled_by(count, offset => @by_day.get(stretch.last + 1 + offset) else Weather {})
 }
 
 fn History.outlook(
@@ -358,6 +415,24 @@ fn History.tally_by_day(
   after_days: Size,
   thresholds: Thresholds,
 ) -> List<Tally> {
-  answers = all.map(one => aftermath.day_by_day(@days_after(one.stretch, after_days), thresholds))
-  List.filled_by(after_days, i => aftermath.tally(answers.map(by_day => by_day[i])))
+  claim result.size == after_days and every i, found in result {
+    is_tally_after(found, @days, all.map(one => one.stretch.last), i + 1, thresholds)
+  }
+
+  answers =
+    all.map(one => aftermath.day_by_day(@weather_after(one.stretch, after_days), thresholds))
+  List.filled_by(after_days, i => {
+    prove every one in all {
+      recorded_after(@days, one.stretch.last, after_days)[..i + 1]
+        == recorded_after(@days, one.stretch.last, i + 1)
+    }
+
+    within = answers.map(by_day => by_day[i])
+    spec lasts = all.map(one => one.stretch.last)
+    prove within.map(one => one.frost)
+      == lasts.map(last => aftermath.frost_in(recorded_after(@days, last, i + 1), thresholds))
+    prove within.map(one => one.rain)
+      == lasts.map(last => aftermath.rain_in(recorded_after(@days, last, i + 1), thresholds))
+    aftermath.tally(within)
+  })
 }

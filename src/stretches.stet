@@ -49,6 +49,9 @@ pub fn in_same_season(period: Stretch, reach: Size, earliest: Int) -> List<Stret
     }
   }
 
+  // None is listed twice, unless one year's season reaches into the next.
+  claim if reach <= 182 { are_latest_first(result) }
+
   began = Date.from_day_number(period.first)
   var found = List<Stretch>(), years = 1
   while began.plus_months(-12 * years) is some(anniversary)
@@ -63,17 +66,34 @@ pub fn in_same_season(period: Stretch, reach: Size, earliest: Int) -> List<Stret
       }
     }
 
+    invariant if reach <= 182 { are_latest_first(found) }
+    invariant if began.plus_months(-12 * years) is some(next) {
+      every one in found { one.first >= next.day_number() + 365 - reach }
+    }
+
     middle = anniversary.day_number()
     for first in reverse max(middle - reach, earliest)..middle + reach + 1 {
       invariant starts_on_each(found, first, middle + reach)
+      invariant if reach <= 182 {
+        are_latest_first(found) and every one in found { one.first >= first }
+      }
+
+      invariant every one in found { one.first >= middle - reach }
 
       found.push(starting(first, period.days()))
     }
 
     years += 1
+    prove if began.plus_months(-12 * years) is some(next) { next.day_number() + 365 <= middle }
   }
 
   found
+}
+
+spec fn are_latest_first(all: [Stretch]) -> Bool {
+  every j in 0..all.size {
+    every i in 0..j { all[i].first > all[j].first }
+  }
 }
 
 spec fn starts_on_each(all: [Stretch], from: Int, to: Int) -> Bool {
