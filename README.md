@@ -118,6 +118,7 @@ The proofs cover three steps: checking an upload, summing up a day, and searchin
 **Proved of a day's summary** (src/weather.stet):
 - A day has a value, or is called dry, free of frost, calm or variable, only if that was measured in every minute. Frost and rain are reported exactly when a reading showed them.
 - With no gap in the measure, it has the mean temperature of its minutes, to the nearest thousandth, its last pressure less its first, and the sum of its rain.
+- With or without gaps, its `seen` has the lowest and highest temperature readings, the sum of the rain readings, and the minutes that each kind covers. A value is null exactly when no reading has it.
 - It's called calm exactly when every minute was, and its wind is unknown exactly when that has a gap.
 - With no gap in the wind, each direction goes into the average for as long as it was read, and a calm doesn't. The average itself uses floats, and is only tested. So is whether the winds cancel out.
 
@@ -128,8 +129,14 @@ The proofs cover three steps: checking an upload, summing up a day, and searchin
 - For days that were summed up as above, nothing but a gap in the readings makes a comparison missing, and whatever was measured all day agrees with an identical day.
 - Two wind directions are compared by the shortest turn between them, so 359° and 1° are exactly 2° apart. Other winds that were measured count as 0° apart if they're of one kind, and otherwise as 180°.
 - A match's `agrees`, `differs` and `missing` count the comparisons that it shows, and enough of those agree.
-- A match's `after` is about the days that follow it. It says yes if any of them does, and no only if all of them do. `followed_by` counts the matches' yes, no and unknown each as itself.
+- A match's `after` is about the days that follow it. Its answers follow from what was seen in them and from the thresholds that the report shows. It has their lowest temperature, or their total rain, exactly when all of them were fully measured for that. A day with nothing seen counts as unmeasured. `followed_by` counts the matches' yes, no and unknown each as itself.
+- The outlook has an entry for each number of days, in order. Each counts every match once and every searched stretch once, by the rule of `after`. No stretch is searched twice, at any `season_days` that the route allows.
+- The thresholds don't change which stretches are shown, their order or their comparisons.
 - The matches are from the same season of earlier years, with the closest first, by the ranking in NOTES.md. Every such stretch is considered if it ends on or after the first day on record. One that's alike enough is left out only if it overlaps the period or a match that's as close, or if the list is full of matches that are as close.
+
+**Proved of what followed,** for days that were summed up as above or aren't on record (src/aftermath_proofs.stet):
+- Frost is `yes` exactly when a reading was at or below the threshold, and rain exactly when the readings add up to more than it. Otherwise each is `no` exactly when it was measured in every minute.
+- Losing a reading leaves each answer as it was, or makes it `unknown`. The same goes for frost if a reading loses its temperature, and for rain if it loses its rain.
 
 **Access.** It's proved that the check before an upload lets in the owner and that station, and no other signed-in caller, and that only the owner is given no cutoff for replacing readings. That the cutoff is right, and is kept to, is only tested. The compiler checks that only the handlers of an upload and a removal ask src/access.stet for readings or summaries to write, and only after it has checked the token again. An upgrade writes summaries too, before the server listens. The second check of the token, signing in, and who may use the other routes, are only tested.
 
@@ -138,13 +145,14 @@ The proofs cover three steps: checking an upload, summing up a day, and searchin
 **Only tested:**
 - That each stored summary stays true to its day's readings. src/summaries.tests compares both with a model after each of a random run of uploads, replacements, refusals, removals and restarts, and after changes that race or are interrupted.
 - That a station can't change its past: where its last week begins, and the SQL that keeps its writes from older readings. src/summaries.tests sends random changes with a station's token, and races them with the owner's.
-- That days stored by an older build are summed up again, even if a start is interrupted (src/wind.tests).
+- That days stored by an older build are summed up again, even if a start is interrupted (src/wind.tests), and that one which has to be left as it was has nothing seen (src/outlook.tests).
 - Who may do what. src/access.tests tries each route that needs a token as each kind of caller, including a stranger, a removed neighbor and a replaced token. It also checks that what a station or an outsider is sent doesn't depend on the weather that was measured.
 - That access ends at once. src/access.tests shuts a neighbor or a station out partway through each of their requests, and test/full_size.py replaces the token of a station that never stops uploading.
 - That a search has at least one tolerance. With none, the claims would let any stretch match.
 - Which uploads are accepted, time zones, and placing stored readings in their day.
-- That a search is given the right station's days, the caller's tolerances and the period that was asked for.
+- That a search is given the right station's days, the caller's tolerances and thresholds, and the period that was asked for.
+- Which thresholds are accepted, and that saving them changes nothing that someone else sees.
 - That adding a day on which nothing was measured changes no match.
-- That a tie goes to the more recent stretch, and the counts `stretches_searched` and `stretches_with_gaps`, against a slow model.
+- That a tie goes to the more recent stretch, and the count `stretches_with_gaps`, against a slow model.
 
-With 126 years of hourly readings, a usual search took 0.07 s and the widest 0.2 s.
+With 126 years of hourly readings, a usual search took 0.09 s and the widest 0.3 s.

@@ -1,8 +1,10 @@
 // What happened in the days after a stretch.
+part aftermath_proofs
+
 import json { Json }
 import sql { Row }
 import ./units { Amount, Celsius }
-import ./weather { Answer, DayWeather, Weather }
+import ./weather { Answer, DayLog, DayWeather, Sensor, Weather }
 
 pub type FrostThreshold = Amount where -20 <= it <= 20
 pub type RainThreshold = Amount where 0 <= it <= 500

@@ -95,7 +95,7 @@ fn Values.has(self, sensor: Sensor) -> Bool {
 }
 
 // This is kept apart from `Values.has`, so that a slip there can't change what the claims say.
-spec fn is_silent(sensor: Sensor, values: Values) -> Bool {
+pub spec fn is_silent(sensor: Sensor, values: Values) -> Bool {
   match sensor {
     :thermometer => values.temperature_c is none
     :barometer => values.pressure_hpa is none
@@ -104,7 +104,7 @@ spec fn is_silent(sensor: Sensor, values: Values) -> Bool {
   }
 }
 
-spec fn was_measured(samples: [Sample], sensor: Sensor, minute: Int) -> Bool {
+pub spec fn was_measured(samples: [Sample], sensor: Sensor, minute: Int) -> Bool {
   any sample in samples {
     sample.from <= minute < sample.to and not is_silent(sensor, sample.values)
   }
@@ -147,7 +147,7 @@ spec fn degree_minutes(samples: [Sample]) -> Int {
   samples.sum(sample => (sample.values.temperature_c?.units else 0) * (sample.to - sample.from))
 }
 
-spec fn rainfall(samples: [Sample]) -> Int {
+pub spec fn rainfall(samples: [Sample]) -> Int {
   samples.sum(sample => sample.values.rain_mm?.units else 0)
 }
 
@@ -176,6 +176,14 @@ spec fn is_seen_in(seen: Seen, samples: [Sample]) -> Bool {
     and (seen.rain_mm?.units else 0) == rainfall(samples)
     and seen.temperature_minutes == minutes_with(samples, :thermometer)
     and seen.rain_minutes == minutes_with(samples, :gauge)
+}
+
+// This is all that the judging of what followed a stretch relies on.
+pub spec fn shows_what_was_seen(day: Weather, log: DayLog) -> Bool {
+  is_seen_in(day.seen, log.samples)
+    and (day.temperature_c is not none and day.seen.low_c is not none)
+      == has_no_gap(log, :thermometer)
+    and (day.rain_mm is not none and day.seen.rain_mm is not none) == has_no_gap(log, :gauge)
 }
 
 pub fn summarize(log: DayLog) -> Weather {
@@ -222,7 +230,7 @@ pub fn summarize(log: DayLog) -> Weather {
   claim (result.rain is :yes)
     == any sample in log.samples { sample.values.rain_mm is some(fallen) and fallen > 0 }
 
-  claim is_seen_in(result.seen, log.samples)
+  claim shows_what_was_seen(result, log)
 
   froze = log.samples.any(sample => sample.values.temperature_c is some(celsius) and celsius <= 0)
   rained = log.samples.any(sample => sample.values.rain_mm is some(fallen) and fallen > 0)
