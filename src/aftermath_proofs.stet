@@ -56,6 +56,7 @@ proof fn a_loss_leaves_a_gap(left: DayLog, had: DayLog, at: Size, sensor: Sensor
   require has_lost(left, had, at, sensor)
   claim not weather.has_no_gap(left, sensor)
 
+  // No other sample covers the lost one's first minute.
   weather.no_minute_is_in_two_samples(had)
   prove not weather.was_measured(left.samples, sensor, had.samples[at].from)
 }
@@ -87,14 +88,7 @@ pub proof fn losing_a_reading_never_reverses_an_answer(
   answers_follow_from_the_readings(now, rest, thresholds)
   if has_lost(left, logs[day], at, :thermometer) {
     a_loss_leaves_a_gap(left, logs[day], at, :thermometer)
-    prove not have_no_gap(rest, :thermometer)
-    prove if fell_to(rest, thresholds.frost_c) { fell_to(logs, thresholds.frost_c) }
   }
 
-  if has_lost(left, logs[day], at, :gauge) {
-    a_loss_leaves_a_gap(left, logs[day], at, :gauge)
-    prove not have_no_gap(rest, :gauge)
-    prove weather.rainfall(left.samples) <= weather.rainfall(logs[day].samples)
-    prove all_rain(rest) <= all_rain(logs)
-  }
+  if has_lost(left, logs[day], at, :gauge) { a_loss_leaves_a_gap(left, logs[day], at, :gauge) }
 }

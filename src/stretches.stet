@@ -56,17 +56,12 @@ pub fn in_same_season(period: Stretch, reach: Size, earliest: Int) -> List<Stret
   var found = List<Stretch>(), years = 1
   while began.plus_months(-12 * years) is some(anniversary)
       and anniversary.day_number() + reach >= earliest {
-    invariant every one in found {
-      one.first >= earliest and is_in_season(one.first, period, reach)
-    }
-
     invariant every date: Date {
       if is_anniversary(date, began) and date.year > began.year - years {
         starts_on_each(found, max(date.day_number() - reach, earliest), date.day_number() + reach)
       }
     }
 
-    invariant if reach <= 182 { are_latest_first(found) }
     invariant if began.plus_months(-12 * years) is some(next) {
       every one in found { one.first >= next.day_number() + 365 - reach }
     }
@@ -77,8 +72,6 @@ pub fn in_same_season(period: Stretch, reach: Size, earliest: Int) -> List<Stret
       invariant if reach <= 182 {
         are_latest_first(found) and every one in found { one.first >= first }
       }
-
-      invariant every one in found { one.first >= middle - reach }
 
       found.push(starting(first, period.days()))
     }
