@@ -257,6 +257,11 @@ pub table answer(was_seen: Bool, is_complete: Bool) -> Answer {
 fn Sample.minutes(self) -> Int { @to - @from }
 
 fn DayLog.mean_temperature(self) -> Amount? {
+  claim (result is not none) == has_no_gap(self, :thermometer)
+  claim if result is some(mean) {
+    2 * (mean.units * @minutes - degree_minutes(@samples)).abs() <= @minutes
+  }
+
   if not @is_complete(:thermometer) { return none }
 
   var total: Amount = 0
