@@ -1,7 +1,7 @@
 # Notes
 
 ## Open questions for the owner
-None.
+- Should a station's token ever be shown an upload's `summaries`? The ticket doesn't say who may ask, but rules 7 and 10 forbid it: a stolen token could add one blank reading to an old day with a gap, and read what that day had seen. So only the owner gets them. A station's upload with `summaries=true` is saved as usual and not refused, so that no readings are lost, and its reply has just the counts.
 
 ## Rules that must always hold
 1. No two stretches that I'm shown share a day, and none shares a day with the period that I asked about.
@@ -17,6 +17,8 @@ None.
 11. A gap never makes what followed look mild or dry. Losing a reading from the days after a stretch can turn its `yes` or `no` into `unknown`, and never into the opposite answer.
 12. The matches and the season are judged by the same rule, and every count of the season takes in each searched stretch exactly once.
 13. My thresholds never change which stretches I'm shown, or anything that someone else sees.
+14. A summary in an upload's reply is that of all the readings stored for its day when the upload was saved, and not only of those that I just sent.
+15. Asking for summaries never changes what an accepted upload stores.
 
 ## Other rules
 - There's one owner, and every neighbor sees every station. Nobody has a quota.
