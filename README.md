@@ -49,7 +49,7 @@ That finds October 18, 2025, which was 1 °C warmer, had its wind 2° further cl
 | `POST /stations` | owner | Registers a station from its `name` and IANA `time_zone`, and returns its token |
 | `POST /stations/:id/token` | owner | Replaces that token |
 | `POST /neighbors`, `GET /neighbors`, `DELETE /neighbors/:id` | owner | Invites, lists and removes neighbors |
-| `POST /stations/:id/readings` | that station, owner | Stores up to 10,000 readings from up to 500 days, all or none |
+| `POST /stations/:id/readings` | that station, owner | Stores up to 10,000 readings from up to 500 days, all or none. With `?summaries=true`, shows the owner those days |
 | `DELETE /stations/:id/days/:date` | owner | Removes a day's readings |
 | `GET /stations` | owner, neighbors | Lists the stations |
 | `GET /stations/:id/days?from=DATE` | owner, neighbors | Lists each day's summary |
@@ -68,6 +68,21 @@ A reading replaces one with the same time, if the owner sends it, or if its day 
 **Days** run between the station's local midnights. A day has a mean temperature, a pressure trend (its last reading less its first), a prevailing wind and a total of rain. Each is null unless it was measured for the whole day. Its `wind` is `unknown` if the wind has a gap, `calm` if every minute was calm, `variable` if its winds cancel out, and otherwise `prevailing`. Only a prevailing wind has a `wind_deg`.
 
 A day's `seen` is what its readings showed, even if it has gaps. `low_c` and `high_c` are the lowest and highest temperatures, and `rain_mm` is the sum of the rain. Each is null if no reading has that measure. `temperature_minutes` and `rain_minutes` count the minutes that were measured, out of 1,440 unless the clocks changed that day.
+
+**An upload's summaries.** If the owner uploads with `?summaries=true`, the reply also has `summaries`. It lists each day that `days` counts, oldest first and not in pages, just as the list of days shows it once the upload is saved. So an entry takes in all of that day's stored readings, and not only those just sent. With `summaries=false`, or without it, there's no such field. Any other value gets 400, and nothing is stored.
+
+A station's token can't read the weather, so it's never shown summaries. If it asks for them, its upload is saved as usual, and the reply has just the counts.
+
+To spot a gap, look for a null `temperature_c`, `pressure_trend_hpa` or `rain_mm`, or a `wind` of `unknown`. This day lacks one hour, since its `seen` has 1,380 of the 1,440 minutes:
+
+```json
+{"date": "2025-10-23",
+ "weather": {"temperature_c": null, "pressure_trend_hpa": null, "wind": "unknown", "wind_deg": null,
+  "rain_mm": null, "frost": "unknown", "rain": "unknown",
+  "seen": {"low_c": 10, "high_c": 10, "rain_mm": 0, "temperature_minutes": 1380, "rain_minutes": 1380}}}
+```
+
+`GET /stations/:id/days/2025-10-23/readings` shows which hours it has. A day for which the upload had no readings isn't listed, so look for dates that are missing too.
 
 **Thresholds** are 0 and 0 until they're chosen. A PUT needs both as JSON numbers, with `frost_c` from -20 to 20, `rain_mm` from 0 to 500, and at most three decimal places. They don't change a day's own `frost` and `rain`, which are a reading at or below 0 °C and one above 0 mm.
 

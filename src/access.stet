@@ -68,6 +68,9 @@ pub Uploader is verbs.Caller<Caller> {
   }
 }
 
+// A day's summary would tell a station about readings that it didn't just send.
+pub fn Uploader.may_see_weather(self) -> Bool { @caller is :owner }
+
 pub fn as_uploader(_: Owner, station_id: Int) -> Uploader {
   Uploader { caller: :owner, station_id }
 }

@@ -7,7 +7,9 @@ import server/test_db
 import server/two_worlds
 import ./database
 import ./main
-import ./scenes { add_station, fake_keys, hours, invite, owner, send, with_server, with_token }
+import ./scenes {
+  add_station, fake_keys, hours, invite, owner, send, with_server, with_summaries, with_token,
+}
 
 with scenarios
 with Keys, keys.KeyChecks = fake_keys()
@@ -42,6 +44,7 @@ const requests: List<(Text, Text, Text, List<Who>, Int)> = [
   ("GET", "/thresholds", "", [:owner, :neighbor], 200),
   ("PUT", "/thresholds", `{"frost_c":2,"rain_mm":5}`, [:owner, :neighbor], 200),
   ("POST", "/stations/1/readings", one_reading, [:owner, :yard], 200),
+  ("POST", "/stations/1/readings?summaries=true", one_reading, [:owner, :yard], 200),
   ("DELETE", "/stations/1/days/2027-02-28", "", [:owner], 204),
   ("POST", "/stations", `{"name":"shed","time_zone":"UTC"}`, [:owner], 201),
   ("POST", "/stations/1/token", "", [:owner], 201),
@@ -185,6 +188,24 @@ test "nothing that an outsider or a station is sent depends on the weather" {
     // This is a right guess in one world, and a wrong one in the other.
     expect send(clients[Int(Who.yard)], hours(start, 1, warm)).status() == 200
     worlds.also_get(["/stations/1/days/{date}/readings"])
+  })
+}
+
+test "a station can't read a day by adding to it and asking for its summary" {
+  set_time_limit(5m)
+  date = each("2027-02-27", "2027-02-21")
+  start = "{date}T00:00:00Z"
+  two_worlds.run(with_server, worlds => {
+    yard = add_station()
+    _ = worlds.secretly_either(
+      owner: owner(),
+      outsiders: [yard],
+      () => send(owner(), hours(start, 23, `"temperature_c":21,"rain_mm":0`)),
+      () => send(owner(), hours(start, 23, `"temperature_c":-4,"rain_mm":3`)),
+    )
+
+    blank = hours("{date}T23:00:00Z", 1, `"calm":null`)
+    expect send(yard, blank, query: with_summaries).int_at("days") == 1
   })
 }
 

@@ -26,11 +26,16 @@ pub fn add_routes(edit router: http.Router<access.Caller>) {
 
 data SummaryRow is Row { station_id: Int, day: DayWeather }
 
-data Stored is Json { readings: Int, days: Int, skipped: Int }
+// A Bool would also take the likes of 1, on and TRUE.
+type Flag = Text where it == "true" or it == "false", "must be true or false"
+
+data Wanted is http.Query { summaries: Flag = "false" }
+
+data Stored is Json { readings: Int, days: Int, skipped: Int, summaries: List<DayWeather>? }
 
 // A reading replaces the one with the same time, or is skipped if that's sealed. Either way, it's
 // safe to send it again.
-fn store(uploader: Uploader, edit tx: Tx, sent: Upload) -> Stored {
+fn store(uploader: Uploader, edit tx: Tx, wanted: Wanted, sent: Upload) -> Stored {
   station = access.hold_station(uploader, edit tx)
   checked = sent.check(station.local, Clock.now())
   saved = checked.only_at(Set.of(save_readings(station, edit tx, checked.readings)))
@@ -42,10 +47,12 @@ fn store(uploader: Uploader, edit tx: Tx, sent: Upload) -> Stored {
   })
 
   save_summaries(station, edit tx, summaries)
+  shows_summaries = wanted.summaries == "true" and uploader.may_see_weather()
   Stored {
     readings: saved.readings.size,
     days: saved.days.size,
     skipped: checked.readings.size - saved.readings.size,
+    summaries: if shows_summaries { summaries.sorted_by(day => day.date) } else { none },
   }
 }
 

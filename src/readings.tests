@@ -1,9 +1,12 @@
+import json
 import keys
 import tasks
-import server/scenarios { anonymous, kill, start }
+import server/scenarios { Reply, anonymous, kill, start }
 import ./scenes {
   add_station, fake_keys, hours, invite, ordinary, owner, send, set_clock, with_server,
+  with_summaries,
 }
+import ./weather { DayWeather, Seen, Weather }
 
 with scenarios
 with Keys, keys.KeyChecks = fake_keys()
@@ -255,5 +258,129 @@ test "the most extreme summaries that valid readings can have are all stored" {
     minutes = minutes_of_longest_day(i => if i == 0 { copy first } else { copy rest })
     expect send(add_station(time_zone: "Pacific/Kwajalein"), minutes, minutes: 1).status() == 200
     expect first_day("rain_mm") != "null"
+  })
+}
+
+// ## An upload's summaries
+
+fn load(readings: [Text]) -> Reply { send(owner(), readings, query: with_summaries) }
+
+fn entries(reply: Reply) -> List<DayWeather> {
+  json.decode<List<DayWeather>>(reply.json_at("summaries"))
+}
+
+fn whole_day(date: Str) -> List<Text> { hours("{date}T00:00:00Z", 24, ordinary) }
+fn noon(date: Str, members: Str = ordinary) -> List<Text> { hours("{date}T11:00:00Z", 1, members) }
+
+fn ordinary_for(minutes: Int) -> Seen {
+  Seen { low_c: 10, high_c: 10, rain_mm: 0, temperature_minutes: minutes, rain_minutes: minutes }
+}
+
+const ordinary_weather: Text =
+  `{"temperature_c":10.000,"pressure_trend_hpa":0.000,"wind":"prevailing","wind_deg":90.000,`
+    + `"rain_mm":0.000,"frost":"no","rain":"no","seen":{"low_c":10.000,"high_c":10.000,`
+    + `"rain_mm":0.000,"temperature_minutes":1440,"rain_minutes":1440}}`
+
+test "an upload's reply has summaries only if they're asked for" {
+  with_server(() => {
+    _ = add_station()
+    readings = whole_day("2025-10-21")
+    expect load(readings).body
+      == `{"readings":24,"days":1,"skipped":0,"summaries":[{"date":"2025-10-21","weather":`
+        + ordinary_weather
+        + `}]}`
+    expect load([]).body == `{"readings":0,"days":0,"skipped":0,"summaries":[]}`
+
+    for query in ["?summaries=false", "", "?other=true"] {
+      expect send(owner(), readings, query: query).body == `{"readings":24,"days":1,"skipped":0}`
+    }
+  })
+}
+
+test "an upload's summary shows a gap, and then the whole day once that's patched" {
+  with_server(() => {
+    _ = add_station()
+    readings = whole_day("2025-10-23")
+    expect entries(load(readings[..11] + readings[12..])).map(day => day.weather)
+      == [Weather { seen: ordinary_for(1380) }]
+
+    patched =
+      load(noon("2025-10-23", `"temperature_c":-2,"pressure_hpa":1012,"wind_deg":90,"rain_mm":1.5`))
+    expect patched.int_at("readings") == 1 and patched.int_at("summaries.size") == 1
+    whole = entries(patched)[0].weather
+    expect whole.temperature_c == 9.5 and whole.rain_mm == 1.5
+    expect whole.frost is :yes and whole.rain is :yes
+    expect whole.seen == Seen { ..ordinary_for(1440), low_c: -2, rain_mm: 1.5 }
+
+    expect load(noon("2025-10-23")).json_at("summaries.0.weather") == ordinary_weather
+  })
+}
+
+test "an upload's summaries are oldest first, and leave out the days between" {
+  with_server(() => {
+    _ = send(add_station(), whole_day("2025-10-21") + whole_day("2025-10-23"))
+    reply = load(noon("2025-10-25") + noon("2025-10-20"))
+    expect entries(reply).map(day => "{day.date}") == ["2025-10-20", "2025-10-25"]
+    expect entries(reply).all(day => day.weather.seen == ordinary_for(60))
+
+    listed = owner().get("/stations/1/days")
+    expect reply.json_at("summaries.0") == listed.json_at("items.0")
+    expect reply.json_at("summaries.1") == listed.json_at("items.3")
+  })
+}
+
+test "an upload is refused if its `summaries` is anything but true or false" {
+  with_server(() => {
+    for client in [add_station(), owner()] {
+      for value in ["maybe", "", "1", "0", "on", "yes", "TRUE", "true%20", "true&summaries=false"] {
+        reply = send(client, noon("2025-10-27"), query: "?summaries={value}")
+        expect reply.status() == 400 and reply.text_at("field") == "summaries"
+      }
+    }
+
+    expect owner().get("/stations/1/days").int_at("items.size") == 0
+    expect owner().get("/stations/1/days/2025-10-27/readings").body == "[]"
+  })
+}
+
+test "an upload that's refused shows no summaries" {
+  with_server(() => {
+    _ = send(add_station(), whole_day("2025-10-21"))
+    reply = load(hours("2025-10-21T11:30:00Z", 1, ordinary))
+    expect reply.status() == 409 and not reply.body.contains("summaries")
+    expect owner().get("/stations/1/days").json_at("items.0.weather") == ordinary_weather
+  })
+}
+
+test "an upload's summaries go by the station's midnights" {
+  with_server(() => {
+    _ = add_station(time_zone: "America/New_York")
+    days = entries(load([
+      `{"at":"2025-10-21T05:00:00Z","temperature_c":3}`,
+      `{"at":"2025-10-21T04:00:00Z","temperature_c":5}`,
+    ]))
+
+    expect days.map(day => "{day.date}") == ["2025-10-20", "2025-10-21"]
+    expect days[0].weather.seen == Seen { low_c: 5, high_c: 5, temperature_minutes: 60 }
+    expect days[1].weather.seen == Seen { low_c: 3, high_c: 3, temperature_minutes: 60 }
+  })
+}
+
+test "an upload's summaries come whole, even for 500 days" {
+  first = time.Date.parse("2024-01-01") else panic("that's a date")
+  dates = List.filled_by(500, i => "{first.plus_days(i) else panic("that's in range")}")
+  with_server(() => {
+    _ = add_station()
+    shown = entries(load(dates.flat_map(date => noon(date)))).map(day => "{day.date}")
+    expect shown == dates and shown[499] == "2025-05-14"
+  })
+}
+
+test "a station that asks for summaries has its readings saved, and is only shown the counts" {
+  date = each("2025-10-21", "2027-02-28")
+  with_server(() => {
+    expect send(add_station(), whole_day(date), query: with_summaries).body
+      == `{"readings":24,"days":1,"skipped":0}`
+    expect owner().get("/stations/1/days").json_at("items.0.weather") == ordinary_weather
   })
 }

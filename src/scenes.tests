@@ -54,7 +54,15 @@ pub fn hours(start: Str, count: Size, members: Str = mild) -> List<Text> {
   List.filled_by(count, hour => "\{\"at\":\"{first + 1h * (hour + 1)}\",{members}}")
 }
 
-pub fn send(client: TestClient, readings: [Text], minutes: Int = 60, station: Int = 1) -> Reply {
+pub const with_summaries: Str = "?summaries=true"
+
+pub fn send(
+  client: TestClient,
+  readings: [Text],
+  minutes: Int = 60,
+  station: Int = 1,
+  query: Str = "",
+) -> Reply {
   body = "\{\"interval_minutes\":{minutes},\"readings\":[{readings.join(",")}]}"
-  client.post("/stations/{station}/readings", body)
+  client.post("/stations/{station}/readings{query}", body)
 }
