@@ -159,9 +159,10 @@ The proofs cover three steps: checking an upload, summing up a day, and searchin
 
 **Only tested:**
 - That each stored summary stays true to its day's readings. src/summaries.tests compares both with a model after each of a random run of uploads, replacements, refusals, removals and restarts, and after changes that race or are interrupted.
+- That the summaries in an upload's reply are those of all the readings stored when it was saved, and that asking for them changes nothing that's stored. The same model checks the replies, with and without the option, even to uploads that race.
 - That a station can't change its past: where its last week begins, and the SQL that keeps its writes from older readings. src/summaries.tests sends random changes with a station's token, and races them with the owner's.
 - That days stored by an older build are summed up again, even if a start is interrupted (src/wind.tests), and that one which has to be left as it was has nothing seen (src/outlook.tests).
-- Who may do what. src/access.tests tries each route that needs a token as each kind of caller, including a stranger, a removed neighbor and a replaced token. It also checks that what a station or an outsider is sent doesn't depend on the weather that was measured.
+- Who may do what. src/access.tests tries each route that needs a token as each kind of caller, including a stranger, a removed neighbor and a replaced token. It also checks that what a station or an outsider is sent doesn't depend on the weather that was measured, even if a station asks for summaries.
 - That access ends at once. src/access.tests shuts a neighbor or a station out partway through each of their requests, and test/full_size.py replaces the token of a station that never stops uploading.
 - That a search has at least one tolerance. With none, the claims would let any stretch match.
 - Which uploads are accepted, time zones, and placing stored readings in their day.

@@ -6,7 +6,7 @@ import random { Rng }
 import tasks
 import time { Date }
 import server/scenarios { TestClient, kill, start }
-import ./scenes { add_station, fake_keys, owner, send, set_clock, with_server }
+import ./scenes { add_station, fake_keys, owner, send, set_clock, with_server, with_summaries }
 import ./units { Amount }
 import ./upload { Reading }
 import ./weather { Answer, DayWeather, Seen, Values, Weather }
@@ -46,6 +46,7 @@ data Batch {
   readings: List<Reading>,
   is_spoiled: Bool = false,
   is_by_station: Bool = false,
+  wants_summaries: Bool = false,
 }
 
 type Change = upload(Batch) | remove(Int) | remove_as_station(Int)
@@ -68,10 +69,16 @@ fn Model.not_skipped(self, batch: Batch) -> List<Reading> {
 
 fn Model.reply_to(self, batch: Batch) -> Text {
   saved = Model { ..copy self, readings: @not_skipped(batch) }
-  json.object()
+  touched = [0, 1, 2].filter(day => not saved.on(day).is_empty()).map(date_of)
+  counts = json.object()
     .put("readings", saved.readings.size)
-    .put("days", [0, 1, 2].count(day => not saved.on(day).is_empty()))
+    .put("days", touched.size)
     .put("skipped", batch.readings.size - saved.readings.size)
+  if batch.is_by_station or not batch.wants_summaries { return counts.finish() }
+
+  var once_saved = copy self
+  _ = once_saved.apply(:upload(batch))
+  counts.put("summaries", once_saved.shown().summaries.filter(day => touched.has(day.date)))
     .finish()
 }
 
@@ -198,6 +205,7 @@ fn request(to: Model, change: Change) -> scenarios.Reply {
         sent,
         batch.minutes,
         to.station,
+        if batch.wants_summaries { with_summaries } else { "" },
       )
     }
     :remove(day) => owner().delete("/stations/{to.station}/days/{dates[day]}")
@@ -249,6 +257,7 @@ fn random_change(edit rng: Rng, station: Int) -> Change {
   var batch = steady(from, to, skies[rng.below(skies.size)], [60, 60, 60, 30][rng.below(4)])
   batch.is_spoiled = rng.below(10) == 0
   batch.is_by_station = rng.below(2) == 0
+  batch.wants_summaries = rng.below(2) == 0
   rng.shuffle(edit batch.readings)
   :upload(batch)
 }
@@ -323,11 +332,24 @@ fn on_first_day(
   :upload(Batch { ..batch, is_by_station })
 }
 
+fn asking(take change: Change, wants_summaries: Bool) -> Change {
+  if change is :upload(batch) { :upload(Batch { ..batch, wants_summaries }) } else { change }
+}
+
+// Applies the change, and says whether that's the reply that it should get.
+fn Model.explains(edit self, change: Change, reply: scenarios.Reply) -> Bool {
+  if change is :upload(batch) and reply.status() == 200 and reply.body != @reply_to(batch) {
+    return false
+  }
+
+  @apply(change) == reply.status()
+}
+
 const orders = [[0, 1, 2], [0, 2, 1], [1, 0, 2], [1, 2, 0], [2, 0, 1], [2, 1, 0]]
 
 test "changes to one day that arrive at once end as if they had taken turns" {
   set_time_limit(2m)
-  changes: List<Change> = each(
+  racing: List<Change> = each(
     [on_first_day(12, 18), on_first_day(18, 24), :remove(0)],
     [
       on_first_day(12, 24),
@@ -343,21 +365,23 @@ test "changes to one day that arrive at once end as if they had taken turns" {
     [on_first_day(6, 18, values: skies[1], is_by_station: true), on_first_day(12, 24), :remove(0)],
   )
 
+  wants_summaries = each(false, true)
+  changes = racing.map(change => asking(change, wants_summaries))
   with_server(() => {
     before = after_a_wet_morning()
-    statuses =
-      simulate(only: [], () => tasks.map(changes, change => request(before, change).status()))
+    replies = simulate(only: [], () => tasks.map(changes, change => request(before, change)))
     found = shown_by_server(1)
     expect orders.any(order => {
       var model = copy before
-      order.all(i => model.apply(changes[i]) == statuses[i]) and model.shown() == found
+      order.all(i => model.explains(changes[i], replies[i])) and model.shown() == found
     })
   })
 }
 
 test "a change that's interrupted is saved whole or not at all, and whole if it was answered" {
   set_time_limit(2m)
-  change: Change = each(on_first_day(6, 30, values: skies[1]), :remove(0))
+  frosty = on_first_day(6, 30, values: skies[1])
+  change: Change = each(copy frosty, asking(frosty, true), :remove(0))
   with_server(() => {
     var model = after_a_wet_morning()
     before = model.shown()
