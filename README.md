@@ -123,12 +123,16 @@ The season's stretches overlap, so one frost can count for several of them. Thos
 
 ## What's proved, and what's tested
 
-The proofs cover three steps: checking an upload, summing up a day, and searching the summaries. They hold for any input on which the step returns, and don't rule out a panic, which would fail the request. The SQL between the steps, and the HTTP and JSON around them, are only tested.
+The proofs cover three steps: checking an upload and replying to it, summing up a day, and searching the summaries. They hold for any input on which the step returns, and don't rule out a panic, which would fail the request. The SQL between the steps, and the HTTP and JSON around them, are only tested.
 
 **Proved of an upload that's accepted** (src/upload.stet):
 - Each reading has the time and the rounded values that were sent, and what was left out is missing.
 - Each reading's whole interval is in one of the days that are listed to be summed up again.
 - Given the times that the database saved, just the readings at those are kept, and just their days stay listed.
+
+**Proved of an accepted upload's reply** (src/readings.stet):
+- It has `summaries` exactly when the owner asked for them, so a station's never does.
+- They're the ones that were given to the database to save, oldest first, and as many as `days` counts.
 
 **Proved of a day's summary** (src/weather.stet):
 - A day has a value, or is called dry, free of frost, calm or variable, only if that was measured in every minute. Frost and rain are reported exactly when a reading showed them.

@@ -71,6 +71,9 @@ pub Uploader is verbs.Caller<Caller> {
 // A day's summary would tell a station about readings that it didn't just send.
 pub fn Uploader.may_see_weather(self) -> Bool { @caller is :owner }
 
+// This is kept apart from `may_see_weather`, so that a slip there can't change what the claims say.
+pub spec fn Uploader.is_owner(self) -> Bool { @caller is :owner }
+
 pub fn as_uploader(_: Owner, station_id: Int) -> Uploader {
   Uploader { caller: :owner, station_id }
 }

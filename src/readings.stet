@@ -36,6 +36,19 @@ data Stored is Json { readings: Int, days: Int, skipped: Int, summaries: List<Da
 // A reading replaces the one with the same time, or is skipped if that's sealed. Either way, it's
 // safe to send it again.
 fn store(uploader: Uploader, edit tx: Tx, wanted: Wanted, sent: Upload) -> Stored {
+  claim if succeeds {
+    (result.summaries is not none) == (wanted.summaries == "true" and uploader.is_owner())
+  }
+
+  claim if succeeds and result.summaries is some(shown) {
+    shown.size == result.days and every i in 1..shown.size { shown[i - 1].date <= shown[i].date }
+  }
+
+  // The reply shows just what was given to the database.
+  claim if succeeds and result.summaries is some(shown) {
+    any save_summaries(_, _, days) returned _ { is_permutation(shown, days) }
+  }
+
   station = access.hold_station(uploader, edit tx)
   checked = sent.check(station.local, Clock.now())
   saved = checked.only_at(Set.of(save_readings(station, edit tx, checked.readings)))
