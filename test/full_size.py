@@ -10,6 +10,7 @@ import random
 import subprocess
 import time
 import urllib.error
+import urllib.parse
 import urllib.request
 from concurrent.futures import ThreadPoolExecutor
 from datetime import datetime, timedelta, timezone
@@ -106,6 +107,15 @@ def check_searches():
     assert [entry["within_days"] for entry in report["outlook"]] == list(range(1, 32))
 
 
+def all_days(path):
+    page = call(f"{path}/days")
+    days = page["items"]
+    while page.get("next"):
+        page = call(f"{path}/days?after={urllib.parse.quote(page['next'])}")
+        days += page["items"]
+    return days
+
+
 def check_uploads():
     count = MINUTE_DAYS * 1440
     path = timed(f"{MINUTE_DAYS} days of minutes", lambda: add_station("roof", count, 1))
@@ -115,6 +125,8 @@ def check_uploads():
     body = {"interval_minutes": 1, "readings": ends}
     assert timed("a change to each", lambda: call(f"{path}/readings", body))["days"] == MINUTE_DAYS
     assert {day["weather"]["rain_mm"] for day in call(f"{path}/days")["items"]} == {None}
+    reply = timed("the same with summaries", lambda: call(f"{path}/readings?summaries=true", body))
+    assert reply["summaries"] == all_days(path)
 
     too_many = {"interval_minutes": 1, "readings": list(made_up_weather(BATCH + 1, 1))}
     assert call(f"{path}/readings", too_many, status=400)["field"] == "readings"
@@ -132,6 +144,10 @@ def check_resending():
     for saved, days in [(BATCH // 2, 250), (0, 0)]:
         reply = timed("resending an archive", lambda: call(path, body, station["token"]))
         assert reply == {"readings": saved, "days": days, "skipped": BATCH - saved}, reply
+
+    reply = timed("the owner's, with summaries", lambda: call(f"{path}?summaries=true", body))
+    assert len(reply["summaries"]) == 500
+    assert reply["summaries"] == all_days(f"/stations/{station['id']}")
 
 
 def check_shutting_out(senders=12):
