@@ -123,16 +123,16 @@ The season's stretches overlap, so one frost can count for several of them. Thos
 
 ## What's proved, and what's tested
 
-The proofs cover three steps: checking an upload and replying to it, summing up a day, and searching the summaries. They hold for any input on which the step returns, and don't rule out a panic, which would fail the request. The SQL between the steps, and the HTTP and JSON around them, are only tested.
+The proofs cover three steps: checking an upload and replying to it, summing up a day, and searching the summaries. They hold whenever a step gives an answer. They don't rule out an internal error, which would fail the request. The SQL between the steps, and the HTTP and JSON around them, are only tested.
 
 **Proved of an upload that's accepted** (src/upload.stet):
 - Each reading has the time and the rounded values that were sent, and what was left out is missing.
-- Each reading's whole interval is in one of the days that are listed to be summed up again.
-- Given the times that the database saved, just the readings at those are kept, and just their days stay listed.
+- Each reading's whole interval lies within one day.
+- Given which readings the database saved, exactly their days are picked to be summed up again. That those days then get their new summaries is only tested.
 
 **Proved of an accepted upload's reply** (src/readings.stet):
 - It has `summaries` exactly when the owner asked for them, so a station's never does.
-- They're the ones that were given to the database to save, oldest first, and as many as `days` counts.
+- They're the ones that were given to the database to save, oldest first, and as many as `days` counts. That they're for the right days, each once, is only tested, and so are the reply's counts.
 
 **Proved of a day's summary** (src/weather.stet):
 - A day has a value, or is called dry, free of frost, calm or variable, only if that was measured in every minute. Frost and rain are reported exactly when a reading showed them.
@@ -144,22 +144,29 @@ The proofs cover three steps: checking an upload and replying to it, summing up 
 **Proved of a search's report,** for the summaries and the question that it's given (src/search.stet):
 - No two matches share a day, and none shares a day with the period.
 - Each day of a match is compared with the day that has its place in the period, once for each measure that has a tolerance. The values and the kinds of wind are those on record, and the difference and the verdict follow from them.
-- A value that either day lacks is compared as missing and never agrees, and so is every value of a day that isn't on record. A day lacks its wind only if that's unknown. Losing a comparison always makes a stretch rank as further away, and never helps it reach `agreement`.
+- A value that either day lacks is compared as missing and never agrees, and so is every value of a day that isn't on record. A day lacks its wind only if that's unknown.
+- Losing a value never helps a stretch reach `agreement`, and makes it count as further away than it was. It can still move up the list if others lose values too. A gap in the period hides that comparison for every stretch, so with `agreement` under 100 it can change their order.
 - For days that were summed up as above, nothing but a gap in the readings makes a comparison missing, and whatever was measured all day agrees with an identical day.
 - Two wind directions are compared by the shortest turn between them, so 359° and 1° are exactly 2° apart. Other winds that were measured count as 0° apart if they're of one kind, and otherwise as 180°.
 - A match's `agrees`, `differs` and `missing` count the comparisons that it shows, and enough of those agree.
 - A match's `after` is about the days that follow it. Its answers follow from what was seen in them and from the thresholds that the report shows. It has their lowest temperature, or their total rain, exactly when all of them were fully measured for that. A day with nothing seen counts as unmeasured. `followed_by` counts the matches' yes, no and unknown each as itself.
 - The outlook has an entry for each number of days, in order. Each counts every match once and every searched stretch once, by the rule of `after`. No stretch is searched twice, at any `season_days` that the route allows.
 - The thresholds don't change which stretches are shown, their order or their comparisons.
-- The matches are from the same season of earlier years, with the closest first, by the ranking in NOTES.md. Every such stretch is considered if it ends on or after the first day on record. One that's alike enough is left out only if it overlaps the period or a match that's as close, or if the list is full of matches that are as close.
+- Each match starts within `season_days` of the period's anniversary in an earlier year. Every such stretch is searched if it ends on or after the first day on record.
+- The closest match comes first, by the ranking in NOTES.md, except that each difference is rounded down to a millionth of its tolerance. So stretches that are tied, or very nearly, can be ranked the wrong way round (REVIEWS.md, bug 1).
+- A searched stretch that's alike enough is left out only if it overlaps the period or a match that's as close, or if the list is full of matches that are as close.
 
 **Proved of what followed,** for days that were summed up as above or aren't on record (src/aftermath_proofs.stet):
 - Frost is `yes` exactly when a reading was at or below the threshold, and rain exactly when the readings add up to more than it. Otherwise each is `no` exactly when it was measured in every minute.
 - Losing a reading leaves each answer as it was, or makes it `unknown`. The same goes for frost if a reading loses its temperature, and for rain if it loses its rain.
 
-**Access.** It's proved that the check before an upload lets in the owner and that station, and no other signed-in caller, and that only the owner is given no cutoff for replacing readings. That the cutoff is right, and is kept to, is only tested. The compiler checks that only the handlers of an upload and a removal ask src/access.stet for readings or summaries to write, and only after it has checked the token again. An upgrade writes summaries too, before the server listens. The second check of the token, signing in, and who may use the other routes, are only tested.
+**Proved of access** (src/access.stet):
+- The check before an upload lets in the owner and that station, and no other signed-in caller.
+- A station is always given a cutoff for replacing readings, and the owner never is. That the cutoff is right, and is kept to, is only tested.
 
-**Checked at run time,** on every upload: that no two readings of a day cover the same minute, so that no rain is counted twice.
+The compiler also checks that only an upload or the removal of a day can write readings, and that only those and an upgrade can write summaries. Signing in, checking the token again before a write, and who may use the other routes are only tested.
+
+**Checked at run time,** on every upload: that no two readings of a day cover the same minute, so that no rain is counted twice. This doesn't catch rain that a corrected time zone puts in two days (see Limits).
 
 **Only tested:**
 - That each stored summary stays true to its day's readings. src/summaries.tests compares both with a model after each of a random run of uploads, replacements, refusals, removals and restarts, and after changes that race or are interrupted.
@@ -173,6 +180,7 @@ The proofs cover three steps: checking an upload and replying to it, summing up 
 - That a search is given the right station's days, the caller's tolerances and thresholds, and the period that was asked for.
 - Which thresholds are accepted, and that saving them changes nothing that someone else sees.
 - That adding a day on which nothing was measured changes no match.
-- That a tie goes to the more recent stretch, and the count `stretches_with_gaps`, against a slow model.
+- That no stretch which ends before the record is searched, and the count `stretches_with_gaps`, against a slow model.
+- That a tie goes to the more recent stretch. The model rounds as the search does, so it only checks stretches that are still tied after rounding.
 
 With 126 years of hourly readings, a usual search took 0.09 s and the widest 0.3 s.
