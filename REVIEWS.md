@@ -52,3 +52,44 @@ I saw each of these. They may be what you want, but they could hurt.
 - Each route that needs a token, as a stranger, a replaced token, a removed neighbor, a neighbor, the station and another station. Ending a token while its request was arriving.
 - 24 callers uploading to one day with summaries, 20 stations at once, and overlapping uploads that race with a removal. Killing the server during and just after the largest upload. An upgrade from a7c971a.
 - 127 years of hourly readings, where the built program's widest search took 0.3 s, and 500 days of one-minute readings. An upload that touched all 500, today included, got 503 after 13 s while the station sent a reading every second. It passed when today was left out.
+
+## 2027-01-08, a second look, at 653790c
+
+One small bug, in what README.md tells the owner to do. The code hasn't changed since the review above, so its two bugs stand. Its ordinary days and defaults apply here too.
+
+### Bug
+
+**3. After README.md's remedy for a stolen station, the thief's readings still count.**
+
+README.md says that a stolen token can "add false readings where there were none", and to "replace the token, and then remove or upload again the days that it touched".
+
+Input:
+1. The owner uploads ordinary days for 2026-10-20 and 2025-10-20, and for 2025-10-21 without its 12:00 reading.
+2. The station's token uploads a reading for that 12:00, ordinary but for -5 °C and 40 mm.
+3. The owner replaces the token, and uploads the 23 true readings of 2025-10-21 again.
+4. Search with `until=2026-10-20&days=1&season_days=0&after_days=1`.
+
+- Right answer: `followed_by` has 1 unknown for frost and 1 for rain, as it did before step 2, since the owner did what README.md says mends the day.
+- The program gives 1 yes for each. Step 3 gets 200 with no warning, and the day keeps its -5 °C and 40 mm, and shows no gap.
+
+Uploading again can also be refused. After the token added one blank one-minute reading at 11:30, the owner's three hourly days around it got 409. In the case above, removing the day and then uploading it gave the right answer.
+
+### For the owner to decide
+
+I saw each of these too.
+
+8. **A stolen station can delay its own shutting out, and stall other stations.** 32 callers with its token kept sending the same 1,440 one-minute readings, each in a different order. Replacing the token then took 12 to 21 s, against under 0.2 s when they were all in one order, and another station's single reading took up to 11 s. The replacement always succeeded in the end. Rule 7 says that "a busy station can't hold that off". Is this soon enough?
+9. **A misspelled name in a search is ignored.** With frost on the fourth day after a match, `after_days=4` gives 1 yes, and `afterdays=4` gives 200 with 1 no. A tolerance in the query, such as `temperature_c=1`, is ignored too. A misspelled name in a body gets 400. Should these?
+10. **With hourly readings, a change of pressure from 00:00 to 01:00 is in no day's trend.** A fall of 3 hPa in that hour gave both days a trend of 0. The same weather read every minute gave 0 and -2.95. It's README.md's rule, but it skews comparisons of an hourly archive with a newer station.
+11. **A full upload fails on a distant database.** 10,000 hourly readings took 0.3 s with Postgres on the same machine, and 9 s with a round trip of 20 ms. At 70 ms they got 503, "it can't be done now", after 30 s, and nothing was stored. One day's readings still went through, but neither the reply nor README.md says to send fewer days.
+12. **Restoring a backup lets a neighbor who was removed since back in,** with their old token. README.md doesn't mention backups.
+
+### What I tried
+
+Mostly what the first review left out: trouble with the database, several servers, hostile load, and README.md's advice. Apart from the above, these held.
+
+- Cutting the database's connections at random during 1,200 racing uploads to two servers, and during 500 searches. Each upload was stored whole or not at all, in keeping with its reply. Each search was unchanged or got 503.
+- Removing a neighbor who never stops saving tolerances or thresholds. Replacing a token four times at once, and during 700 stalled uploads or 300 of the largest.
+- 64 of the widest searches at once on 126 years, while a station uploads. Loading those years after Postgres had analyzed a nearly empty table.
+- An upgrade from cfd64fc with 500,000 readings, by two servers at once while the older one was still up. Its summaries equaled those of a fresh load. A dump and a restore.
+- 10,080 random readings read back exactly, odd tolerances and thresholds, bodies that are cut short, doubled or compressed, odd owner's tokens, and paging through 250 stations and neighbors.
