@@ -177,6 +177,66 @@ def check_shutting_out(senders=12):
     assert statuses == {401}, statuses
 
 
+def register(name):
+    station = call("/stations", {"name": name, "time_zone": "UTC"}, status=201)
+    return f"/stations/{station['id']}", station["token"]
+
+
+def promptly(what, action):
+    began = time.monotonic()
+    result = action()
+    took = time.monotonic() - began
+    assert took < 2, f"{what} took {took:.2f} s"
+    return result
+
+
+def ordinary_minutes(date):
+    began = datetime.fromisoformat(f"{date}T00:00:00+00:00")
+    values = {"temperature_c": 10, "pressure_hpa": 1012, "wind_deg": 90, "rain_mm": 0}
+    return [{"at": (began + timedelta(minutes=n + 1)).isoformat(), **values} for n in range(1440)]
+
+
+def check_shuffled_uploads(date, senders=32):
+    """Has a station send one day in many orders, while another uploads and it's then shut out."""
+    path, token = register(f"shuffled {date}")
+    other_path, other_token = register(f"beside {date}")
+    readings = ordinary_minutes(date)
+    single = {"interval_minutes": 1, "readings": readings[:1]}
+    began = time.monotonic()
+
+    def upload_until_refused(sender):
+        shuffled = random.Random(sender).sample(readings, len(readings))
+        body = json.dumps({"interval_minutes": 1, "readings": shuffled})
+        while True:
+            status, _ = exchange(f"{path}/readings", body, token)
+            if status != 200 or time.monotonic() > began + 20:
+                return status
+
+    with ThreadPoolExecutor(senders) as pool:
+        endings = pool.map(upload_until_refused, range(senders))
+        while time.monotonic() < began + 3:
+            promptly("another's reading", lambda: call(f"{other_path}/readings", single, other_token))
+            time.sleep(0.1)
+        promptly("replacing the token", lambda: call(f"{path}/token", {}, status=201))
+        statuses = set(endings)
+    assert statuses == {401}, statuses
+
+
+def check_opposite_uploads():
+    """Has the owner send one day four times at once, twice from each end."""
+    readings = ordinary_minutes("2025-10-20")
+    for number in range(10):
+        path, _ = register(f"opposite {number}")
+
+        def send(step):
+            body = {"interval_minutes": 1, "readings": readings[::step]}
+            promptly("one of four uploads", lambda: call(f"{path}/readings", body))
+
+        with ThreadPoolExecutor(4) as pool:
+            list(pool.map(send, [1, -1, 1, -1]))
+        assert [day["weather"]["temperature_c"] for day in all_days(path)] == [10]
+
+
 def wait_until_up(server):
     for _ in range(600):
         assert server.poll() is None, "the server stopped"
@@ -194,5 +254,8 @@ with subprocess.Popen([os.environ["PROGRAM"]], env={**os.environ, "OWNER_TOKEN":
         check_uploads()
         check_resending()
         check_shutting_out()
+        check_shuffled_uploads(datetime.now(timezone.utc).date() - timedelta(days=2))  # Replaced.
+        check_shuffled_uploads("2025-10-20")  # Skipped.
+        check_opposite_uploads()
     finally:
         server.terminate()
