@@ -49,7 +49,7 @@ That finds October 18, 2025, which was 1 °C warmer, had its wind 2° further cl
 | `POST /stations` | owner | Registers a station from its `name` and IANA `time_zone`, and returns its token |
 | `POST /stations/:id/token` | owner | Replaces that token |
 | `POST /neighbors`, `GET /neighbors`, `DELETE /neighbors/:id` | owner | Invites, lists and removes neighbors |
-| `POST /stations/:id/readings` | that station, owner | Stores up to 10,000 readings from up to 500 days, all or none. With `?summaries=true`, shows the owner those days |
+| `POST /stations/:id/readings` | that station, owner | Stores up to 10,000 readings from up to 500 days, in any order, all or none. With `?summaries=true`, shows the owner those days |
 | `DELETE /stations/:id/days/:date` | owner | Removes a day's readings |
 | `GET /stations` | owner, neighbors | Lists the stations |
 | `GET /stations/:id/days?from=DATE` | owner, neighbors | Lists each day's summary |
@@ -171,6 +171,7 @@ The compiler also checks that only an upload or the removal of a day can write r
 **Only tested:**
 - That each stored summary stays true to its day's readings. src/summaries.tests compares both with a model after each of a random run of uploads, replacements, refusals, removals and restarts, and after changes that race or are interrupted.
 - That the summaries in an upload's reply are those of all the readings stored when it was saved, and that asking for them changes nothing that's stored. The same model checks the replies, with and without the option, even to uploads that race.
+- That the order of an upload's readings changes nothing that's stored, and holds nobody up. The same model is sent shuffled uploads. src/locks.tests checks that uploads and removals lock their rows in one order, so that they can't deadlock, and test/full_size.py times the owner and another station while one sends a day in 32 orders at once.
 - That a station can't change its past: where its last week begins, and the SQL that keeps its writes from older readings. src/summaries.tests sends random changes with a station's token, and races them with the owner's.
 - That days stored by an older build are summed up again, even if a start is interrupted (src/wind.tests), and that one which has to be left as it was has nothing seen (src/outlook.tests).
 - Who may do what. src/access.tests tries each route that needs a token as each kind of caller, including a stranger, a removed neighbor and a replaced token. It also checks that what a station or an outsider is sent doesn't depend on the weather that was measured, even if a station asks for summaries.

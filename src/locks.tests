@@ -31,50 +31,56 @@ fn lock(edit tx: Tx, row: Row) -> Bool {
   found is not none
 }
 
+// Makes the change while one row is held, and returns the later rows that it has locked meanwhile.
+fn locked_past(held: Size, change: fn()) -> List<Row> {
+  rows = db.snapshot(tx => rows_in_order(edit tx))
+  (_, _, locked) = tasks.all(
+    () => db.transaction_no_retry(tx => {
+      expect lock(edit tx, rows[held])
+      wait(1s)
+    }),
+    () => {
+      wait(200ms)
+      change()
+    },
+    () => {
+      wait(600ms)
+      db.transaction(tx => {
+        left = rows_in_order(edit tx)
+        rows[held + 1..].filter(row => left.has(row) and not lock(edit tx, row))
+      })
+    },
+  )
+
+  locked
+}
+
 type Change = owners_upload | stations_upload | removal
 
 test "a change that waits for a row has locked no later one, in whatever order readings came" {
   set_time_limit(2m)
   change = each(Change.all)
-  date = each("2027-02-25", "2025-10-20")  // A station's readings replace others, or are skipped.
-  var rng = random.new(u64(each(0..2)))
-  with_server(() => {
+  month = each("2027-02", "2025-10")  // A station's readings replace others, or are skipped.
+  var rng = random.new(u64(each(0..3)))
+  var readings = [25, 26, 27].flat_map(day => hours("{month}-{day}T00:00:00Z", 2))
+
+  with_server(() => with db.Pool = db.new_pool(), db.Db = test_db.of_scene() {
     station = add_station()
-
-    // Four readings on the first day, and one on each of the next two.
-    var readings = hours("{date}T20:00:00Z", 29)
-    readings.remove_range(5, 28)
-
     for held in 0..readings.size + 3 {
-      // They're stored one at a time, so that they lie in the table in any order.
+      // Stored one at a time, they lie in the table in any order. Once Postgres knows that the
+      // table is small, it scans that and not its sorted index.
       rng.shuffle(edit readings)
       for one in readings { expect send(owner(), [one]).status() == 200 }
-
-      // Once Postgres knows that the table is small, it scans that and not its sorted index.
-      with db.Pool = db.new_pool(), db.Db = test_db.of_scene() { _ = db.execute("analyze reading") }
+      _ = db.execute("analyze reading")
 
       rng.shuffle(edit readings)
-      (taken_early, reply) = tasks.all(
-        () => with db.Pool = db.new_pool(), db.Db = test_db.of_scene() {
-          db.transaction_no_retry(tx => {
-            rows = rows_in_order(edit tx)
-            expect lock(edit tx, rows[held])
-            wait(1s)
-            rows[held + 1..].filter(row => not lock(edit tx, row))
-          })
-        },
-        () => {
-          wait(200ms)
-          match change {
-            :owners_upload => send(owner(), readings)
-            :stations_upload => send(station, readings)
-            :removal => owner().delete("/stations/1/days/{date}")
-          }
-        },
-      )
+      too_soon = locked_past(held, () => match change {
+        :owners_upload => expect send(owner(), readings).status() == 200
+        :stations_upload => expect send(station, readings).status() == 200
+        :removal => expect owner().delete("/stations/1/days/{month}-26").status() == 204
+      })
 
-      expect taken_early == []
-      expect reply.status() == if change is :removal { 204 } else { 200 }
+      expect too_soon == []
     }
   })
 }

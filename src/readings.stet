@@ -1,5 +1,6 @@
 // Stores readings. A search only reads each day's summary, so the transaction that changes a day's
-// readings also sums that day up again.
+// readings also sums that day up again. Each locks its readings oldest first, and then its
+// summaries oldest first, so that no two can deadlock.
 import error
 import json { Json }
 import sql { Row }
@@ -71,7 +72,8 @@ fn store(uploader: Uploader, edit tx: Tx, wanted: Wanted, sent: Upload) -> Store
 
 // Returns the times of those that were saved. `insert_all` would only count them, and looking for
 // sealed readings first makes uploads that run side by side conflict.
-fn save_readings(station: HeldStation, edit tx: Tx, readings: [Reading]) -> List<Moment> {
+fn save_readings(station: HeldStation, edit tx: Tx, sent: [Reading]) -> List<Moment> {
+  readings = sent.sorted_by(reading => reading.at)
   values = readings.map(reading => reading.values)
   tx.execute_all<Moment>("""
     insert into {access.own_readings(station)}
@@ -113,7 +115,7 @@ fn refresh_batch(edit tx: Tx) -> Bool {
 }
 
 fn save_summaries(station: HeldStation, edit tx: Tx, days: [DayWeather]) {
-  rows = days.map(day => SummaryRow { station_id: station.id, day })
+  rows = days.sorted_by(day => day.date).map(day => SummaryRow { station_id: station.id, day })
   _ = tx.insert_all(access.own_summaries(station), rows, on_conflict: """
     (station_id, date) do update set
       temperature_c = excluded.temperature_c, pressure_trend_hpa = excluded.pressure_trend_hpa,
@@ -171,6 +173,10 @@ fn list_readings(person: Person, edit tx: Tx, id: Int, date: KnownDate) -> List<
 fn remove_day(owner: Owner, edit tx: Tx, id: Int, date: KnownDate) {
   station = access.hold_station(access.as_uploader(owner, id), edit tx)
   day = calendar.day_on(station.local, date)
-  tx.execute("delete from {access.own_readings(station)} where {is_on(day)}")
+  readings = access.own_readings(station)
+
+  // A delete would lock them in whatever order it found them.
+  tx.execute("select at from {readings} where {is_on(day)} order by at for update")
+  tx.execute("delete from {readings} where {is_on(day)}")
   tx.must_change("delete from {access.own_summaries(station)} where date = {date}")
 }

@@ -81,6 +81,15 @@ test "an upload that overlaps stored readings is refused whole" {
   })
 }
 
+test "a refusal names a reading by its place in what was sent, and nothing is stored" {
+  with_server(() => {
+    newest_first =
+      (hours(may_day, 1, `"rain_mm":-999`) + hours("2026-05-02T00:00:00Z", 2)).reversed()
+    expect send(add_station(), newest_first).text_at("field") == "readings[2].rain_mm"
+    expect owner().get("/stations/1/days").int_at("items.size") == 0
+  })
+}
+
 test "parts of a day that arrive at once add up to the whole day" {
   with_server(() => {
     (station, readings) = (add_station(), hours(may_day, 24, drizzle))
