@@ -1,6 +1,8 @@
 import keys
 import server/scenarios { Reply, TestClient, anonymous }
-import ./scenes { add_station, fake_keys, hours, invite, ordinary, owner, send, with_server }
+import ./scenes {
+  add_station, fake_keys, hours, invite, ordinary, owner, send, with_server, with_token,
+}
 
 with scenarios
 with Keys, keys.KeyChecks = fake_keys()
@@ -150,5 +152,39 @@ test "a search needs a person, a station and a sensible query" {
     for query in ["days=0", "days=32", "agreement=0", "until=2027-03-01", "until=0000-01-01"] {
       expect owner().get("/stations/1/matches?{query}").status() == 400
     }
+  })
+}
+
+// ## The names in a query
+
+const october_search: Str = "/stations/1/matches?until=2026-10-20&season_days=0"
+
+// Uploads a day that's ordinary but for these. Its rain falls in the hour before noon.
+fn load_day(date: Str, celsius: Str = "10", rain: Str = "0") {
+  steady = "\"temperature_c\":{celsius},\"pressure_hpa\":1012,\"wind_deg\":90"
+  var readings = hours("{date}T00:00:00Z", 24, "{steady},\"rain_mm\":0")
+  readings[11] = hours("{date}T11:00:00Z", 1, "{steady},\"rain_mm\":{rain}")[0]
+  expect send(owner(), readings).status() == 200
+}
+
+test "a search refuses a misspelled name, where an upload ignores it" {
+  with_server(() => {
+    station = add_station()
+    load_day("2026-10-20")
+    for day in 20..=23 { load_day("2025-10-{day}") }
+    load_day("2025-10-24", celsius: "-2")
+
+    search = "{october_search}&days=1"
+    expect owner().get("{search}&after_days=4&agreement=100&limit=10").json_at("followed_by.frost")
+      == `{"yes":1,"no":0,"unknown":0}`
+
+    for name in ["afterdays", "After_days", "temperature_c"] {
+      reply = owner().get("{search}&{name}=4")
+      expect reply.status() == 400 and reply.text_at("field") == name
+    }
+
+    expect with_token("stranger", "unknown").get("{search}&afterdays=4").status() == 401
+    expect station.get("{search}&afterdays=4").status() == 403
+    expect send(station, hours("2027-02-28T00:00:00Z", 1), query: "?firmware=2").status() == 200
   })
 }
