@@ -1,4 +1,5 @@
 import keys
+import random { Rng }
 import server/scenarios { Reply, TestClient, anonymous }
 import ./scenes {
   add_station, fake_keys, hours, invite, ordinary, owner, send, with_server, with_token,
@@ -186,5 +187,68 @@ test "a search refuses a misspelled name, where an upload ignores it" {
     expect with_token("stranger", "unknown").get("{search}&afterdays=4").status() == 401
     expect station.get("{search}&afterdays=4").status() == 403
     expect send(station, hours("2027-02-28T00:00:00Z", 1), query: "?firmware=2").status() == 200
+  })
+}
+
+const pairs: List<(Text, Text)> = [
+  ("until", "2026-10-20"),
+  ("days", "2"),
+  ("season_days", "2"),
+  ("after_days", "2"),
+  ("agreement", "2"),
+  ("limit", "2"),
+]
+
+// Adds, drops or changes one character.
+fn misspelled(edit rng: Rng, name: Str) -> Text {
+  slips: List<Text> = ["", "s", "D", "_", "-", ".", " ", "[]", ";", "&", "=", "?", "%", "#", "é"]
+  at = rng.below(name.size + 1)
+  name[..at] + slips[rng.below(slips.size)] + name[min(at + rng.below(2), name.size)..]
+}
+
+test "a search answers only if it knows every name in its query, and otherwise says which" {
+  var rng = random.new(1)
+  with_server(() => {
+    _ = add_station()
+    for _ in 0..200 {
+      var sent = copy pairs
+      rng.shuffle(edit sent)
+      at = rng.below(sent.size)
+      name = misspelled(edit rng, sent[at].0)
+      sent[at].0 = name
+
+      query = sent.map(((key, value)) => "{key.percent_encode()}={value}").join("&")
+      reply = owner().get("/stations/1/matches?{query}")
+      if pairs.any(pair => pair.0 == name) {
+        expect reply.status() == 200
+      } else {
+        expect reply.status() == 400 and reply.text_at("field") == name
+      }
+    }
+  })
+}
+
+test "a name in a search is used or refused, however it's written" {
+  with_server(() => {
+    _ = add_station()
+    path = "/stations/1/matches"
+    for (query, field) in [
+      ("afterdays", "afterdays"),
+      ("afterdays=", "afterdays"),
+      ("days=0&afterdays=4", "afterdays"),
+      ("?after_days=4", "?after_days"),
+      ("after+days=4", "after days"),
+      ("after%FFdays=4", "after\u{FFFD}days"),
+      ("id=1", "id"),
+      ("days=1;after_days=4", "days"),
+      ("after_days=3&after_days=4", "after_days"),
+    ] {
+      reply = owner().get("{path}?{query}")
+      expect reply.status() == 400 and reply.text_at("field") == field
+    }
+
+    expect owner().get("{path}?=4").status() == 400
+    expect owner().get("{path}?").int_at("outlook.size") == 3
+    expect owner().get("{path}?&after%5Fdays=4&").int_at("outlook.size") == 4
   })
 }
