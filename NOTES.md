@@ -20,6 +20,7 @@
 14. A summary in an upload's reply is that of all the readings stored for its day when the upload was saved, and not only of those that I just sent.
 15. Asking for summaries never changes what an accepted upload stores.
 16. The order of an upload's readings changes nothing that's stored, and can't be used to hold up me or another station.
+17. A search never answers while ignoring a name in its query.
 
 ## Other rules
 - There's one owner, and every neighbor sees every station. Nobody has a quota.

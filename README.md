@@ -97,6 +97,8 @@ To spot a gap, look for a null `temperature_c`, `pressure_trend_hpa` or `rain_mm
 | `agreement` | 100 | The percentage of a stretch's comparisons that must be within tolerance |
 | `limit` | 10 | The most matches to return, up to 100 |
 
+Any other name gets 400, with that name as the `field`. Other routes ignore a name in the query that they don't know.
+
 The reply has the `period`, and the `matches` with the closest first. A match has a comparison for each day and measure, with `now`, `then`, their `difference`, and a `verdict` of `agrees`, `differs` or `missing`. If there are few matches, `stretches_with_gaps` says how many of the `stretches_searched` lacked a value on either side. A lower `agreement` lets some of those in.
 
 A wind's comparison also has the two kinds, as `now_wind` and `then_wind`, and is missing only if either is `unknown`. Its `now` and `then` are directions or null, and it has a `difference` only if both are directions. Otherwise two calm days or two variable ones count as 0° apart, and any other pair as 180°, for both the verdict and the ranking.
@@ -176,6 +178,7 @@ The compiler also checks that only an upload or the removal of a day can write r
 - That days stored by an older build are summed up again, even if a start is interrupted (src/wind.tests), and that one which has to be left as it was has nothing seen (src/outlook.tests).
 - Who may do what. src/access.tests tries each route that needs a token as each kind of caller, including a stranger, a removed neighbor and a replaced token. It also checks that what a station or an outsider is sent doesn't depend on the weather that was measured, even if a station asks for summaries.
 - That access ends at once. src/access.tests shuts a neighbor or a station out partway through each of their requests, and test/full_size.py replaces the token of a station that never stops uploading.
+- That a search refuses any name that it doesn't take (src/matches.tests).
 - That a search has at least one tolerance. With none, the claims would let any stretch match.
 - Which uploads are accepted, time zones, and placing stored readings in their day.
 - That a search is given the right station's days, the caller's tolerances and thresholds, and the period that was asked for.

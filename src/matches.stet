@@ -1,6 +1,8 @@
 // The search's route.
 import error
+import format
 import time { Date }
+import url
 import server/db { Tx }
 import server/http
 import server/verbs { Verbs }
@@ -33,7 +35,21 @@ data Wanted is http.Query {
   limit: Limit = 10,
 }
 
-fn find(person: Person, request: http.Request, id: Int, wanted: Wanted) -> Report {
+const known_names = format.names_of<Wanted, http.InQuery>()
+
+// The library would ignore a misspelled name, and the search would answer another question.
+fn refuse_unknown_names(request: http.Request) {
+  query = request.target().cut('?').1 else return
+  for pair in url.parse_query(query) {
+    if not known_names.has(pair.name) {
+      fail error.with_field(error.bad_request("isn't a name that a search takes"), pair.name)
+    }
+  }
+}
+
+fn find(person: Person, request: http.Request, id: Int, query: http.Later<Wanted>) -> Report {
+  refuse_unknown_names(request)
+  wanted = query.read()
   (question, chosen, days) = db.snapshot(tx => {
     asked = wanted.question(person, edit tx, id)
     (
