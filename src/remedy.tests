@@ -1,0 +1,34 @@
+// Follows README.md's remedy for a stolen station.
+import keys
+import server/scenarios
+import ./scenes { add_station, fake_keys, hours, ordinary, owner, send, with_server }
+
+with scenarios
+with Keys, keys.KeyChecks = fake_keys()
+
+// These are README.md's steps, so change the two together.
+fn follow_remedy(_date: Str, true_readings: [Text]) {
+  expect owner().post("/stations/1/token", "").status() == 201
+  expect send(owner(), true_readings).status() == 200
+}
+
+test "after the remedy, a thief's frost and rain no longer fill a gap" {
+  with_server(() => {
+    thief = add_station()
+    var patchy = hours("2025-10-21T00:00:00Z", 24, ordinary)
+    _ = patchy.remove(11)
+    for year in [2025, 2026] {
+      _ = send(owner(), hours("{year}-10-20T00:00:00Z", 24, ordinary))
+    }
+
+    _ = send(owner(), patchy)
+
+    storm = `"temperature_c":-5,"pressure_hpa":1012,"wind_deg":90,"rain_mm":40`
+    expect send(thief, hours("2025-10-21T11:00:00Z", 1, storm)).int_at("readings") == 1
+
+    follow_remedy("2025-10-21", patchy)
+    report = owner().get("/stations/1/matches?until=2026-10-20&season_days=0&days=1&after_days=1")
+    expect report.json_at("followed_by.frost") == `{"yes":0,"no":0,"unknown":1}`
+    expect report.json_at("followed_by.rain") == `{"yes":0,"no":0,"unknown":1}`
+  })
+}
