@@ -1,5 +1,6 @@
 // Follows README.md's remedy for a stolen station.
 import keys
+import random
 import server/scenarios
 import ./scenes { add_station, fake_keys, hours, ordinary, owner, send, with_server }
 
@@ -30,5 +31,30 @@ test "after the remedy, a thief's frost and rain no longer fill a gap" {
     report = owner().get("/stations/1/matches?until=2026-10-20&season_days=0&days=1&after_days=1")
     expect report.json_at("followed_by.frost") == `{"yes":0,"no":0,"unknown":1}`
     expect report.json_at("followed_by.rain") == `{"yes":0,"no":0,"unknown":1}`
+  })
+}
+
+fn shown_of(date: Str) -> List<Text> {
+  [owner().get("/stations/1/days").body, owner().get("/stations/1/days/{date}/readings").body]
+}
+
+test "whatever a thief has sent, the remedy leaves the day as it was before" {
+  date = each("2025-10-21", "2027-02-27")  // A thief can replace readings of the second.
+  var rng = random.new(u64(each(0..4)))
+  with_server(() => {
+    thief = add_station()
+    patchy = hours("{date}T00:00:00Z", 24, ordinary).filter(_ => rng.below(3) > 0)
+    expect send(owner(), patchy).status() == 200
+    before = shown_of(date)
+
+    for _ in 0..20 {
+      at = "{date}T{(1 + rng.below(23)).zero_pad(2)}:{["00", "30"][rng.below(2)]}:00Z"
+      members = [`"temperature_c":-5,"rain_mm":40`, `"calm":null`][rng.below(2)]
+      _ = send(thief, ["\{\"at\":\"{at}\",{members}}"], minutes: [1, 30, 60][rng.below(3)])
+    }
+
+    expect shown_of(date) != before
+    follow_remedy(date, patchy)
+    expect shown_of(date) == before
   })
 }
