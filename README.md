@@ -119,7 +119,14 @@ The season's stretches overlap, so one frost can count for several of them. Thos
 
 ## Limits
 
-**A stolen station.** Its token can still spoil the last week, and add false readings where there were none. It can also tell which times have readings, though not their values. Replace the token, and then remove or upload again the days that it touched.
+**A stolen station.** Its token can still spoil the last week, and add false readings where there were none. It can also tell which times have readings, though not their values. To mend that:
+
+1. Replace the token.
+2. If you have no other copy of the true readings, save them first, since removing a day deletes them for good. Get each day's from `GET /stations/:id/days/:date/readings`, and leave out the thief's. One that the thief replaced is already lost.
+3. Remove each day that the token touched, with `DELETE /stations/:id/days/:date`.
+4. Then upload that day's true readings. To send a saved one, put the members of its `values` beside its `at`, and give its `minutes` as the upload's `interval_minutes`.
+
+Uploading alone isn't enough, because it only replaces readings with the same times. A false one in a gap would stay, and still count as frost or rain. One that overlaps a true reading would get the upload refused with 409.
 
 **A corrected time zone.** Nothing happens when a newer build corrects a zone's past rules. If that moves the midnights of days that are already stored, their summaries keep the old midnights, and a later upload to one of them can fail or count some rain in two days. A day that the upgrade to `seen` has to leave as it was has nothing seen, and counts as unmeasured in what followed a stretch. To mend that, the owner saves the readings of all those days and the days beside them, removes the days, and uploads the readings again.
 

@@ -8,8 +8,9 @@ with scenarios
 with Keys, keys.KeyChecks = fake_keys()
 
 // These are README.md's steps, so change the two together.
-fn follow_remedy(_date: Str, true_readings: [Text]) {
+fn follow_remedy(date: Str, true_readings: [Text]) {
   expect owner().post("/stations/1/token", "").status() == 201
+  expect owner().delete("/stations/1/days/{date}").status() == 204
   expect send(owner(), true_readings).status() == 200
 }
 
