@@ -156,8 +156,6 @@ test "a search needs a person, a station and a sensible query" {
   })
 }
 
-// ## The names in a query
-
 const october_search: Str = "/stations/1/matches?until=2026-10-20&season_days=0"
 
 // Uploads a day that's ordinary but for these. Its rain falls in the hour before noon.
@@ -167,6 +165,8 @@ fn load_day(date: Str, celsius: Str = "10", rain: Str = "0") {
   readings[11] = hours("{date}T11:00:00Z", 1, "{steady},\"rain_mm\":{rain}")[0]
   expect send(owner(), readings).status() == 200
 }
+
+// ## The names in a query
 
 test "a search refuses a misspelled name, where an upload ignores it" {
   with_server(() => {
@@ -250,5 +250,50 @@ test "a name in a search is used or refused, however it's written" {
     expect owner().get("{path}?=4").status() == 400
     expect owner().get("{path}?").int_at("outlook.size") == 3
     expect owner().get("{path}?&after%5Fdays=4&").int_at("outlook.size") == 4
+  })
+}
+
+// ## Ties and near ties
+
+test "a tie goes to the more recent stretch, and so does the count of frost" {
+  (recent, older) = each(([3, 0], [1, 2]), ([1, 2], [3, 0]))
+  with_server(() => {
+    _ = add_station()
+    for i in 0..2 {
+      load_day("2026-10-{19 + i}")
+      load_day("2025-10-{19 + i}", rain: "{recent[i]}")
+      load_day("2024-10-{19 + i}", rain: "{older[i]}")
+    }
+
+    load_day("2025-10-21", celsius: "-2")
+    load_day("2024-10-21")
+
+    report = owner().get("{october_search}&days=2&after_days=1&limit=1")
+    expect firsts(report) == ["2025-10-19"]
+    expect report.json_at("followed_by.frost") == `{"yes":1,"no":0,"unknown":0}`
+  })
+}
+
+test "a third and two thirds of a tolerance are as far as a whole one" {
+  with_server(() => {
+    _ = add_station()
+    _ = owner().put("/tolerances", `{"temperature_c":3}`)
+    for (year, first, second) in [(2026, 10, 10), (2025, 10, 13), (2024, 11, 12)] {
+      load_day("{year}-10-19", celsius: "{first}")
+      load_day("{year}-10-20", celsius: "{second}")
+    }
+
+    expect firsts(owner().get("{october_search}&days=2")) == ["2025-10-19", "2024-10-19"]
+  })
+}
+
+test "a stretch that's only slightly closer comes first" {
+  with_server(() => {
+    _ = add_station()
+    _ = owner().put("/tolerances", `{"temperature_c":4,"rain_mm":3.999}`)
+    load_day("2026-10-20")
+    load_day("2025-10-20", rain: "0.001")
+    load_day("2024-10-20", celsius: "10.001")
+    expect firsts(owner().get("{october_search}&days=1")) == ["2024-10-20", "2025-10-20"]
   })
 }
