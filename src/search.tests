@@ -1,5 +1,6 @@
 // Checks the search against a slow model, which is written from the rules and calls none of the
 // program's functions.
+import big { Integer }
 import random { Rng }
 import ./units { Amount, Degrees }
 import ./weather { Answer, Wind }
@@ -99,11 +100,28 @@ fn is_in_season(number: Int, question: Question) -> Bool {
   })
 }
 
+data Fraction { over: Integer, under: Integer }
+
+fn Fraction.new(over: Int, under: Int) -> Fraction {
+  Fraction { over: Integer.from_int(over), under: Integer.from_int(under) }
+}
+
+fn Fraction.plus(self, other: Fraction) -> Fraction {
+  Fraction {
+    over: @over.mul(other.under).add(other.over.mul(@under)),
+    under: @under.mul(other.under),
+  }
+}
+
+fn Fraction.compare(self, other: Fraction) -> Int {
+  @over.mul(other.under).compare(other.over.mul(@under))
+}
+
 data Expected {
   first: Int,
   agrees: Int = 0,
   missing: Int = 0,
-  distance: Int = 0,
+  distance: Fraction,
   differences: List<Int?> = [],
   following: List<Weather>,
 }
@@ -141,14 +159,14 @@ fn Expected.add_wind(edit self, now: Weather, then: Weather, tolerance: Amount?)
 }
 
 fn Expected.judge(edit self, apart: Int, allowed: Amount) {
-  @distance += apart * 1_000_000 / max(allowed.units, 1)
+  @distance = @distance.plus(Fraction(apart, max(allowed.units, 1)))
   if apart <= allowed.units { @agrees += 1 }
 }
 
 fn expected_at(days: [DayWeather], first: Int, question: Question) -> Expected {
   last = first + question.period.last - question.period.first
   following = List.filled_by(question.after_days, n => weather_on(days, last + 1 + n))
-  var one = Expected { first, following }
+  var one = Expected { first, distance: Fraction(0, 1), following }
   allowed = question.tolerances
   for offset in 0..=question.period.last - question.period.first {
     now = weather_on(days, question.period.first + offset)
@@ -162,11 +180,22 @@ fn expected_at(days: [DayWeather], first: Int, question: Question) -> Expected {
   one
 }
 
+fn Expected.ranks_before(self, other: Expected) -> Bool {
+  if @agrees != other.agrees { return @agrees > other.agrees }
+  if @missing != other.missing { return @missing < other.missing }
+  further = @distance.compare(other.distance)
+  if further == 0 { @first > other.first } else { further < 0 }
+}
+
 fn expected_matches(season: [Expected], question: Question) -> List<Expected> {
   var left = season.filter(one => one.agrees * 100 >= one.differences.size * question.agreement)
   var chosen = List<Expected>()
   while chosen.size < question.limit {
-    best = copy left.min_by(one => (-one.agrees, one.missing, one.distance, -one.first)) else break
+    var best = copy left.first() else break
+    for one in left {
+      if one.ranks_before(best) { best = one }
+    }
+
     left.retain(
       one => (one.first - best.first).abs() > question.period.last - question.period.first
     )
@@ -263,6 +292,58 @@ test "a search agrees with the model" {
       total: found.after.rain_mm?.units,
     }
   }
+}
+
+// In thousandths. Many of these are a hair apart, or divide no power of ten.
+const awkward_tolerances = [0, 1, 3, 7, 3000, 3999, 4000, 6000, 9_999_998, 9_999_999, 10_000_000]
+
+fn coarse_weather(edit rng: Rng, step: Int) -> Weather {
+  Weather {
+    temperature_c: Amount.units(rng.below(4) * step),
+    pressure_trend_hpa: Amount.units(rng.below(4) * step),
+    wind: :prevailing,
+    wind_deg: Amount.units(rng.below(4) * step),
+    rain_mm: Amount.units(rng.below(4) * step),
+  }
+}
+
+fn october_first(year: Int) -> DayNumber {
+  (Date.of(year, 10, 1) else panic("that's a date")).day_number()
+}
+
+test "stretches that are tied, or very nearly, are ranked as exact fractions would be" {
+  var rng = random.new(u64(each(0..200)))
+  allowed =
+    List.filled_by(4, _ => Amount.units(awkward_tolerances[rng.below(awkward_tolerances.size)]))
+  question = Question {
+    period: Stretch { first: october_first(2026), last: october_first(2026) + rng.below(3) },
+    tolerances: Tolerances {
+      temperature_c: allowed[0],
+      pressure_trend_hpa: allowed[1],
+      wind_deg: if rng.below(3) == 0 { none } else { allowed[2] },
+      rain_mm: allowed[3],
+    },
+    agreement: 1,
+    season_days: 0,
+    after_days: 1,
+    limit: 100,
+  }
+
+  step = [1, 1000][rng.below(2)]
+  var days = List<DayWeather>()
+  for year in 1986..=2026 {
+    for day in october_first(year)..october_first(year) + 3 {
+      days.push(DayWeather {
+        date: Date.from_day_number(day),
+        weather: coarse_weather(edit rng, step),
+      })
+    }
+  }
+
+  season = List.filled_by(40, i => expected_at(days, october_first(1986 + i), question))
+  report = run(days, question, random_thresholds(edit rng))
+  expect report.matches.map(found => Int(found.first.day_number()))
+    == expected_matches(season, question).map(one => one.first)
 }
 
 test "an outlook's entry is what a search with that many days after would say" {
