@@ -21,12 +21,13 @@
 15. Asking for summaries never changes what an accepted upload stores.
 16. The order of an upload's readings changes nothing that's stored, and can't be used to hold up me or another station.
 17. A search never answers while ignoring a name in its query.
+18. Of two stretches, the closer one ranks first, however small the difference, and the more recent one if they're exactly as close.
 
 ## Other rules
 - There's one owner, and every neighbor sees every station. Nobody has a quota.
 - A day's own frost is a reading at or below 0 °C, and its own rain is a reading above 0 mm. What followed a stretch goes by the caller's thresholds instead.
 - A date that a station's zone skipped is like any other day that isn't on record, so it's a gap in the days after a stretch.
-- The closest stretch is the one with the most comparisons that agree, then the fewest that are missing, then the least sum of how far apart they are, each divided by its tolerance. A tie goes to the more recent.
+- The closest stretch is the one with the most comparisons that agree, then the fewest that are missing, then the least sum of how far apart they are, each divided by its tolerance. A tolerance of 0 divides as 0.001 would.
 - An earlier year is counted from the period's anniversary, so a search in late December can find a stretch from January of the same calendar year. February 29 has its anniversary on the 28th.
 - A search takes in every stretch in season whose last day is on or after the first day on record. Its days before the record are missing, like any other gap.
 - A search looks only at that station's own history, and its period can't include today.

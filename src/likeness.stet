@@ -218,33 +218,61 @@ pub proof fn what_was_measured_agrees_with_its_twin(log: DayLog, tolerances: Tol
   }
 }
 
-// Counts of a stretch's comparisons, and the sum of how far apart the known ones are, in millionths
-// of a tolerance.
-pub data Score { agrees: Size, differs: Size, missing: Size, distance: Int }
+// In thousandths. A tolerance of zero is weighed as the smallest one above it, and one that's left
+// out divides nothing.
+fn divisor(tolerance: Tolerance?) -> i128 { max(tolerance?.units else 1, 1) }
+
+// Every tolerance divides this, so fractions of them add up exactly. It's at most 10^28.
+pub fn Tolerances.common_denominator(self) -> i128 {
+  claim result > 0 and every measure: Measure {
+    if @get(measure) is some(tolerance) { result % max(tolerance.units, 1) == 0 }
+  }
+
+  divisor(@temperature_c) * divisor(@pressure_trend_hpa) * divisor(@wind_deg) * divisor(@rain_mm)
+}
+
+// Counts of a stretch's comparisons, and the sum of how far apart the known ones are, each divided
+// by its tolerance. `distance` is that sum's numerator, over the tolerances' common denominator.
+pub data Score { agrees: Size, differs: Size, missing: Size, distance: i128 }
 
 pub spec fn tally(comparisons: [Comparison], verdict: Verdict) -> Int {
   comparisons.count(one => one.verdict == verdict)
 }
 
-spec fn millionths_apart(one: Comparison) -> Int {
+spec fn parts_apart(one: Comparison, denominator: Int) -> Int {
   opaque
-  (units_apart(one) else 0) * 1_000_000 / max(one.tolerance.units, 1)
+  (units_apart(one) else 0) * (denominator / max(one.tolerance.units, 1))
 }
 
-pub spec fn total_distance(comparisons: [Comparison]) -> Int {
-  comparisons.sum(one => millionths_apart(one))
+// A comparison's parts, over the denominator, are exactly how far apart it is, over its tolerance.
+pub proof fn nothing_is_rounded(
+  all: [Comparison],
+  now: Weather,
+  then: Weather,
+  allowed: Tolerances,
+) {
+  require are_comparisons_of(all, now, then, allowed)
+  claim allowed.common_denominator() > 0 and every one in all {
+    parts_apart(one, allowed.common_denominator()) * max(one.tolerance.units, 1)
+      == (units_apart(one) else 0) * allowed.common_denominator()
+  }
 }
 
-pub fn score(comparisons: [Comparison]) -> Score {
+pub spec fn total_distance(comparisons: [Comparison], denominator: Int) -> Int {
+  comparisons.sum(one => parts_apart(one, denominator))
+}
+
+pub fn score(comparisons: [Comparison], tolerances: Tolerances) -> Score {
   claim result.agrees == tally(comparisons, :agrees)
   claim result.differs == tally(comparisons, :differs)
   claim result.missing == tally(comparisons, :missing)
   claim result.agrees + result.differs + result.missing == comparisons.size
-  claim result.distance == total_distance(comparisons)
+  claim result.distance == total_distance(comparisons, tolerances.common_denominator())
 
-  var distance = 0
+  denominator = tolerances.common_denominator()
+  var distance: i128 = 0
   for one in comparisons {
-    if one.distance() is some(known) { distance += known }
+    if one.distance(denominator) is some(known) { distance += known }
   }
 
   Score {
@@ -255,16 +283,15 @@ pub fn score(comparisons: [Comparison]) -> Score {
   }
 }
 
-// A tolerance of zero is scaled as the smallest one above it.
-fn Comparison.distance(self) -> Int? {
-  claim (result else 0) == millionths_apart(self)
+fn Comparison.distance(self, denominator: i128) -> i128? {
+  claim (result else 0) == parts_apart(self, denominator)
 
-  (try @apart()).units * 1_000_000 / max(@tolerance.units, 1)
+  (try @apart()).units * (denominator / divisor(@tolerance))
 }
 
 // Lower is closer. Distances leave out what's missing, so they only decide between stretches that
 // miss equally many values.
-pub fn Score.rank(self) -> (Int, Int, Int) { (@differs + @missing, @missing, @distance) }
+pub fn Score.rank(self) -> (Int, Int, i128) { (@differs + @missing, @missing, @distance) }
 
 // Of two stretches of one length, the closer has more that agree, or else fewer that are missing.
 pub proof fn ranks_by_agreement_then_gaps_then_distance(a: Score, b: Score) {
@@ -293,11 +320,12 @@ spec fn remains_of(left: [Comparison], had: [Comparison]) -> Bool {
 pub proof fn losing_values_never_helps(
   left: List<Comparison>,
   had: List<Comparison>,
+  allowed: Tolerances,
   agreement: Percent,
 ) {
   require remains_of(left, had) and left != had
-  claim score(left).rank() > score(had).rank()
-  claim if score(left).reaches(agreement) { score(had).reaches(agreement) }
+  claim score(left, allowed).rank() > score(had, allowed).rank()
+  claim if score(left, allowed).reaches(agreement) { score(had, allowed).reaches(agreement) }
 
   prove tally(left, :agrees) <= tally(had, :agrees)
 }

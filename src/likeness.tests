@@ -8,7 +8,7 @@ const zeros = Weather {
   rain_mm: 0,
 }
 
-fn against_zeros(then: Weather) -> Score { score(compare_days(zeros, then, usual)) }
+fn against_zeros(then: Weather) -> Score { score(compare_days(zeros, then, usual), usual) }
 
 test "a difference is the past less the present, and agrees up to its tolerance" {
   now = Weather {
@@ -34,13 +34,14 @@ test "a difference is the past less the present, and agrees up to its tolerance"
 
 test "a missing value agrees neither with zero nor with another missing one" {
   (now, then) = each((zeros, Weather {}), (Weather {}, zeros), (Weather {}, Weather {}))
-  found = score(compare_days(now, then, usual))
+  found = score(compare_days(now, then, usual), usual)
   expect found.missing == 4 and not found.reaches(1)
 }
 
 test "a measure without a tolerance isn't compared" {
-  found = compare_days(zeros, Weather { rain_mm: 0 }, Tolerances { rain_mm: 1 })
-  expect found.map(one => one.measure) == [:rain_mm] and score(found).reaches(100)
+  only_rain = Tolerances { rain_mm: 1 }
+  found = compare_days(zeros, Weather { rain_mm: 0 }, only_rain)
+  expect found.map(one => one.measure) == [:rain_mm] and score(found, only_rain).reaches(100)
 }
 
 test "a missing value counts against the share that agrees" {
@@ -61,4 +62,20 @@ test "differences are weighed by their tolerances, and a missing value is worse 
 
   at = each(1..7)
   expect against_zeros(closest_first[at - 1]).rank() < against_zeros(closest_first[at]).rank()
+}
+
+// The longest day has 47 hours, and each of its minutes may have 500 mm.
+test "a thousandth still counts in the wettest month, with the widest or the narrowest tolerances" {
+  allowed = Tolerances {
+    temperature_c: 10_000,
+    pressure_trend_hpa: 9_999.999,
+    wind_deg: 9_999.997,
+    rain_mm: Amount(each(0, 10_000)),
+  }
+
+  flood = Weather { ..zeros, rain_mm: 1_410_000 }
+  month = List.filled(30, flood).flat_map(day => compare_days(zeros, day, allowed))
+  closer = month + compare_days(zeros, flood, allowed)
+  further = month + compare_days(zeros, Weather { ..flood, temperature_c: 0.001 }, allowed)
+  expect score(closer, allowed).rank() < score(further, allowed).rank()
 }

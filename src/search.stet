@@ -100,20 +100,20 @@ spec fn tally(days: [ComparedDay], verdict: Verdict) -> Int {
   likeness.tally(days.flat_map(day => day.comparisons), verdict)
 }
 
-spec fn distance(days: [ComparedDay]) -> Int {
+spec fn distance(days: [ComparedDay], allowed: Tolerances) -> Int {
   opaque
-  likeness.total_distance(days.flat_map(day => day.comparisons))
+  likeness.total_distance(days.flat_map(day => day.comparisons), allowed.common_denominator())
 }
 
-spec fn is_score_of(score: Score, days: [ComparedDay]) -> Bool {
+spec fn is_score_of(score: Score, days: [ComparedDay], allowed: Tolerances) -> Bool {
   score.agrees == tally(days, :agrees)
     and score.differs == tally(days, :differs)
     and score.missing == tally(days, :missing)
-    and score.distance == distance(days)
+    and score.distance == distance(days, allowed)
 }
 
-spec fn rank(found: Match) -> (Int, Int, Int) {
-  (found.differs + found.missing, found.missing, distance(found.days))
+spec fn rank(found: Match, allowed: Tolerances) -> (Int, Int, Int) {
+  (found.differs + found.missing, found.missing, distance(found.days, allowed))
 }
 
 // A stretch that's clear of the period is a match, or gives way to one as close that it overlaps,
@@ -121,10 +121,11 @@ spec fn rank(found: Match) -> (Int, Int, Int) {
 spec fn is_shown_or_outranked(candidate: Scored, matches: [Match], question: Question) -> Bool {
   not stretches.share_no_day(candidate.stretch, question.period)
     or (any found in matches {
-      overlaps(found, candidate.stretch) and rank(found) <= candidate.score.rank()
+      overlaps(found, candidate.stretch)
+        and rank(found, question.tolerances) <= candidate.score.rank()
     })
     or (matches.size == question.limit
-      and every found in matches { rank(found) <= candidate.score.rank() })
+      and every found in matches { rank(found, question.tolerances) <= candidate.score.rank() })
 }
 
 spec fn recorded_after(days: [DayWeather], last: Int, count: Int) -> [Weather] {
@@ -232,7 +233,9 @@ pub fn run(days: [DayWeather], question: Question, thresholds: Thresholds) -> Re
     stretches.is_in_season(found.first.day_number(), question.period, question.season_days)
   }
 
-  claim every i in 1..result.matches.size { rank(result.matches[i - 1]) <= rank(result.matches[i]) }
+  claim every i in 1..result.matches.size {
+    rank(result.matches[i - 1], question.tolerances) <= rank(result.matches[i], question.tolerances)
+  }
 
   // A stretch that's alike enough isn't passed over for one that's less alike.
   claim every candidate in History(days).score_season(question) {
@@ -255,7 +258,8 @@ pub fn run(days: [DayWeather], question: Question, thresholds: Thresholds) -> Re
   }
 
   prove every i, one in shown {
-    is_score_of(one.score, matches[i].days) and rank(matches[i]) == one.score.rank()
+    is_score_of(one.score, matches[i].days, question.tolerances)
+      and rank(matches[i], question.tolerances) == one.score.rank()
   }
 
   prove every candidate in searched {
@@ -359,18 +363,22 @@ fn History.score_season(self, question: Question) -> List<Scored> {
     }
   }
 
-  claim every one in result { is_score_of(one.score, @compare(one.stretch, question)) }
+  claim every one in result {
+    is_score_of(one.score, @compare(one.stretch, question), question.tolerances)
+  }
 
   first_on_record = @by_day.keys().min() else return []
   earliest = first_on_record - question.period.days() + 1
-  stretches.in_same_season(question.period, question.season_days, earliest)
-    .map(stretch => Scored { stretch, score: score_of(@compare(stretch, question)) })
+  stretches.in_same_season(question.period, question.season_days, earliest).map(stretch => Scored {
+    stretch,
+    score: score_of(@compare(stretch, question), question.tolerances),
+  })
 }
 
-fn score_of(days: [ComparedDay]) -> Score {
-  claim is_score_of(result, days)
+fn score_of(days: [ComparedDay], tolerances: Tolerances) -> Score {
+  claim is_score_of(result, days, tolerances)
 
-  likeness.score(days.flat_map(day => day.comparisons))
+  likeness.score(days.flat_map(day => day.comparisons), tolerances)
 }
 
 fn History.describe(self, found: Scored, question: Question, thresholds: Thresholds) -> Match {
