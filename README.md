@@ -162,8 +162,8 @@ The proofs cover three steps: checking an upload and replying to it, summing up 
 - The outlook has an entry for each number of days, in order. Each counts every match once and every searched stretch once, by the rule of `after`. No stretch is searched twice, at any `season_days` that the route allows.
 - The thresholds don't change which stretches are shown, their order or their comparisons.
 - Each match starts within `season_days` of the period's anniversary in an earlier year. Every such stretch is searched if it ends on or after the first day on record.
-- The closest match comes first, by the ranking in NOTES.md. Each difference is divided by its tolerance exactly, with no rounding, whatever the tolerances are.
-- A searched stretch that's alike enough is left out only if it overlaps the period or a match that's as close, or if the list is full of matches that are as close.
+- The closest match comes first, by the ranking in NOTES.md, and the more recent of two that are exactly as close. Each difference is divided by its tolerance exactly, with no rounding, whatever the tolerances are.
+- A searched stretch that's alike enough is left out only if it overlaps the period or a match that ranks above it, or if the list is full of matches that rank above it.
 
 **Proved of what followed,** for days that were summed up as above or aren't on record (src/aftermath_proofs.stet):
 - Frost is `yes` exactly when a reading was at or below the threshold, and rain exactly when the readings add up to more than it. Otherwise each is `no` exactly when it was measured in every minute.
@@ -192,6 +192,5 @@ The compiler also checks that only an upload or the removal of a day can write r
 - Which thresholds are accepted, and that saving them changes nothing that someone else sees.
 - That adding a day on which nothing was measured changes no match.
 - That no stretch which ends before the record is searched, and the count `stretches_with_gaps`, against a slow model.
-- That a tie goes to the more recent stretch. The model ranks by exact fractions.
 
 With 126 years of hourly readings, a usual search took 0.09 s and the widest 0.3 s.

@@ -112,20 +112,21 @@ spec fn is_score_of(score: Score, days: [ComparedDay], allowed: Tolerances) -> B
     and score.distance == distance(days, allowed)
 }
 
-spec fn rank(found: Match, allowed: Tolerances) -> (Int, Int, Int) {
-  (found.differs + found.missing, found.missing, distance(found.days, allowed))
+// The closer is lower, and then the more recent.
+spec fn rank(found: Match, allowed: Tolerances) -> ((Int, Int, Int), Int) {
+  how_far = (found.differs + found.missing, found.missing, distance(found.days, allowed))
+  (how_far, -found.first.day_number())
 }
 
-// A stretch that's clear of the period is a match, or gives way to one as close that it overlaps,
-// or to a full list of ones as close.
+// A stretch that's clear of the period is a match, or gives way to one that it overlaps and that
+// ranks as high, or to a full list of ones that rank as high.
 spec fn is_shown_or_outranked(candidate: Scored, matches: [Match], question: Question) -> Bool {
   not stretches.share_no_day(candidate.stretch, question.period)
     or (any found in matches {
-      overlaps(found, candidate.stretch)
-        and rank(found, question.tolerances) <= candidate.score.rank()
+      overlaps(found, candidate.stretch) and rank(found, question.tolerances) <= candidate.rank()
     })
     or (matches.size == question.limit
-      and every found in matches { rank(found, question.tolerances) <= candidate.score.rank() })
+      and every found in matches { rank(found, question.tolerances) <= candidate.rank() })
 }
 
 spec fn recorded_after(days: [DayWeather], last: Int, count: Int) -> [Weather] {
@@ -259,7 +260,7 @@ pub fn run(days: [DayWeather], question: Question, thresholds: Thresholds) -> Re
 
   prove every i, one in shown {
     is_score_of(one.score, matches[i].days, question.tolerances)
-      and rank(matches[i], question.tolerances) == one.score.rank()
+      and rank(matches[i], question.tolerances) == one.rank()
   }
 
   prove every candidate in searched {

@@ -97,6 +97,9 @@ spec fn starts_on_each(all: [Stretch], from: Int, to: Int) -> Bool {
 
 pub data Scored { stretch: Stretch, score: Score }
 
+// Lower comes first, so a tie goes to the more recent.
+pub fn Scored.rank(self) -> ((Int, Int, i128), Int) { (@score.rank(), -@stretch.first) }
+
 pub spec fn are_apart(shown: [Scored], period: Stretch) -> Bool {
   every i in 0..shown.size {
     share_no_day(shown[i].stretch, period)
@@ -104,10 +107,10 @@ pub spec fn are_apart(shown: [Scored], period: Stretch) -> Bool {
   }
 }
 
-spec fn is_as_close(a: Scored, b: Scored) -> Bool { a.score.rank() <= b.score.rank() }
+spec fn ranks_as_high(a: Scored, b: Scored) -> Bool { a.rank() <= b.rank() }
 
-// A candidate is shown, or gives way to the period, to one as close that it overlaps, or to a full
-// list of ones as close.
+// A candidate is shown, or gives way to the period, to one that it overlaps and that ranks as high,
+// or to a full list of ones that rank as high.
 pub spec fn is_accounted_for(
   candidate: Scored,
   shown: [Scored],
@@ -116,24 +119,23 @@ pub spec fn is_accounted_for(
 ) -> Bool {
   candidate.stretch.overlaps(period)
     or (any one in shown {
-      one.stretch.overlaps(candidate.stretch) and is_as_close(one, candidate)
+      one.stretch.overlaps(candidate.stretch) and ranks_as_high(one, candidate)
     })
-    or (shown.size == limit and every one in shown { is_as_close(one, candidate) })
+    or (shown.size == limit and every one in shown { ranks_as_high(one, candidate) })
 }
 
-// Returns the closest candidate, then the closest that's clear of it, and so on. A tie goes to the
-// one that's listed first.
+// Returns the closest candidate, then the closest that's clear of it, and so on.
 pub fn closest(candidates: [Scored], period: Stretch, limit: Size) -> List<Scored> {
   claim are_apart(result, period)
   claim result.size <= limit and every one in result { candidates.has(one) }
-  claim every i in 1..result.size { is_as_close(result[i - 1], result[i]) }
+  claim every i in 1..result.size { ranks_as_high(result[i - 1], result[i]) }
   claim every candidate in candidates { is_accounted_for(candidate, result, period, limit) }
 
-  ranked = candidates.sorted_by(candidate => candidate.score.rank())
+  ranked = candidates.sorted_by(candidate => candidate.rank())
   var shown = List<Scored>()
   for at, candidate in ranked {
     invariant every one in shown {
-      every i in at..ranked.size { is_as_close(one, ranked[i]) }
+      every i in at..ranked.size { ranks_as_high(one, ranked[i]) }
     }
 
     invariant every i in 0..at { is_accounted_for(ranked[i], shown, period, limit) }

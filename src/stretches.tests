@@ -38,5 +38,6 @@ test "stretches may touch, but one shared day is too many" {
 test "the closest come first, and one that gives way doesn't use up the limit" {
   expect firsts([(30, 9), (20, 5), (11, 2), (10, 1)], limit: 2) == [10, 20]
   expect firsts([(21, 1), (20, 1), (10, 1)]) == [21, 10]
+  expect firsts([(10, 1), (20, 1), (21, 1)]) == [21, 10]
   expect firsts([]).is_empty()
 }
