@@ -50,6 +50,22 @@ test "the day that the clocks go back takes 25 hours of readings" {
   })
 }
 
+test "a minute is whole by the station's clock, and a refusal says what that read" {
+  (time_zone, refused, clock, accepted) = each(
+    ("Europe/Amsterdam", "1930-01-15T09:00:00Z", "09:19:32", "1930-01-15T09:00:28Z"),
+    ("Africa/Monrovia", "1971-01-15T09:00:00Z", "08:15:30", "1971-01-15T09:00:30Z"),
+  )
+
+  with_server(() => {
+    _ = add_station(time_zone: time_zone)
+    reply = send(owner(), ["\{\"at\":\"{refused}\",\"temperature_c\":5}"])
+    expect reply.status() == 400 and reply.text_at("field") == "readings[0].at"
+    expect reply.text_at("error")
+      == "readings[0].at: must be a whole minute by the station's clock, which read {clock}"
+    expect send(owner(), ["\{\"at\":\"{accepted}\",\"temperature_c\":5}"]).status() == 200
+  })
+}
+
 test "days are listed in order, from a date" {
   with_server(() => {
     expect send(add_station(), hours(may_day, 72)).int_at("days") == 3
