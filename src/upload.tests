@@ -1,7 +1,9 @@
-fn checked(readings: Str) -> Checked {
+import tzdata
+
+fn checked(readings: Str, local: Zone = Zone.new_utc()) -> Checked {
   now = time.parse("2027-03-01T09:00:00Z") else panic("that's a time")
   json.decode_strict<Upload>("\{\"interval_minutes\":60,\"readings\":[{readings}]}")
-    .check(Zone.new_utc(), now)
+    .check(local, now)
 }
 
 // Returns the field that's at fault, or none if the readings are accepted.
@@ -84,4 +86,55 @@ test "an upload may touch 500 days and no more" {
   noons = List.filled_by(501, day => empty_at("{Moment.epoch() + 12h + 24h * day}"))
   expect fault(noons[..500].join(",")) is none
   expect fault(noons.join(",")) == "readings"
+}
+
+// ## Whole minutes
+
+// Returns what the sender is told, if that's about a whole minute.
+fn complaint(at: Moment, local: Zone) -> Text? {
+  _ = checked(empty_at("{at}"), local) catch error.Error(e) {
+    return if e.public_message().contains("whole minute") { e.public_message() } else { none }
+  }
+
+  none
+}
+
+// The refusal has to give the clock's reading, and ask for another second, which then will do.
+fn expect_truthful(told: Str, at: Moment, local: Zone) {
+  clock = at + 1s * local.offset_at(at).seconds
+  expect told.contains("by the station's clock, which read {"{clock}"[11..19]}")
+
+  asked = (told.cut_text("at second ").1 else "0").to_int() else panic("that's a number")
+  late = (clock.seconds() - asked).floor_mod(60)
+  expect late != 0 and complaint(at - 1s * late, local) is none
+}
+
+test "a refusal tells the truth, around each time that a zone's clocks moved by part of a minute" {
+  var refusals = 0
+  for name in tzdata.names() {
+    local = calendar.stored_zone(name)
+    var after = time.parse("1900-01-04T00:00:00Z") else panic("that's a time")
+    while local.next_change(after) is some(change) and local.to_local(change).date.year < 2027 {
+      after = change
+      if (local.offset_at(change).seconds - local.offset_at(change - 1s).seconds) % 60 == 0 {
+        continue
+      }
+
+      for hours in [-30, -2, 0, 2, 22, 30] {
+        for second in 0..60 {
+          at = change + 1h * hours + 1s * second
+          expect_truthful(complaint(at, local) else continue, at, local)
+          refusals += 1
+        }
+      }
+    }
+  }
+
+  expect refusals > 0
+}
+
+test "a refusal doesn't hide a fraction of a second" {
+  at = time.parse("2026-05-02T10:00:00.{each("5", "000001")}Z") else panic("that's a time")
+  expect complaint(at, Zone.new_utc()) is some(told)
+    and told.ends_with("which read 10:00:00 and a fraction of a second")
 }
