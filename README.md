@@ -61,7 +61,7 @@ That finds October 18, 2025, which was 1 °C warmer, had its wind 2° further cl
 
 Lists of stations, neighbors and days come in pages. Pass a page's `next` as `after` to get the next one.
 
-**Readings.** Each covers the `interval_minutes` (1 to 60) that end at `at`, and its `rain_mm` is what fell in those. `at` is a whole minute, and the interval can't cross the station's midnight. Leave out what wasn't measured, or send null. When there's no wind, send `"calm": true` in place of `wind_deg`.
+**Readings.** Each covers the `interval_minutes` (1 to 60) that end at `at`, and its `rain_mm` is what fell in those. `at` is a whole minute by the station's clock (see Limits), and the interval can't cross the station's midnight. Leave out what wasn't measured, or send null. When there's no wind, send `"calm": true` in place of `wind_deg`.
 
 A reading replaces one with the same time, if the owner sends it, or if its day is today or one of the seven before by the station's calendar. On older days, a station's reading for a time that's already stored is skipped, and the rest are saved. The reply counts the `readings` that were saved, their `days`, and how many were `skipped`.
 
@@ -128,6 +128,8 @@ The season's stretches overlap, so one frost can count for several of them. Thos
 
 Uploading alone isn't enough, because it only replaces readings with the same times. A false one in a gap would stay, and still count as frost or rain. One that overlaps a true reading would get the upload refused with 409.
 
+**Old clocks.** A reading's time has to be a whole minute by the station's clock, and some zones' clocks once weren't a whole number of minutes from UTC. In 1930, Europe/Amsterdam's were 19 minutes and 32 seconds ahead. So `1930-01-15T09:00:28Z` is accepted there, and `1930-01-15T09:00:00Z` gets a 400 which says that the clock read 09:19:32. On the day that a zone's clocks moved by part of a minute, whole minutes still count from the start of that day, and the refusal says at which second they end.
+
 **A corrected time zone.** Nothing happens when a newer build corrects a zone's past rules. If that moves the midnights of days that are already stored, their summaries keep the old midnights, and a later upload to one of them can fail or count some rain in two days. A day that the upgrade to `seen` has to leave as it was has nothing seen, and counts as unmeasured in what followed a stretch. To mend that, the owner saves the readings of all those days and the days beside them, removes the days, and uploads the readings again.
 
 ## What's proved, and what's tested
@@ -187,7 +189,7 @@ The compiler also checks that only an upload or the removal of a day can write r
 - That access ends at once. src/access.tests shuts a neighbor or a station out partway through each of their requests, and test/full_size.py replaces the token of a station that never stops uploading.
 - That a search refuses any name that it doesn't take (src/matches.tests).
 - That a search has at least one tolerance. With none, the claims would let any stretch match.
-- Which uploads are accepted, time zones, and placing stored readings in their day.
+- Which uploads are accepted, what a refusal says, time zones, and placing stored readings in their day.
 - That a search is given the right station's days, the caller's tolerances and thresholds, and the period that was asked for.
 - Which thresholds are accepted, and that saving them changes nothing that someone else sees.
 - That adding a day on which nothing was measured changes no match.

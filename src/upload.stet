@@ -123,7 +123,10 @@ fn day_of(at: Moment, minutes: Interval, local: Zone, now: Moment, field: Str) -
   }
 
   day = calendar.day_at(local, start)
-  if at != day.start + 1m * day.minutes_until(at) { fail refusal(field, "must be a whole minute") }
+  late = at - (day.start + 1m * day.minutes_until(at))
+  if late != 0s {
+    fail refusal(field, not_a_whole_minute(local.to_local(at).time, late))
+  }
 
   // There would be no telling on which day its rain fell.
   if at > day.end {
@@ -132,6 +135,22 @@ fn day_of(at: Moment, minutes: Interval, local: Zone, now: Moment, field: Str) -
 
   day
 }
+
+// `late` is how long after one of its day's whole minutes the time is.
+fn not_a_whole_minute(clock: time.TimeOfDay, late: Duration) -> error.Sentence {
+  var shown: error.Sentence =
+    "{two_digits(clock.hour)}:{two_digits(clock.minute)}:{two_digits(clock.second)}"
+  if late != late.round_down(1s) { shown = "{shown} and a fraction of a second" }
+  rule: error.Sentence = "must be a whole minute by the station's clock, which read {shown}"
+
+  // A day's minutes count from its start, whatever happens to the clock.
+  second = (clock.second - late.seconds()).floor_mod(60)
+  if second == 0 { return rule }
+  "{rule}, but the clock had moved by part of a minute, so that day's minutes end at second {second}"
+}
+
+// A Sentence can't take the Text that `zero_pad` makes.
+fn two_digits(number: Int) -> error.Sentence { "{number / 10}{number % 10}" }
 
 fn Sent.values(self, field: Str) -> Values {
   calm = @calm else false
