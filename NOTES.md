@@ -1,8 +1,5 @@
 # Notes
 
-## Open questions for the owner
-- Should a station's token ever be shown an upload's `summaries`? The ticket doesn't say who may ask, but rules 7 and 10 forbid it: a stolen token could add one blank reading to an old day with a gap, and read what that day had seen. So only the owner gets them. A station's upload with `summaries=true` is saved as usual and not refused, so that no readings are lost, and its reply has just the counts.
-
 ## Rules that must always hold
 1. No two stretches that I'm shown share a day, and none shares a day with the period that I asked about.
 2. A missing reading never counts as zero. A gap never makes a day dry, frosty or frost-free.
