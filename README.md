@@ -195,4 +195,4 @@ The compiler also checks that only an upload or the removal of a day can write r
 - That adding a day on which nothing was measured changes no match.
 - That no stretch which ends before the record is searched, and the count `stretches_with_gaps`, against a slow model.
 
-With 126 years of hourly readings, a usual search took 0.09 s and the widest 0.3 s.
+With 126 years of hourly readings, a usual search took 0.2 s and the widest 0.5 s.

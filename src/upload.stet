@@ -146,7 +146,7 @@ fn not_a_whole_minute(clock: time.TimeOfDay, late: Duration) -> error.Sentence {
   // A day's minutes count from its start, whatever happens to the clock.
   second = (clock.second - late.seconds()).floor_mod(60)
   if second == 0 { return rule }
-  "{rule}, but the clock had moved by part of a minute, so that day's minutes end at second {second}"
+  "{rule}, but the clock moved by part of a minute, so that day's minutes end at second {second}"
 }
 
 // A Sentence can't take the Text that `zero_pad` makes.

@@ -215,7 +215,7 @@ def check_shuffled_uploads(date, senders=32):
     with ThreadPoolExecutor(senders) as pool:
         endings = pool.map(upload_until_refused, range(senders))
         while time.monotonic() < began + 3:
-            promptly("another's reading", lambda: call(f"{other_path}/readings", single, other_token))
+            promptly("another station", lambda: call(f"{other_path}/readings", single, other_token))
             time.sleep(0.1)
         promptly("replacing the token", lambda: call(f"{path}/token", {}, status=201))
         statuses = set(endings)
