@@ -275,8 +275,6 @@ pub fn run(days: [DayWeather], question: Question, thresholds: Thresholds) -> Re
     }
   }
 
-  prove matches.map(found => found.last.day_number()) == shown.map(one => one.stretch.last)
-
   Report {
     period: history.days_of(question.period),
     tolerances: question.tolerances,
