@@ -1,13 +1,10 @@
 // How cold and how wet it was, on each day and after a stretch, as the server shows it.
 import keys
 import sql
-import server/db { Schema }
-import server/scenarios { Reply, TestClient, start }
-import server/test_db
-import ./database
-import ./main
+import server/scenarios { Reply, TestClient }
 import ./scenes {
-  add_station, fake_keys, hours, invite, ordinary, owner, send, wait_until_serving, with_server,
+  add_station, fake_keys, hours, invite, ordinary, owner, send, start_serving, with_old_database,
+  with_server,
 }
 
 with scenarios
@@ -248,16 +245,9 @@ const old_rows: Sql = """
   update reading set rain_mm = 2 where at = '2025-10-22 08:00Z'
   """
 
-fn after_upgrading(rows: [Sql], scene: fn()) {
-  test_db.run(main.main, database.Migrations.steps[..9], autostart: false, inserts: rows, () => {
-    start([])
-    wait_until_serving()
-    scene()
-  })
-}
-
 test "days that were already stored give the same answers once the server has started" {
-  after_upgrading([old_rows], () => {
+  with_old_database(:before_seen, [old_rows], () => {
+    start_serving()
     expect listed("2025-10-21", "seen") == seen_when_showery
     expect listed("2024-10-21", "seen.rain_minutes") == "1380"
     expect_answers_by_thresholds()
@@ -273,7 +263,8 @@ test "a day that an upgrade has to leave as it was has nothing seen, and counts 
     select 1, make_timestamptz(year, 10, 19, 19, 0, 0, 'UTC'), 60, false
     from generate_series(2023, 2026) year
     """
-  after_upgrading([old_rows, moved], () => {
+  with_old_database(:before_seen, [old_rows, moved], () => {
+    start_serving()
     expect listed("2024-10-22", "seen") == nothing_seen
     expect listed("2024-10-22", "frost") == `"yes"` and listed("2024-10-22", "rain_mm") == "6.000"
 

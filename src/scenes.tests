@@ -2,6 +2,7 @@
 // clock. The clock starts on 2027-03-01, just after 09:00 UTC.
 import json
 import keys { FakeKeys }
+import sql
 import time
 import server/db { Schema }
 import server/scenarios { Reply, TestClient, as_user, move_clock }
@@ -18,13 +19,26 @@ pub fn fake_keys() -> FakeKeys {
 
 pub fn with_server(scene: fn()) { test_db.run(main.main, database.Migrations.steps, scene) }
 
+// How many of database.stet's steps an older build had run.
+pub table OldSchema | steps: Size {
+  before_wind       | 6  // Its last was create_tolerance.
+  before_seen       | 9  // Its last was widen_day_summary_rain.
+}
+
+// The database is as that build left it, with these rows. The scene starts the server itself.
+pub fn with_old_database(schema: OldSchema, rows: [Sql], scene: fn()) {
+  old_steps = database.Migrations.steps[..schema.steps]
+  test_db.run(main.main, old_steps, autostart: false, inserts: rows, scene)
+}
+
 pub fn with_token(name: Str, token: Str) -> TestClient {
   as_user(name).with_header("authorization", "Bearer {token}")
 }
 
 pub fn owner() -> TestClient { with_token("owner", owner_token) }
 
-pub fn wait_until_serving() {
+pub fn start_serving() {
+  scenarios.start([])
   scenarios.wait_for(1m, () => owner().get("/healthz").end is :status(200))
 }
 

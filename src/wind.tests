@@ -2,12 +2,11 @@
 // ordinary apart from its wind.
 import keys
 import sql
-import server/db { Schema }
 import server/scenarios { Reply, kill, start, wait }
 import server/test_db
-import ./database
-import ./main
-import ./scenes { add_station, fake_keys, hours, owner, send, wait_until_serving, with_server }
+import ./scenes {
+  add_station, fake_keys, hours, owner, send, start_serving, with_old_database, with_server,
+}
 
 with scenarios
 with Keys, keys.KeyChecks = fake_keys()
@@ -127,20 +126,14 @@ const old_rows: Sql = """
   values (3, '2026-01-01', 90, 'unknown', 'unknown')
   """
 
-fn before_starting_on(rows: [Sql], scene: fn()) {
-  old_steps = database.Migrations.steps[..6]
-  test_db.run(main.main, old_steps, autostart: false, inserts: rows, scene)
-}
-
 fn winds_at(station: Int) -> List<Text> {
   listed = owner().get("/stations/{station}/days?limit=366")
   List.filled_by(listed.int_at("items.size"), i => listed.text_at("items.{i}.weather.wind"))
 }
 
 test "days that were already stored have their winds once the server has started" {
-  before_starting_on([old_rows], () => {
-    start([])
-    wait_until_serving()
+  with_old_database(:before_wind, [old_rows], () => {
+    start_serving()
     expect_the_answers_for_five_years()
     expect winds_at(2) == List.filled(250, "calm")
     expect winds_at(3) == ["variable"]
@@ -155,14 +148,13 @@ fn calm_days() -> Int {
 }
 
 test "a start that's interrupted leaves the rest of the old days to the next" {
-  before_starting_on([old_rows], () => {
+  with_old_database(:before_wind, [old_rows], () => {
     start([])
     while calm_days() < 100 { wait(5ms) }
     kill()
     expect calm_days() < 250
 
-    start([])
-    wait_until_serving()
+    start_serving()
     expect winds_at(1) == ["unknown", "prevailing", "variable", "calm", "calm"]
     expect winds_at(2) == List.filled(250, "calm") and winds_at(3) == ["variable"]
   })
@@ -170,9 +162,8 @@ test "a start that's interrupted leaves the rest of the old days to the next" {
 
 test "a day whose midnight has moved keeps its summary, and doesn't stop the server starting" {
   moved: Sql = "update station set time_zone = 'Asia/Kolkata' where name = 'hill'"
-  before_starting_on([old_rows, moved], () => {
-    start([])
-    wait_until_serving()
+  with_old_database(:before_wind, [old_rows, moved], () => {
+    start_serving()
     expect winds_at(2) == List.filled(250, "unknown") and winds_at(3) == ["variable"]
   })
 }
