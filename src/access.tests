@@ -7,14 +7,16 @@ import server/test_db
 import server/two_worlds
 import ./database
 import ./main
+import ./made_up { blank, hours, reading_at, whole_day }
 import ./scenes {
-  add_station, fake_keys, hours, invite, owner, send, with_server, with_summaries, with_token,
+  add_station, fake_keys, invite, owner, send, with_server, with_summaries, with_token,
 }
+import ./weather { Values }
 
 with scenarios
 with Keys, keys.KeyChecks = fake_keys()
 
-const yesterday: Str = "2027-02-28T00:00:00Z"
+const yesterday: Str = "2027-02-28"
 
 type Who = owner | neighbor | yard | roof | nobody | stranger | removed_neighbor | replaced_token
 
@@ -24,7 +26,7 @@ fn everyone() -> List<TestClient> {
   (ann, removed) = (invite("ann"), invite("bo"))
 
   // Both tokens have worked, in case a sign-in is remembered.
-  expect send(replaced, hours(yesterday, 24)).status() == 200
+  expect send(replaced, whole_day(yesterday)).status() == 200
   expect removed.get("/stations/1/days").status() == 200
   yard = with_token("renewed", owner().post("/stations/1/token", "").text_at("token"))
   expect owner().delete("/neighbors/2").status() == 204
@@ -167,26 +169,24 @@ test "the server doesn't start with an owner's token that could be guessed"
 
 test "nothing that an outsider or a station is sent depends on the weather" {
   set_time_limit(5m)
-  (date, warm) = (
-    each("2027-02-28", "2027-02-21"),
-    `"temperature_c":21,"pressure_hpa":1030,"wind_deg":180,"rain_mm":0`,
-  )
-  start = "{date}T00:00:00Z"
+  date = each("2027-02-28", "2027-02-21")
+  warm = Values { temperature_c: 21, pressure_hpa: 1030, wind_deg: 180, rain_mm: 0 }
+  cold = Values { temperature_c: -4, calm: true, rain_mm: 3 }
   two_worlds.run(with_server, worlds => {
     clients = everyone()
     _ = worlds.secretly_either(
       owner: owner(),
       outsiders: clients[Int(Who.yard)..],
-      () => send(owner(), hours(start, 24, warm)),
-      () => send(owner(), hours(start, 24, `"temperature_c":-4,"calm":true,"rain_mm":3`)),
+      () => send(owner(), whole_day(date, warm)),
+      () => send(owner(), whole_day(date, cold)),
     )
 
     // This one is refused for what's stored, so it's the likeliest to say too much.
-    overlapping = hours("{date}T03:30:00Z", 1)
+    overlapping = [reading_at("{date}T04:30:00Z")]
     expect send(clients[Int(Who.yard)], overlapping).status() == 409
 
     // This is a right guess in one world, and a wrong one in the other.
-    expect send(clients[Int(Who.yard)], hours(start, 1, warm)).status() == 200
+    expect send(clients[Int(Who.yard)], [reading_at("{date}T01:00:00Z", warm)]).status() == 200
     worlds.also_get(["/stations/1/days/{date}/readings"])
   })
 }
@@ -200,12 +200,12 @@ test "a station can't read a day by adding to it and asking for its summary" {
     _ = worlds.secretly_either(
       owner: owner(),
       outsiders: [yard],
-      () => send(owner(), hours(start, 23, `"temperature_c":21,"rain_mm":0`)),
-      () => send(owner(), hours(start, 23, `"temperature_c":-4,"rain_mm":3`)),
+      () => send(owner(), hours(start, 23, Values { temperature_c: 21, rain_mm: 0 })),
+      () => send(owner(), hours(start, 23, Values { temperature_c: -4, rain_mm: 3 })),
     )
 
-    blank = hours("{date}T23:00:00Z", 1, `"calm":null`)
-    expect send(yard, blank, query: with_summaries).int_at("days") == 1
+    last_hour = hours("{date}T23:00:00Z", 1, blank)
+    expect send(yard, last_hour, query: with_summaries).int_at("days") == 1
   })
 }
 
@@ -214,14 +214,14 @@ fn register(name: Str) -> Reply {
 }
 
 fn set_up(name: Str) -> Customer {
-  _ = send(owner(), hours(yesterday, 24), station: register("{name}'s other").int_at("id"))
+  _ = send(owner(), whole_day(yesterday), station: register("{name}'s other").int_at("id"))
 
   registered = register(name)
   (id, station) =
     (registered.int_at("id"), with_token("{name}'s station", registered.text_at("token")))
   _ = send(station, hours("2027-02-27T00:00:00Z", 48), station: id)
   _ = owner().delete("/stations/{id}/days/2027-02-27")
-  _ = send(station, hours("2027-02-21T00:00:00Z", 24), station: id)
+  _ = send(station, whole_day("2027-02-21"), station: id)
 
   neighbor = invite(name)
   for person in [owner(), copy neighbor] {

@@ -8,7 +8,8 @@ import time { Date }
 import server/db { Tx }
 import server/scenarios { wait }
 import server/test_db
-import ./scenes { add_station, fake_keys, hours, owner, send, with_server }
+import ./made_up { hours }
+import ./scenes { add_station, fake_keys, owner, send, with_server }
 
 with scenarios
 with Keys, keys.KeyChecks = fake_keys()

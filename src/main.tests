@@ -3,7 +3,8 @@ import keys
 import server/access_test { Customer }
 import server/request_search
 import server/scenarios
-import ./scenes { fake_keys, hours, invite, owner, send, with_server }
+import ./made_up { whole_day }
+import ./scenes { fake_keys, invite, owner, send, with_server }
 
 with scenarios
 with Keys, keys.KeyChecks = fake_keys()
@@ -11,7 +12,7 @@ with Keys, keys.KeyChecks = fake_keys()
 fn set_up(name: Str) -> Customer {
   station = owner().post("/stations", "\{\"name\":\"{name}\",\"time_zone\":\"UTC\"}").int_at("id")
   for year in [2026, 2027] {
-    _ = send(owner(), hours("{year}-02-28T00:00:00Z", 24), station: station)
+    _ = send(owner(), whole_day("{year}-02-28"), station: station)
   }
 
   neighbor = invite(name)

@@ -1,33 +1,34 @@
 import keys
 import random { Rng }
-import server/scenarios { Reply, TestClient, anonymous }
-import ./scenes {
-  add_station, fake_keys, hours, invite, ordinary, owner, send, with_server, with_token,
-}
+import server/scenarios { Reply, anonymous }
+import ./made_up { at_celsius, hours, ordinary, reading_at, whole_day, with_rain }
+import ./scenes { add_station, fake_keys, invite, owner, record, send, with_server, with_token }
+import ./units { Amount, Celsius, Degrees, Millimeters }
+import ./weather { Values }
 
 with scenarios
 with Keys, keys.KeyChecks = fake_keys()
 
-fn record(station: TestClient, first: Str, days: Size, celsius: Int, wind: Int, rain: Int = 0) {
-  members =
-    "\"temperature_c\":{celsius},\"pressure_hpa\":1000,\"wind_deg\":{wind},\"rain_mm\":{rain}"
-  expect send(station, hours("{first}T00:00:00Z", days * 24, members)).status() == 200
+fn sky(celsius: Celsius, wind: Degrees, rain: Millimeters = 0) -> Values {
+  Values { ..ordinary, temperature_c: celsius, wind_deg: wind, rain_mm: rain }
 }
 
 // The last three days were cool with a north wind. So were three spells in earlier winters, one in
 // summer, and one a week ago.
-fn station_with_history() -> TestClient {
+fn add_station_with_history() {
   station = add_station()
-  record(station, "2027-02-26", days: 3, celsius: 5, wind: 359)
-  record(station, "2027-02-19", days: 3, celsius: 5, wind: 359)
-  record(station, "2026-07-01", days: 3, celsius: 5, wind: 359)
-
-  record(station, "2026-02-20", days: 5, celsius: 6, wind: 1)
-  record(station, "2026-02-25", days: 3, celsius: -4, wind: 90)
-  record(station, "2025-03-05", days: 3, celsius: 5, wind: 1)
-  record(station, "2025-03-08", days: 3, celsius: 12, wind: 200, rain: 1)
-  record(station, "2024-02-28", days: 3, celsius: 2, wind: 340)
-  station
+  for (first, days, values) in [
+    ("2027-02-26", 3, sky(celsius: 5, wind: 359)),
+    ("2027-02-19", 3, sky(celsius: 5, wind: 359)),
+    ("2026-07-01", 3, sky(celsius: 5, wind: 359)),
+    ("2026-02-20", 5, sky(celsius: 6, wind: 1)),
+    ("2026-02-25", 3, sky(celsius: -4, wind: 90)),
+    ("2025-03-05", 3, sky(celsius: 5, wind: 1)),
+    ("2025-03-08", 3, sky(celsius: 12, wind: 200, rain: 1)),
+    ("2024-02-28", 3, sky(celsius: 2, wind: 340)),
+  ] {
+    expect send(station, hours("{first}T00:00:00Z", days * 24, values)).status() == 200
+  }
 }
 
 fn firsts(report: Reply) -> List<Text> {
@@ -36,7 +37,7 @@ fn firsts(report: Reply) -> List<Text> {
 
 test "a neighbor finds the closest stretches, how they differ and what followed" {
   with_server(() => {
-    _ = station_with_history()
+    add_station_with_history()
     report = invite("ann").get("/stations/1/matches")
     expect report.text_at("period.0.date") == "2027-02-26" and report.int_at("period.size") == 3
     expect firsts(report) == ["2025-03-05", "2026-02-22", "2024-02-28"]
@@ -55,7 +56,7 @@ test "a neighbor finds the closest stretches, how they differ and what followed"
 
 test "a search goes by its caller's tolerances, and by its query" {
   with_server(() => {
-    _ = station_with_history()
+    add_station_with_history()
     (ann, path) = (invite("ann"), "/stations/1/matches")
     _ = ann.put("/tolerances", `{"wind_deg":2}`)
     expect firsts(ann.get(path)) == ["2026-02-22", "2025-03-05"]
@@ -72,9 +73,9 @@ test "a search goes by its caller's tolerances, and by its query" {
 
 test "one lost rain reading ends a match, and ranks it last if less agreement will do" {
   with_server(() => {
-    no_gauge = `"temperature_c":5,"pressure_hpa":1000,"wind_deg":1`
-    _ = station_with_history()
-    _ = send(owner(), hours("2025-03-06T12:00:00Z", 1, no_gauge))
+    no_gauge = Values { ..sky(celsius: 5, wind: 1), rain_mm: none }
+    add_station_with_history()
+    record([reading_at("2025-03-06T13:00:00Z", no_gauge)])
     expect firsts(owner().get("/stations/1/matches")) == ["2026-02-22", "2024-02-28"]
 
     report = owner().get("/stations/1/matches?agreement=90")
@@ -86,7 +87,7 @@ test "one lost rain reading ends a match, and ranks it last if less agreement wi
 
 test "days without readings don't match other days without readings" {
   with_server(() => {
-    _ = station_with_history()
+    add_station_with_history()
     report = owner().get("/stations/1/matches?until=2027-01-15&agreement=1")
     expect report.int_at("stretches_searched") == 86 and report.int_at("stretches_with_gaps") == 86
     expect firsts(report).is_empty()
@@ -96,8 +97,8 @@ test "days without readings don't match other days without readings" {
 test "a stretch may start before the first day on record" {
   with_server(() => {
     station = add_station()
-    _ = send(station, hours("2025-10-19T00:00:00Z", 48, ordinary))
-    _ = send(station, hours("2026-10-18T00:00:00Z", 72, ordinary))
+    _ = send(station, hours("2025-10-19T00:00:00Z", 48))
+    _ = send(station, hours("2026-10-18T00:00:00Z", 72))
 
     search = "/stations/1/matches?until=2026-10-20&days=3&season_days=0&agreement=60"
     report = owner().get(search)
@@ -112,11 +113,11 @@ test "a stretch may start before the first day on record" {
 
 test "a search looks only at that station's own history" {
   with_server(() => {
-    _ = station_with_history()
+    add_station_with_history()
     _ = add_station("roof")
-    like_the_yard = `"temperature_c":5,"pressure_hpa":1000,"wind_deg":359,"rain_mm":0`
+    like_the_yard = sky(celsius: 5, wind: 359)
     for first in ["2027-02-26", "2023-03-01"] {
-      _ = send(owner(), hours("{first}T00:00:00Z", 72, like_the_yard), station: 2)
+      record(hours("{first}T00:00:00Z", 72, like_the_yard), station: 2)
     }
 
     expect firsts(owner().get("/stations/1/matches")) == ["2025-03-05", "2026-02-22", "2024-02-28"]
@@ -126,14 +127,14 @@ test "a search looks only at that station's own history" {
 
 test "a search follows a removal or a correction at once" {
   with_server(() => {
-    _ = station_with_history()
+    add_station_with_history()
     path = "/stations/1/matches"
     expect owner().get(path).json_at("followed_by.frost") == `{"yes":1,"no":1,"unknown":1}`
 
     expect owner().delete("/stations/1/days/2025-03-09").status() == 204
     expect owner().get(path).json_at("followed_by.frost") == `{"yes":1,"no":0,"unknown":2}`
 
-    record(owner(), "2025-03-10", days: 1, celsius: -1, wind: 200)
+    record(whole_day("2025-03-10", sky(celsius: -1, wind: 200)))
     expect owner().get(path).json_at("followed_by.frost") == `{"yes":2,"no":0,"unknown":1}`
   })
 }
@@ -158,22 +159,14 @@ test "a search needs a person, a station and a sensible query" {
 
 const october_search: Str = "/stations/1/matches?until=2026-10-20&season_days=0"
 
-// Uploads a day that's ordinary but for these. Its rain falls in the hour before noon.
-fn load_day(date: Str, celsius: Str = "10", rain: Str = "0") {
-  steady = "\"temperature_c\":{celsius},\"pressure_hpa\":1012,\"wind_deg\":90"
-  var readings = hours("{date}T00:00:00Z", 24, "{steady},\"rain_mm\":0")
-  readings[11] = hours("{date}T11:00:00Z", 1, "{steady},\"rain_mm\":{rain}")[0]
-  expect send(owner(), readings).status() == 200
-}
-
 // ## The names in a query
 
 test "a search refuses a misspelled name, where an upload ignores it" {
   with_server(() => {
     station = add_station()
-    load_day("2026-10-20")
-    for day in 20..=23 { load_day("2025-10-{day}") }
-    load_day("2025-10-24", celsius: "-2")
+    record(whole_day("2026-10-20"))
+    for day in 20..=23 { record(whole_day("2025-10-{day}")) }
+    record(whole_day("2025-10-24", at_celsius(-2)))
 
     search = "{october_search}&days=1"
     expect owner().get("{search}&after_days=4&agreement=100&limit=10").json_at("followed_by.frost")
@@ -186,7 +179,7 @@ test "a search refuses a misspelled name, where an upload ignores it" {
 
     expect with_token("stranger", "unknown").get("{search}&afterdays=4").status() == 401
     expect station.get("{search}&afterdays=4").status() == 403
-    expect send(station, hours("2027-02-28T00:00:00Z", 1), query: "?firmware=2").status() == 200
+    expect send(station, [reading_at("2027-02-28T01:00:00Z")], query: "?firmware=2").status() == 200
   })
 }
 
@@ -256,17 +249,19 @@ test "a name in a search is used or refused, however it's written" {
 // ## Ties and near ties
 
 test "a tie goes to the more recent stretch, and so does the count of frost" {
-  (recent, older) = each(([3, 0], [1, 2]), ([1, 2], [3, 0]))
+  at_once: [Amount; 2] = [3, 0]
+  spread_out: [Amount; 2] = [1, 2]
+  (recent, older) = each((at_once, spread_out), (spread_out, at_once))
   with_server(() => {
     _ = add_station()
     for i in 0..2 {
-      load_day("2026-10-{19 + i}")
-      load_day("2025-10-{19 + i}", rain: "{recent[i]}")
-      load_day("2024-10-{19 + i}", rain: "{older[i]}")
+      record(whole_day("2026-10-{19 + i}"))
+      record(whole_day("2025-10-{19 + i}", except: [:at(12, with_rain(recent[i]))]))
+      record(whole_day("2024-10-{19 + i}", except: [:at(12, with_rain(older[i]))]))
     }
 
-    load_day("2025-10-21", celsius: "-2")
-    load_day("2024-10-21")
+    record(whole_day("2025-10-21", at_celsius(-2)))
+    record(whole_day("2024-10-21"))
 
     report = owner().get("{october_search}&days=2&after_days=1&limit=1")
     expect firsts(report) == ["2025-10-19"]
@@ -279,8 +274,8 @@ test "a third and two thirds of a tolerance are as far as a whole one" {
     _ = add_station()
     _ = owner().put("/tolerances", `{"temperature_c":3}`)
     for (year, first, second) in [(2026, 10, 10), (2025, 10, 13), (2024, 11, 12)] {
-      load_day("{year}-10-19", celsius: "{first}")
-      load_day("{year}-10-20", celsius: "{second}")
+      record(whole_day("{year}-10-19", at_celsius(Amount(first))))
+      record(whole_day("{year}-10-20", at_celsius(Amount(second))))
     }
 
     expect firsts(owner().get("{october_search}&days=2")) == ["2025-10-19", "2024-10-19"]
@@ -291,9 +286,9 @@ test "a stretch that's only slightly closer comes first" {
   with_server(() => {
     _ = add_station()
     _ = owner().put("/tolerances", `{"temperature_c":4,"rain_mm":3.999}`)
-    load_day("2026-10-20")
-    load_day("2025-10-20", rain: "0.001")
-    load_day("2024-10-20", celsius: "10.001")
+    record(whole_day("2026-10-20"))
+    record(whole_day("2025-10-20", except: [:at(12, with_rain(0.001))]))
+    record(whole_day("2024-10-20", at_celsius(10.001)))
     expect firsts(owner().get("{october_search}&days=1")) == ["2024-10-20", "2025-10-20"]
   })
 }

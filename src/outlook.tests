@@ -2,33 +2,24 @@
 import keys
 import sql
 import server/scenarios { Reply, TestClient }
+import ./made_up { Oddity, at_celsius, hours, reading_at, whole_day, with_rain }
 import ./scenes {
-  add_station, fake_keys, hours, invite, ordinary, owner, send, start_serving, with_old_database,
+  add_station, fake_keys, invite, owner, record, send, start_serving, with_old_database,
   with_server,
 }
+import ./weather { Values }
 
 with scenarios
 with Keys, keys.KeyChecks = fake_keys()
 
 const the_search: Str = "/stations/1/matches?until=2026-10-20&days=1&season_days=0&after_days=2"
 
-// How the reading at an hour differs from an ordinary one.
-type Oddity = celsius(hour: Int, value: F64) | rain(hour: Int, mm: F64) | lost(hour: Int)
-
-fn record(date: Str, oddities: [Oddity] = []) {
-  var readings = hours("{date}T00:00:00Z", 24, ordinary)
-  for oddity in oddities {
-    match oddity {
-      :celsius(hour, value) => readings[hour - 1] = readings[hour - 1].replace(":10,", ":{value},")
-      :rain(hour, mm) => readings[hour - 1] = readings[hour - 1].replace(":0}", ":{mm}}")
-      :lost(hour) => readings[hour - 1].clear()
-    }
-  }
-
-  expect send(owner(), readings.filter(reading => not reading.is_empty())).status() == 200
-}
-
-const showery: List<Oddity> = [:celsius(5, 2), :celsius(15, 18), :rain(8, 1.5), :rain(9, 1.5)]
+const showery: List<Oddity> = [
+  :at(5, at_celsius(2)),
+  :at(8, with_rain(1.5)),
+  :at(9, with_rain(1.5)),
+  :at(15, at_celsius(18)),
+]
 
 // ## What was seen each day
 
@@ -45,15 +36,15 @@ fn listed(date: Str, field: Str) -> Text {
 test "a day shows what was seen, even if it has gaps" {
   with_server(() => {
     _ = add_station()
-    record("2026-10-18", showery)
+    record(whole_day("2026-10-18", except: showery))
     expect listed("2026-10-18", "seen") == seen_when_showery
 
-    record("2026-10-19", showery + [Oddity.lost(12)])
+    record(whole_day("2026-10-19", except: showery + [Oddity.lost(12)]))
     expect listed("2026-10-19", "seen") == seen_when_showery.replace("1440", "1380")
     expect listed("2026-10-19", "temperature_c") == "null"
     expect listed("2026-10-19", "rain_mm") == "null"
 
-    _ = send(owner(), hours("2026-10-20T00:00:00Z", 1, `"pressure_hpa":1012`))
+    record([reading_at("2026-10-20T01:00:00Z", Values { pressure_hpa: 1012 })])
     expect listed("2026-10-20", "seen") == nothing_seen
   })
 }
@@ -70,7 +61,9 @@ test "the day that the clocks go back has 1,500 minutes to measure" {
 test "a search shows what was seen, which is nothing on a day that isn't on record" {
   with_server(() => {
     _ = add_station()
-    for date in ["2026-10-20", "2025-10-20", "2025-10-21"] { record(date, showery) }
+    for date in ["2026-10-20", "2025-10-20", "2025-10-21"] {
+      record(whole_day(date, except: showery))
+    }
 
     report = owner().get(the_search)
     expect report.json_at("period.0.weather.seen") == seen_when_showery
@@ -84,14 +77,14 @@ test "a search shows what was seen, which is nothing on a day that isn't on reco
 fn record_four_octobers() {
   _ = add_station()
   for date in ["2026-10-20", "2025-10-20", "2024-10-20", "2023-10-21", "2023-10-22"] {
-    record(date)
+    record(whole_day(date))
   }
 
-  _ = send(owner(), hours("2023-10-20T00:00:00Z", 24, ordinary.replace(":10,", ":20,")))
-  record("2025-10-21", showery)
-  record("2025-10-22", [:rain(8, 2)])
-  record("2024-10-21", [:lost(12)])
-  record("2024-10-22", [:celsius(5, -1), :rain(8, 6)])
+  record(whole_day("2023-10-20", at_celsius(20)))
+  record(whole_day("2025-10-21", except: showery))
+  record(whole_day("2025-10-22", except: [:at(8, with_rain(2))]))
+  record(whole_day("2024-10-21", except: [:lost(12)]))
+  record(whole_day("2024-10-22", except: [:at(5, at_celsius(-1)), :at(8, with_rain(6))]))
 }
 
 // Returns each match's year, and the frost, rain, low_c and rain_mm after it.
@@ -199,10 +192,10 @@ test "a station with no readings still has an outlook" {
 test "filling a gap or correcting a reading changes what followed, one measure at a time" {
   with_server(() => {
     record_four_octobers()
-    _ = send(owner(), [`{"at":"2024-10-21T12:00:00Z","temperature_c":10}`])
+    record([reading_at("2024-10-21T12:00:00Z", Values { temperature_c: 10 })])
     expect afters(owner().get(the_search))[1] == "2024 yes yes -1.000 null"
 
-    _ = send(owner(), hours("2024-10-22T04:00:00Z", 1, ordinary))
+    record([reading_at("2024-10-22T05:00:00Z")])
     corrected = owner().get(the_search)
     expect afters(corrected)[1] == "2024 no yes 10.000 null"
     expect outlook(corrected, "season")[1] == "0/3/0 2/1/0"

@@ -2,17 +2,18 @@ import json
 import keys
 import tasks
 import server/scenarios { Reply, anonymous, kill, start }
+import ./made_up { at_celsius, blank, hours, moment, ordinary, reading_at, whole_day }
 import ./scenes {
-  add_station, fake_keys, hours, invite, ordinary, owner, send, set_clock, with_server,
-  with_summaries,
+  add_station, fake_keys, invite, owner, send, set_clock, with_server, with_summaries,
 }
-import ./weather { DayWeather, Seen, Weather }
+import ./units { Amount }
+import ./weather { DayWeather, Seen, Values, Weather }
 
 with scenarios
 with Keys, keys.KeyChecks = fake_keys()
 
-const may_day: Str = "2026-05-01T00:00:00Z"
-const drizzle: Str = `"rain_mm":0.5`
+const may_day: Str = "2026-05-01"
+const drizzle = Values { rain_mm: 0.5 }
 
 fn first_day(name: Str) -> Text {
   owner().get("/stations/1/days").json_at("items.0.weather.{name}")
@@ -20,7 +21,7 @@ fn first_day(name: Str) -> Text {
 
 test "a day gets its values when its last reading arrives, and keeps them after a restart" {
   with_server(() => {
-    (station, readings) = (add_station(), hours(may_day, 24))
+    (station, readings) = (add_station(), whole_day(may_day))
     expect send(station, readings[1..].reversed()).body == `{"readings":23,"days":1,"skipped":0}`
     expect first_day("rain_mm") == "null" and first_day("frost") == `"unknown"`
 
@@ -29,14 +30,16 @@ test "a day gets its values when its last reading arrives, and keeps them after 
     start([])
     expect first_day("rain_mm") == "0.000" and first_day("rain") == `"no"`
     expect first_day("temperature_c") == "10.000" and first_day("frost") == `"no"`
-    expect first_day("wind_deg") == "270.000" and first_day("pressure_trend_hpa") == "0.000"
+    expect first_day("wind_deg") == "90.000" and first_day("pressure_trend_hpa") == "0.000"
   })
 }
 
 test "a station that sends null for a broken vane keeps its other measures" {
   with_server(() => {
     no_wind = `"temperature_c":-2,"wind_deg":null,"calm":null`
-    expect send(add_station(), hours(may_day, 24, no_wind)).status() == 200
+    first = moment("{may_day}T01:00:00Z")
+    readings = List.filled_by(24, hour => "\{\"at\":\"{first + 1h * hour}\",{no_wind}}")
+    expect send(add_station(), readings).status() == 200
     expect first_day("frost") == `"yes"` and first_day("wind_deg") == "null"
   })
 }
@@ -58,17 +61,17 @@ test "a minute is whole by the station's clock, and a refusal says what that rea
 
   with_server(() => {
     _ = add_station(time_zone: time_zone)
-    reply = send(owner(), ["\{\"at\":\"{refused}\",\"temperature_c\":5}"])
+    reply = send(owner(), [reading_at(refused, Values { temperature_c: 5 })])
     expect reply.status() == 400 and reply.text_at("field") == "readings[0].at"
     expect reply.text_at("error")
       == "readings[0].at: must be a whole minute by the station's clock, which read {clock}"
-    expect send(owner(), ["\{\"at\":\"{accepted}\",\"temperature_c\":5}"]).status() == 200
+    expect send(owner(), [reading_at(accepted, Values { temperature_c: 5 })]).status() == 200
   })
 }
 
 test "days are listed in order, from a date" {
   with_server(() => {
-    expect send(add_station(), hours(may_day, 72)).int_at("days") == 3
+    expect send(add_station(), hours("{may_day}T00:00:00Z", 72)).int_at("days") == 3
     listed = invite("ann").get("/stations/1/days?from=2026-05-02")
     expect listed.int_at("items.size") == 2 and listed.text_at("items.0.date") == "2026-05-02"
     expect owner().get("/stations/2/days").status() == 404
@@ -77,9 +80,9 @@ test "days are listed in order, from a date" {
 
 test "an upload that's sent again doesn't count its rain twice, whatever became of the first" {
   set_time_limit(2m)
-  began = each(may_day, "2027-02-28T00:00:00Z")
+  date = each(may_day, "2027-02-28")
   with_server(() => {
-    (station, readings) = (add_station(), hours(began, 24, drizzle))
+    (station, readings) = (add_station(), whole_day(date, drizzle))
     _ = simulate(() => send(station, readings))
     expect send(station, readings).status() == 200
     expect first_day("rain_mm") == "12.000"
@@ -89,8 +92,8 @@ test "an upload that's sent again doesn't count its rain twice, whatever became 
 test "an upload that overlaps stored readings is refused whole" {
   with_server(() => {
     station = add_station()
-    _ = send(station, hours(may_day, 24, drizzle))
-    readings = hours("2026-05-02T00:00:00Z", 1) + hours("2026-05-01T03:30:00Z", 1, drizzle)
+    _ = send(station, whole_day(may_day, drizzle))
+    readings = [reading_at("2026-05-02T01:00:00Z"), reading_at("2026-05-01T04:30:00Z", drizzle)]
     expect send(station, readings, minutes: 5).text_at("code") == "overlap"
     expect first_day("rain_mm") == "12.000"
     expect owner().get("/stations/1/days").int_at("items.size") == 1
@@ -99,8 +102,8 @@ test "an upload that overlaps stored readings is refused whole" {
 
 test "a refusal names a reading by its place in what was sent, and nothing is stored" {
   with_server(() => {
-    newest_first =
-      (hours(may_day, 1, `"rain_mm":-999`) + hours("2026-05-02T00:00:00Z", 2)).reversed()
+    spoiled: Text = `{"at":"2026-05-01T01:00:00Z","rain_mm":-999}`
+    newest_first = hours("2026-05-02T00:00:00Z", 2).reversed() + [spoiled]
     expect send(add_station(), newest_first).text_at("field") == "readings[2].rain_mm"
     expect owner().get("/stations/1/days").int_at("items.size") == 0
   })
@@ -108,7 +111,7 @@ test "a refusal names a reading by its place in what was sent, and nothing is st
 
 test "parts of a day that arrive at once add up to the whole day" {
   with_server(() => {
-    (station, readings) = (add_station(), hours(may_day, 24, drizzle))
+    (station, readings) = (add_station(), whole_day(may_day, drizzle))
     statuses = tasks.map_index(4, i => send(station, readings[i * 6..i * 6 + 6]).status())
     expect statuses == [200, 200, 200, 200]
     expect first_day("rain_mm") == "12.000"
@@ -117,7 +120,7 @@ test "parts of a day that arrive at once add up to the whole day" {
 
 test "only the station itself or the owner uploads to it" {
   with_server(() => {
-    (yard, roof, readings) = (add_station(), add_station("roof"), hours(may_day, 24))
+    (yard, roof, readings) = (add_station(), add_station("roof"), whole_day(may_day))
     expect send(anonymous(), readings).status() == 401
     expect send(invite("ann"), readings).status() == 403
     expect send(roof, readings).status() == 403
@@ -136,7 +139,7 @@ test "a day's readings can be looked at, and a corrected one replaces the old on
     set_clock("2026-05-03T12:00:00Z")
     station = add_station()
     _ = send(station, hours("2026-04-30T00:00:00Z", 72))
-    _ = send(station, hours(may_day, 1, drizzle))
+    _ = send(station, [reading_at("{may_day}T01:00:00Z", drizzle)])
 
     listed = invite("ann").get("/stations/1/days/2026-05-01/readings")
     expect listed.int_at("size") == 24
@@ -148,7 +151,7 @@ test "a day's readings can be looked at, and a corrected one replaces the old on
 
 test "removing a day leaves the days beside it, and other stations" {
   with_server(() => {
-    (yard, roof, readings) = (add_station(), add_station("roof"), hours(may_day, 72))
+    (yard, roof, readings) = (add_station(), add_station("roof"), hours("{may_day}T00:00:00Z", 72))
     expect send(yard, readings).status() == 200 and send(roof, readings, station: 2).status() == 200
 
     path = "/stations/1/days/2026-05-02"
@@ -168,11 +171,7 @@ test "removing a day leaves the days beside it, and other stations" {
 
 // ## A station's past
 
-const october_12: Str = "2026-10-12T00:00:00Z"
-
-fn warmer(hour_count: Size) -> List<Text> {
-  hours(october_12, hour_count, ordinary.replace(":10,", ":11,"))
-}
+const october_12: Str = "2026-10-12"
 
 // Returns the date and the mean temperature of each day on record.
 fn means() -> List<Text> {
@@ -186,8 +185,8 @@ test "a station can replace the last week's readings, and no older ones" {
   with_server(() => {
     set_clock("2026-10-20T12:00:00Z")
     station = add_station()
-    first = send(station, hours(october_12, 48, ordinary))
-    second = send(station, warmer(48))
+    first = send(station, hours("{october_12}T00:00:00Z", 48))
+    second = send(station, hours("{october_12}T00:00:00Z", 48, at_celsius(11)))
     expect means() == ["2026-10-12 10.000", "2026-10-13 11.000"]
     expect first.body == `{"readings":48,"days":2,"skipped":0}`
     expect second.body == `{"readings":24,"days":1,"skipped":24}`
@@ -196,10 +195,10 @@ test "a station can replace the last week's readings, and no older ones" {
     expect stored.text_at("23.at").starts_with("2026-10-13T00:00:00")
     expect stored.json_at("23.values.temperature_c") == "10.000"
 
-    blanks = hours(october_12, 24, `"calm":null`)
-    expect send(station, blanks + hours("2026-10-19T00:00:00Z", 24, ordinary)).body
+    blanks = whole_day(october_12, blank)
+    expect send(station, blanks + whole_day("2026-10-19")).body
       == `{"readings":24,"days":1,"skipped":24}`
-    expect send(station, [`{"at":"2026-10-12T05:30:00Z"}`]).status() == 409
+    expect send(station, [reading_at("2026-10-12T05:30:00Z", blank)]).status() == 409
     expect send(station, [`{"at":"2026-10-12T05:00:00Z","temperature_c":-999}`]).status() == 400
     expect owner().get("/stations/1/days/2026-10-12/readings").body == stored.body
     expect means() == ["2026-10-12 10.000", "2026-10-13 11.000", "2026-10-19 10.000"]
@@ -210,12 +209,13 @@ test "only the owner can remove a day, or replace an old one" {
   with_server(() => {
     set_clock("2026-10-20T12:00:00Z")
     station = add_station()
-    _ = send(station, hours(october_12, 24, ordinary) + hours("2026-10-19T00:00:00Z", 24, ordinary))
+    _ = send(station, whole_day(october_12) + whole_day("2026-10-19"))
     expect station.delete("/stations/1/days/2026-10-12").status() == 403
     expect station.delete("/stations/1/days/2026-10-19").status() == 403
     expect means() == ["2026-10-12 10.000", "2026-10-19 10.000"]
 
-    expect send(owner(), warmer(24)).body == `{"readings":24,"days":1,"skipped":0}`
+    expect send(owner(), whole_day(october_12, at_celsius(11))).body
+      == `{"readings":24,"days":1,"skipped":0}`
     expect means() == ["2026-10-12 11.000", "2026-10-19 10.000"]
     expect owner().delete("/stations/1/days/2026-10-12").status() == 204
     expect means() == ["2026-10-19 10.000"]
@@ -224,9 +224,9 @@ test "only the owner can remove a day, or replace an old one" {
 
 test "a station can fill an old day's gap, and a skipped reading's interval doesn't matter" {
   with_server(() => {
-    (station, whole) = (add_station(), hours(may_day, 24, drizzle))
+    (station, whole) = (add_station(), whole_day(may_day, drizzle))
     _ = send(station, whole[..23])
-    _ = send(station, hours("2026-05-01T22:30:00Z", 1, drizzle) + whole[23..], minutes: 30)
+    _ = send(station, [reading_at("2026-05-01T23:30:00Z", drizzle)] + whole[23..], minutes: 30)
     expect first_day("rain_mm") == "12.500"
 
     // The last of these would overlap the reading at 23:30, if it were saved.
@@ -234,7 +234,7 @@ test "a station can fill an old day's gap, and a skipped reading's interval does
     expect send(owner(), whole).status() == 409
 
     // And this one would make room for the other.
-    halves = hours("2026-05-01T03:30:00Z", 1) + whole[4..5]
+    halves = [reading_at("2026-05-01T04:30:00Z")] + whole[4..5]
     expect send(station, halves, minutes: 30).status() == 409
     expect first_day("rain_mm") == "12.500"
   })
@@ -254,9 +254,9 @@ test "a day is sealed at the station's own midnight, even for an upload that's o
 }
 
 // No day since 1900 was longer than this one at Kwajalein, which moved across the date line.
-fn minutes_of_longest_day(members: fn(Int) -> Text) -> List<Text> {
-  began = time.parse("1969-09-30T00:00:00+11:00") else panic("that's a time")
-  List.filled_by(47 * 60, i => "\{\"at\":\"{began + 1m * (i + 1)}\",{members(i)}}")
+fn minutes_of_longest_day(values: fn(Int) -> Values) -> List<Text> {
+  began = moment("1969-09-30T00:00:00+11:00")
+  List.filled_by(47 * 60, i => reading_at("{began + 1m * (i + 1)}", values(i)))
 }
 
 test "whether a station can fill the longest day doesn't depend on the rain that's stored in it" {
@@ -265,7 +265,7 @@ test "whether a station can fill the longest day doesn't depend on the rain that
     station = add_station(time_zone: "Pacific/Kwajalein")
     minutes = minutes_of_longest_day(i => {
       fallen = if i == 0 { stored } else if i < 2000 { 500 } else { 0 }
-      "\"rain_mm\":{fallen}"
+      Values { rain_mm: Amount(fallen) }
     })
 
     expect send(owner(), minutes[..1], minutes: 1).status() == 200
@@ -276,11 +276,11 @@ test "whether a station can fill the longest day doesn't depend on the rain that
 
 // Otherwise a refusal would depend on the values that are stored.
 test "the most extreme summaries that valid readings can have are all stored" {
-  least: Str = `"temperature_c":-95,"pressure_hpa":300,"wind_deg":0,"rain_mm":0`
-  most: Str = `"temperature_c":70,"pressure_hpa":1150,"wind_deg":359.999,"rain_mm":500`
+  least = Values { temperature_c: -95, pressure_hpa: 300, wind_deg: 0, rain_mm: 0 }
+  most = Values { temperature_c: 70, pressure_hpa: 1150, wind_deg: 359.999, rain_mm: 500 }
   (first, rest) = (each(least, most), each(least, most))
   with_server(() => {
-    minutes = minutes_of_longest_day(i => if i == 0 { copy first } else { copy rest })
+    minutes = minutes_of_longest_day(i => if i == 0 { first } else { rest })
     expect send(add_station(time_zone: "Pacific/Kwajalein"), minutes, minutes: 1).status() == 200
     expect first_day("rain_mm") != "null"
   })
@@ -294,8 +294,9 @@ fn entries(reply: Reply) -> List<DayWeather> {
   json.decode<List<DayWeather>>(reply.json_at("summaries"))
 }
 
-fn whole_day(date: Str) -> List<Text> { hours("{date}T00:00:00Z", 24, ordinary) }
-fn noon(date: Str, members: Str = ordinary) -> List<Text> { hours("{date}T11:00:00Z", 1, members) }
+fn noon(date: Str, values: Values = ordinary) -> List<Text> {
+  [reading_at("{date}T12:00:00Z", values)]
+}
 
 fn ordinary_for(minutes: Int) -> Seen {
   Seen { low_c: 10, high_c: 10, rain_mm: 0, temperature_minutes: minutes, rain_minutes: minutes }
@@ -325,12 +326,10 @@ test "an upload's reply has summaries only if they're asked for" {
 test "an upload's summary shows a gap, and then the whole day once that's patched" {
   with_server(() => {
     _ = add_station()
-    readings = whole_day("2025-10-23")
-    expect entries(load(readings[..11] + readings[12..])).map(day => day.weather)
+    expect entries(load(whole_day("2025-10-23", except: [:lost(12)]))).map(day => day.weather)
       == [Weather { seen: ordinary_for(1380) }]
 
-    patched =
-      load(noon("2025-10-23", `"temperature_c":-2,"pressure_hpa":1012,"wind_deg":90,"rain_mm":1.5`))
+    patched = load(noon("2025-10-23", Values { ..ordinary, temperature_c: -2, rain_mm: 1.5 }))
     expect patched.int_at("readings") == 1 and patched.int_at("summaries.size") == 1
     whole = entries(patched)[0].weather
     expect whole.temperature_c == 9.5 and whole.rain_mm == 1.5
@@ -371,7 +370,7 @@ test "an upload is refused if its `summaries` is anything but true or false" {
 test "an upload that's refused shows no summaries" {
   with_server(() => {
     _ = send(add_station(), whole_day("2025-10-21"))
-    reply = load(hours("2025-10-21T11:30:00Z", 1, ordinary))
+    reply = load([reading_at("2025-10-21T12:30:00Z")])
     expect reply.status() == 409 and not reply.body.contains("summaries")
     expect owner().get("/stations/1/days").json_at("items.0.weather") == ordinary_weather
   })
@@ -381,8 +380,8 @@ test "an upload's summaries go by the station's midnights" {
   with_server(() => {
     _ = add_station(time_zone: "America/New_York")
     days = entries(load([
-      `{"at":"2025-10-21T05:00:00Z","temperature_c":3}`,
-      `{"at":"2025-10-21T04:00:00Z","temperature_c":5}`,
+      reading_at("2025-10-21T05:00:00Z", Values { temperature_c: 3 }),
+      reading_at("2025-10-21T04:00:00Z", Values { temperature_c: 5 }),
     ]))
 
     expect days.map(day => "{day.date}") == ["2025-10-20", "2025-10-21"]

@@ -2,7 +2,9 @@
 import keys
 import random
 import server/scenarios
-import ./scenes { add_station, fake_keys, hours, ordinary, owner, send, with_server }
+import ./made_up { blank, ordinary, reading_at, whole_day }
+import ./scenes { add_station, fake_keys, owner, record, send, with_server }
+import ./weather { Values }
 
 with scenarios
 with Keys, keys.KeyChecks = fake_keys()
@@ -17,16 +19,13 @@ fn follow_remedy(date: Str, true_readings: [Text]) {
 test "after the remedy, a thief's frost and rain no longer fill a gap" {
   with_server(() => {
     thief = add_station()
-    var patchy = hours("2025-10-21T00:00:00Z", 24, ordinary)
-    _ = patchy.remove(11)
-    for year in [2025, 2026] {
-      _ = send(owner(), hours("{year}-10-20T00:00:00Z", 24, ordinary))
-    }
+    patchy = whole_day("2025-10-21", except: [:lost(12)])
+    for year in [2025, 2026] { record(whole_day("{year}-10-20")) }
 
-    _ = send(owner(), patchy)
+    record(patchy)
 
-    storm = `"temperature_c":-5,"pressure_hpa":1012,"wind_deg":90,"rain_mm":40`
-    expect send(thief, hours("2025-10-21T11:00:00Z", 1, storm)).int_at("readings") == 1
+    storm = Values { ..ordinary, temperature_c: -5, rain_mm: 40 }
+    expect send(thief, [reading_at("2025-10-21T12:00:00Z", storm)]).int_at("readings") == 1
 
     follow_remedy("2025-10-21", patchy)
     report = owner().get("/stations/1/matches?until=2026-10-20&season_days=0&days=1&after_days=1")
@@ -44,14 +43,14 @@ test "whatever a thief has sent, the remedy leaves the day as it was before" {
   var rng = random.new(u64(each(0..4)))
   with_server(() => {
     thief = add_station()
-    patchy = hours("{date}T00:00:00Z", 24, ordinary).filter(_ => rng.below(3) > 0)
+    patchy = whole_day(date).filter(_ => rng.below(3) > 0)
     expect send(owner(), patchy).status() == 200
     before = shown_of(date)
 
     for _ in 0..20 {
       at = "{date}T{(1 + rng.below(23)).zero_pad(2)}:{["00", "30"][rng.below(2)]}:00Z"
-      members = [`"temperature_c":-5,"rain_mm":40`, `"calm":null`][rng.below(2)]
-      _ = send(thief, ["\{\"at\":\"{at}\",{members}}"], minutes: [1, 30, 60][rng.below(3)])
+      values = [Values { temperature_c: -5, rain_mm: 40 }, blank][rng.below(2)]
+      _ = send(thief, [reading_at(at, values)], minutes: [1, 30, 60][rng.below(3)])
     }
 
     expect shown_of(date) != before

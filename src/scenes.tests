@@ -3,11 +3,11 @@
 import json
 import keys { FakeKeys }
 import sql
-import time
 import server/db { Schema }
 import server/scenarios { Reply, TestClient, as_user, move_clock }
 import server/test_db
 import ./database
+import ./made_up { moment }
 import ./main
 
 const owner_token: Str = "the owner's token for tests"
@@ -54,19 +54,7 @@ pub fn invite(name: Str) -> TestClient {
   with_token(name, owner().post("/neighbors", body).text_at("token"))
 }
 
-pub const mild: Str = `"temperature_c":10,"pressure_hpa":1000,"wind_deg":270,"rain_mm":0`
-
-pub const ordinary: Str = `"temperature_c":10,"pressure_hpa":1012,"wind_deg":90,"rain_mm":0`
-
-pub fn set_clock(to: Str) {
-  move_clock((time.parse(to) else panic("that's a time")) - Clock.now())
-}
-
-// Returns a reading for each of `count` hours from `start`, all with the same JSON members.
-pub fn hours(start: Str, count: Size, members: Str = mild) -> List<Text> {
-  first = time.parse(start) else panic("that's a time")
-  List.filled_by(count, hour => "\{\"at\":\"{first + 1h * (hour + 1)}\",{members}}")
-}
+pub fn set_clock(to: Str) { move_clock(moment(to) - Clock.now()) }
 
 pub const with_summaries: Str = "?summaries=true"
 
@@ -79,4 +67,9 @@ pub fn send(
 ) -> Reply {
   body = "\{\"interval_minutes\":{minutes},\"readings\":[{readings.join(",")}]}"
   client.post("/stations/{station}/readings{query}", body)
+}
+
+// The owner uploads hourly readings, which have to be accepted.
+pub fn record(readings: [Text], station: Int = 1) {
+  expect send(owner(), readings, station: station).status() == 200
 }

@@ -1,7 +1,8 @@
 import keys
 import tasks
 import server/scenarios { anonymous, wait }
-import ./scenes { add_station, fake_keys, hours, owner, send, with_server, with_token }
+import ./made_up { whole_day }
+import ./scenes { add_station, fake_keys, owner, send, with_server, with_token }
 
 with scenarios
 with Keys, keys.KeyChecks = fake_keys()
@@ -35,7 +36,7 @@ test "an upload that's still arriving when its token is replaced isn't saved" {
   with_server(() => {
     station = add_station().with_slow_body(1s)
     (upload, replacement) = tasks.all(
-      () => send(station, hours("2027-02-28T00:00:00Z", 24)),
+      () => send(station, whole_day("2027-02-28")),
       () => {
         wait(500ms)
         owner().post("/stations/1/token", "")

@@ -1,6 +1,7 @@
 // A search reads only the stored summaries. These check that each stays true to its day's readings,
 // against a model that's written from the rules and calls none of the program's functions.
-import json
+import format { Flat }
+import json { Json }
 import keys
 import random { Rng }
 import tasks
@@ -193,12 +194,14 @@ fn shown_by_server(station: Int) -> Shown {
   }
 }
 
+// A reading that has null for whatever wasn't measured.
+data WithNulls is Json { at: Moment, values: Flat<Values> }
+
 fn request(to: Model, change: Change) -> scenarios.Reply {
   match change {
     :upload(batch) => {
-      var sent = batch.readings.map(
-        one => "\{\"at\":\"{one.at}\",{json.encode(one.values).trim_prefix("\{")}"
-      )
+      var sent =
+        batch.readings.map(one => json.encode(WithNulls { at: one.at, values: Flat(one.values) }))
       if batch.is_spoiled { sent.push(`{"at":"2026-10-28T12:00:00Z","rain_mm":-999}`) }
       send(
         if batch.is_by_station { copy to.client } else { owner() },

@@ -4,31 +4,24 @@ import keys
 import sql
 import server/scenarios { Reply, kill, start, wait }
 import server/test_db
+import ./made_up { ordinary, whole_day }
 import ./scenes {
-  add_station, fake_keys, hours, owner, send, start_serving, with_old_database, with_server,
+  add_station, fake_keys, owner, record, start_serving, with_old_database, with_server,
 }
+import ./units { Degrees }
+import ./weather { Values }
 
 with scenarios
 with Keys, keys.KeyChecks = fake_keys()
 
-const calm: Str = `"calm":true`
-const unmeasured: Str = `"calm":null`
+const unmeasured = Values { ..ordinary, wind_deg: none }
+const calm = Values { ..unmeasured, calm: true }
 
-fn from(degrees: Int) -> Text { "\"wind_deg\":{degrees}" }
+fn from(direction: Degrees) -> Values { Values { ..ordinary, wind_deg: direction } }
 
-// Uploads a day that has one wind for the first hours, and another for the rest.
-fn record(year: Int, first: Str, first_hours: Size = 24, rest: Str = calm) {
-  day = [first, rest].map(
-    wind => hours(
-      "{year}-10-20T00:00:00Z",
-      24,
-      "\"temperature_c\":10,\"pressure_hpa\":1012,\"rain_mm\":0,{wind}",
-    )
-  )
-  expect send(owner(), day[0][..first_hours] + day[1][first_hours..]).status() == 200
+fn variable_on(date: Str) -> List<Text> {
+  whole_day(date, from(90))[..12] + whole_day(date, from(270))[12..]
 }
-
-fn record_variable(year: Int) { record(year, from(90), 12, from(270)) }
 
 fn search(more: Str = "") -> Reply {
   owner().get("/stations/1/matches?until=2026-10-20&days=1&season_days=0{more}")
@@ -72,11 +65,11 @@ fn expect_the_answers_for_five_years() {
 test "a calm day matches another, and is opposite to any other wind that was measured" {
   with_server(() => {
     _ = add_station()
-    record(2026, calm)
-    record(2025, calm)
-    record_variable(2024)
-    record(2023, from(90))
-    record(2022, unmeasured, 1, calm)
+    record(whole_day("2026-10-20", calm))
+    record(whole_day("2025-10-20", calm))
+    record(variable_on("2024-10-20"))
+    record(whole_day("2023-10-20", from(90)))
+    record(whole_day("2022-10-20", calm, except: [:at(1, unmeasured)]))
     expect_the_answers_for_five_years()
   })
 }
@@ -84,13 +77,13 @@ test "a calm day matches another, and is opposite to any other wind that was mea
 test "a calm ranks behind a wind that's 170° off, and a variable day matches another" {
   with_server(() => {
     _ = add_station()
-    record(2026, from(90))
-    record(2025, calm)
-    record(2024, from(260))
+    record(whole_day("2026-10-20", from(90)))
+    record(whole_day("2025-10-20", calm))
+    record(whole_day("2024-10-20", from(260)))
     expect years(search("&agreement=75")) == ["2024", "2025"]
 
-    record_variable(2026)
-    record_variable(2025)
+    record(variable_on("2026-10-20"))
+    record(variable_on("2025-10-20"))
     expect years(search()) == ["2025"]
   })
 }
