@@ -157,6 +157,19 @@ test "a search needs a person, a station and a sensible query" {
   })
 }
 
+test "a number that's out of range in a search is refused by its name" {
+  with_server(() => {
+    _ = add_station()
+    for query in [
+      "season_days=-1", "season_days=91", "after_days=0", "after_days=32", "agreement=101",
+      "limit=0", "limit=101",
+    ] {
+      reply = owner().get("/stations/1/matches?{query}")
+      expect reply.status() == 400 and reply.text_at("field") == query.cut('=').0
+    }
+  })
+}
+
 const october_search: Str = "/stations/1/matches?until=2026-10-20&season_days=0"
 
 // ## The names in a query
@@ -246,7 +259,7 @@ test "a name in a search is used or refused, however it's written" {
   })
 }
 
-// ## Ties and near ties
+// ## The ranking
 
 test "a tie goes to the more recent stretch, and so does the count of frost" {
   at_once: [Amount; 2] = [3, 0]
@@ -290,5 +303,33 @@ test "a stretch that's only slightly closer comes first" {
     record(whole_day("2025-10-20", except: [:at(12, with_rain(0.001))]))
     record(whole_day("2024-10-20", at_celsius(10.001)))
     expect firsts(owner().get("{october_search}&days=1")) == ["2024-10-20", "2025-10-20"]
+  })
+}
+
+test "a tolerance of 0 divides as 0.001 would" {
+  with_server(() => {
+    _ = add_station()
+    _ = owner().put("/tolerances", `{"temperature_c":0,"wind_deg":70,"rain_mm":1}`)
+    record(whole_day("2026-10-20"))
+    record(whole_day("2025-10-20", at_celsius(10.002)))
+    record(whole_day("2024-10-20", except: [:at(12, with_rain(1.999))]))
+    record(whole_day("2023-10-20", except: [:at(12, with_rain(2))]))
+    expect firsts(owner().get("{october_search}&days=1&agreement=60"))
+      == ["2024-10-20", "2025-10-20", "2023-10-20"]
+  })
+}
+
+test "a gap in the period hides that comparison for every stretch, which can change their order" {
+  with_server(() => {
+    _ = add_station()
+    record(whole_day("2026-10-20"))
+    record(whole_day("2025-10-20", except: [:at(12, with_rain(1))]))
+    record(whole_day("2024-10-20", at_celsius(30)))
+    search = "{october_search}&days=1"
+    expect firsts(owner().get("{search}&agreement=75")) == ["2025-10-20", "2024-10-20"]
+
+    record([reading_at("2026-10-20T12:00:00Z", Values { ..ordinary, temperature_c: none })])
+    expect firsts(owner().get("{search}&agreement=75")) == ["2024-10-20", "2025-10-20"]
+    expect firsts(owner().get("{search}&agreement=100")).is_empty()
   })
 }

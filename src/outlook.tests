@@ -202,6 +202,21 @@ test "filling a gap or correcting a reading changes what followed, one measure a
   })
 }
 
+test "a date that the station's zone skipped is a gap in what followed" {
+  with_server(() => {
+    _ = add_station(time_zone: "Pacific/Apia")
+    record(whole_day("2011-12-29", offset: "-10:00"))
+    for date in ["2011-12-31", "2012-12-29"] { record(whole_day(date, offset: "+14:00")) }
+
+    report = owner().get("/stations/1/matches?until=2012-12-29&days=1&season_days=0&after_days=2")
+    expect afters(report) == ["2011 unknown unknown null null"]
+    expect report.text_at("matches.0.first") == "2011-12-29"
+    expect report.int_at("matches.0.after.days.size") == 2
+    expect report.text_at("matches.0.after.days.0.date") == "2011-12-30"
+    expect report.text_at("matches.0.after.days.1.date") == "2011-12-31"
+  })
+}
+
 // ## Days that were stored before a summary had `seen`
 
 // One of them is still listed, from an earlier upgrade that was interrupted.

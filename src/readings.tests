@@ -4,7 +4,7 @@ import tasks
 import server/scenarios { Reply, anonymous, kill, start }
 import ./made_up { at_celsius, blank, hours, moment, ordinary, reading_at, whole_day }
 import ./scenes {
-  add_station, fake_keys, invite, owner, send, set_clock, with_server, with_summaries,
+  add_station, fake_keys, invite, owner, record, send, set_clock, with_server, with_summaries,
 }
 import ./units { Amount }
 import ./weather { DayWeather, Seen, Values, Weather }
@@ -66,6 +66,28 @@ test "a minute is whole by the station's clock, and a refusal says what that rea
     expect reply.text_at("error")
       == "readings[0].at: must be a whole minute by the station's clock, which read {clock}"
     expect send(owner(), [reading_at(accepted, Values { temperature_c: 5 })]).status() == 200
+  })
+}
+
+test "an upload's interval has to be 1 to 60 minutes" {
+  with_server(() => {
+    _ = add_station()
+    for minutes in [0, 61] {
+      reply = send(owner(), [reading_at("2025-10-20T12:00:00Z")], minutes)
+      expect reply.status() == 400 and reply.text_at("field") == "interval_minutes"
+    }
+  })
+}
+
+test "a fall in pressure between one day's last reading and the next's first is in neither trend" {
+  with_server(() => {
+    _ = add_station()
+    record(whole_day("2025-10-20"))
+    record(whole_day("2025-10-21", Values { ..ordinary, pressure_hpa: 1009 }))
+    listed = owner().get("/stations/1/days")
+    for i in 0..2 {
+      expect listed.json_at("items.{i}.weather.pressure_trend_hpa") == "0.000"
+    }
   })
 }
 

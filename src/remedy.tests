@@ -1,4 +1,5 @@
 // Follows README.md's remedy for a stolen station.
+import json
 import keys
 import random
 import server/scenarios
@@ -56,5 +57,39 @@ test "whatever a thief has sent, the remedy leaves the day as it was before" {
     expect shown_of(date) != before
     follow_remedy(date, patchy)
     expect shown_of(date) == before
+  })
+}
+
+// Returns a day's hourly readings, each with the members of its `values` beside its `at`.
+fn saved_from_server(date: Str) -> List<Text> {
+  listed = json.parse(owner().get("/stations/1/days/{date}/readings").body)
+  listed.root().items().map(reading => {
+    expect reading.at("minutes").int() == 60
+    var members: List<Text> = ["\"at\":{reading.at("at").json()}"]
+    for member in reading.at("values").entries() {
+      members.push("\"{member.name}\":{member.value.json()}")
+    }
+
+    "\{{members.join(",")}}"
+  })
+}
+
+test "readings that were saved from the server restore their day exactly, nulls included" {
+  date: Str = "2025-10-20"
+  with_server(() => {
+    _ = add_station()
+    noon = Values { pressure_hpa: 1012, calm: true, rain_mm: 6 }
+    record(whole_day(date, except: [:at(12, noon)]))
+    before = shown_of(date)
+
+    saved = saved_from_server(date)
+    expect saved[11].contains(`"temperature_c":null`)
+    follow_remedy(date, saved)
+    expect shown_of(date) == before
+
+    listed = owner().get("/stations/1/days")
+    expect listed.json_at("items.0.weather.temperature_c") == "null"
+    expect listed.json_at("items.0.weather.wind_deg") == "90.000"
+    expect listed.json_at("items.0.weather.rain_mm") == "6.000"
   })
 }

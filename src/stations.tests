@@ -1,3 +1,4 @@
+import json
 import keys
 import tasks
 import server/scenarios { anonymous, wait }
@@ -16,6 +17,21 @@ test "the owner registers a station, with a name of its own and a real time zone
 
     on_mars = owner().post("/stations", `{"name":"rover","time_zone":"Mars/Gale"}`)
     expect on_mars.status() == 400 and on_mars.text_at("field") == "time_zone"
+  })
+}
+
+test "a station's or a neighbor's name has 1 to 100 characters, and the two may share one" {
+  with_server(() => {
+    for (length, status) in [(100, 201), (101, 400), (0, 400)] {
+      name = "\u{E9}".repeat(length)
+      for reply in [
+        owner().post("/stations", json.object().put("name", name).put("time_zone", "UTC").finish()),
+        owner().post("/neighbors", json.object().put("name", name).finish()),
+      ] {
+        expect reply.status() == status
+        if status == 400 { expect reply.text_at("field") == "name" }
+      }
+    }
   })
 }
 
