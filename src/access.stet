@@ -74,10 +74,6 @@ pub fn Uploader.may_see_weather(self) -> Bool { @caller is :owner }
 // This is kept apart from `may_see_weather`, so that a slip there can't change what the claims say.
 pub spec fn Uploader.is_owner(self) -> Bool { @caller is :owner }
 
-pub fn as_uploader(_: Owner, station_id: Int) -> Uploader {
-  Uploader { caller: :owner, station_id }
-}
-
 // A station whose token can't be replaced until the transaction ends.
 pub check HeldStation {
   pub id: Int,
@@ -90,21 +86,27 @@ data StationRow is sql.Row { id: Int, time_zone: Text, token_hash: List<u8> }
 
 // Fails if the uploader's token has been replaced since it signed in. This isn't part of `admit`,
 // which also runs before the body is read, in a snapshot that can't lock a row.
-pub fn hold_station(uploader: Uploader, edit tx: Tx) -> HeldStation {
+pub fn hold_for_upload(uploader: Uploader, edit tx: Tx) -> HeldStation {
   claim if succeeds { result.id == uploader.station_id }
   claim if succeeds { (result.sealed_until is none) == (uploader.caller is :owner) }
 
-  id = uploader.station_id
-  tx.execute("select pg_advisory_xact_lock_shared(hashtextextended(current_schema(), {id}))")
-
-  // Without `for share`, this would see the token as it was before the wait.
-  current =
-    error.found(tx.one<StationRow>("select * from {Stations.rows()} where id = {id} for share"))
+  current = lock_station(edit tx, uploader.station_id)
   if uploader.caller is :station(_, hash) and hash[..] != current.token_hash { fail token_ended() }
 
   local = calendar.stored_zone(current.time_zone)
   week_began = calendar.start_of_last_week(local, Clock.now())
-  HeldStation { id, local, sealed_until: if uploader.caller is :owner { none } else { week_began } }
+  HeldStation {
+    id: uploader.station_id,
+    local,
+    sealed_until: if uploader.caller is :owner { none } else { week_began },
+  }
+}
+
+pub fn hold_for_owner(_: Owner, edit tx: Tx, id: Int) -> HeldStation {
+  claim if succeeds { result.id == id and result.sealed_until is none }
+
+  current = lock_station(edit tx, id)
+  HeldStation { id, local: calendar.stored_zone(current.time_zone), sealed_until: none }
 }
 
 // Returns a station with days that a migration has listed to be summed up again. No token is
@@ -114,6 +116,14 @@ pub fn hold_outdated_station(edit tx: Tx) -> HeldStation? {
     select * from {Stations.rows()} where id = (select min(station_id) from {OutdatedDays.rows()})
     """)
   HeldStation { id: station.id, local: calendar.stored_zone(station.time_zone), sealed_until: none }
+}
+
+// Waits for any replacement of the station's token. Fails with 404 if there's no such station.
+fn lock_station(edit tx: Tx, id: Int) -> StationRow {
+  tx.execute("select pg_advisory_xact_lock_shared(hashtextextended(current_schema(), {id}))")
+
+  // Without `for share`, this would see the token as it was before the wait.
+  error.found(tx.one<StationRow>("select * from {Stations.rows()} where id = {id} for share"))
 }
 
 // Waits for those who hold the station, and makes any others wait for this transaction. A row's

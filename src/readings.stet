@@ -50,7 +50,7 @@ fn store(uploader: Uploader, edit tx: Tx, wanted: Wanted, sent: Upload) -> Store
     any save_summaries(_, _, days) returned _ { is_permutation(shown, days) }
   }
 
-  station = access.hold_station(uploader, edit tx)
+  station = access.hold_for_upload(uploader, edit tx)
   checked = sent.check(station.local, Clock.now())
   saved = checked.only_at(Set.of(save_readings(station, edit tx, checked.readings)))
   summaries = saved.days.map(day => {
@@ -171,7 +171,7 @@ fn list_readings(person: Person, edit tx: Tx, id: Int, date: KnownDate) -> List<
 }
 
 fn remove_day(owner: Owner, edit tx: Tx, id: Int, date: KnownDate) {
-  station = access.hold_station(access.as_uploader(owner, id), edit tx)
+  station = access.hold_for_owner(owner, edit tx, id)
   day = calendar.day_on(station.local, date)
   readings = access.own_readings(station)
 
