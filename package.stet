@@ -10,4 +10,6 @@ limits src/main.stet
   nobody may use db.unchecked
 
   // One file writes readings, and it keeps each day's summary in step with them.
-  only src/readings may use src/access.own_readings, src/access.own_summaries, src/access.readings_to_sum_up
+  only src/storage may use src/access.own_readings, src/access.own_summaries, src/access.readings_to_sum_up
+  only src/readings may use src/storage.save, src/storage.remove_day
+  only src/upgrade may use src/storage.sum_up_again

@@ -15,6 +15,7 @@ import ./readings
 import ./stations
 import ./thresholds
 import ./tolerances
+import ./upgrade
 
 // Only these change readings or summaries. Add any other route to the model in summaries.tests.
 claim never uses access.own_readings except [readings.store, readings.remove_day]
@@ -22,7 +23,7 @@ claim never uses access.own_readings except [readings.store, readings.remove_day
 claim never uses access.own_summaries except [
   readings.store,
   readings.remove_day,
-  readings.refresh_summaries,
+  upgrade.refresh_summaries,
 ]
 
 fn add_routes(edit router: http.Router<access.Caller>) {
@@ -54,7 +55,7 @@ pub fn main() {
 
   var opened = db.open_from_settings(db.all_serializable())
   opened.migrate<database.Migrations>()
-  with Db = opened { readings.refresh_summaries() }
+  with Db = opened { upgrade.refresh_summaries() }
 
   cores.each(config.core_count(port), _ => {
     with Db = opened {

@@ -1,6 +1,7 @@
 import json
 import keys
 import tasks
+import time
 import server/scenarios { Reply, anonymous, kill, start }
 import ./made_up { at_celsius, blank, hours, moment, ordinary, reading_at, whole_day }
 import ./scenes {
