@@ -39,19 +39,18 @@ fn value_of(day: Weather, measure: Measure) -> Amount? {
 
 pub type Verdict = agrees | differs | missing
 
+pub data Winds { now: Wind, then: Wind }
+
 // One measure of a past day, set beside the day that it's being matched with.
 pub data Comparison {
   measure: Measure,
   now: Amount?,
   then: Amount?,
-  now_wind: Wind??,  // Only the wind's comparison has these two. A plain none is left out of JSON.
-  then_wind: Wind??,
+  winds: Winds?,        // Only the wind's comparison has these.
   difference: Amount?,  // Positive if the past day's was higher, or further clockwise.
   tolerance: Tolerance,
   verdict: Verdict,
 }
-
-pub Comparison is Json { writes_null = true }
 
 fn compare(now: Weather, then: Weather, measure: Measure, tolerance: Tolerance) -> Comparison {
   // A value that's missing on either side, or on both, has no difference and doesn't agree.
@@ -67,30 +66,31 @@ fn compare(now: Weather, then: Weather, measure: Measure, tolerance: Tolerance) 
     result.difference == compass.turn(a, b)
   }
 
-  var one = Comparison {
+  winds = if measure is :wind_deg { Winds { now: now.wind, then: then.wind } } else { none }
+  difference = subtract(now, then, measure)
+  Comparison {
     measure,
     now: value_of(now, measure),
     then: value_of(then, measure),
-    now_wind: if measure is :wind_deg { some(some(now.wind)) } else { none },
-    then_wind: if measure is :wind_deg { some(some(then.wind)) } else { none },
-    difference: subtract(now, then, measure),
+    winds,
+    difference,
     tolerance,
-    verdict: :missing,
+    verdict: judge(amount_apart(difference, winds), tolerance),
   }
-
-  if one.apart() is some(by) {
-    one.verdict = if by <= tolerance { :agrees } else { :differs }
-  }
-
-  one
 }
 
-// This decides both the verdict and the ranking. It's none if either side has a gap.
-fn Comparison.apart(self) -> Amount? {
-  if @difference is some(by) { return by.abs() }
+// In the measure's own unit, or none if either side has a gap. This decides both the verdict and
+// the ranking.
+fn amount_apart(difference: Amount?, winds: Winds?) -> Amount? {
+  if difference is some(by) { return by.abs() }
 
-  (now, then) = (try try @now_wind, try try @then_wind)
+  Winds { now, then } = try winds
   if now is :unknown or then is :unknown { none } else if now == then { 0 } else { 180 }
+}
+
+fn judge(apart: Amount?, tolerance: Tolerance) -> Verdict {
+  by = apart else return :missing
+  if by <= tolerance { :agrees } else { :differs }
 }
 
 fn subtract(now: Weather, then: Weather, measure: Measure) -> Amount? {
@@ -117,8 +117,7 @@ spec fn is_difference(by: Amount, now: Amount, then: Amount, measure: Measure) -
 spec fn units_apart(one: Comparison) -> Int? {
   if one.difference is some(by) { return max(by.units, -by.units) }
 
-  some(some(now)) = one.now_wind else return none
-  some(some(then)) = one.then_wind else return none
+  Winds { now, then } = try one.winds
   if now is :unknown or then is :unknown { return none }
   if now == then { 0 } else { 180_000 }
 }
@@ -137,8 +136,8 @@ spec fn is_judged_fairly(one: Comparison) -> Bool {
 }
 
 spec fn shows_winds(one: Comparison, now: Wind, then: Wind) -> Bool {
-  if one.measure is not :wind_deg { return one.now_wind is none and one.then_wind is none }
-  one.now_wind == some(some(now)) and one.then_wind == some(some(then))
+  if one.measure is not :wind_deg { return one.winds is none }
+  one.winds == Winds { now, then }
 }
 
 // Whether the measure is compared once, with just these values, or not at all if it has no
@@ -286,7 +285,7 @@ pub fn score(comparisons: [Comparison], tolerances: Tolerances) -> Score {
 fn Comparison.distance(self, denominator: i128) -> i128? {
   claim (result else 0) == parts_apart(self, denominator)
 
-  (try @apart()).units * (denominator / divisor(@tolerance))
+  (try amount_apart(@difference, @winds)).units * (denominator / divisor(@tolerance))
 }
 
 // Lower is closer. Distances leave out what's missing, so they only decide between stretches that
@@ -328,4 +327,38 @@ pub proof fn losing_values_never_helps(
   claim if score(left, allowed).reaches(agreement) { score(had, allowed).reaches(agreement) }
 
   prove tally(left, :agrees) <= tally(had, :agrees)
+}
+
+// ## A comparison in a reply
+
+// Whatever's missing is null, but the winds are left out of any other measure's comparison.
+pub data ComparisonJson {
+  measure: Measure,
+  now: Amount?,
+  then: Amount?,
+  now_wind: Wind??,
+  then_wind: Wind??,
+  difference: Amount?,
+  tolerance: Tolerance,
+  verdict: Verdict,
+}
+
+pub ComparisonJson is Json { writes_null = true }
+
+pub Comparison is StandIn {
+  fn stand_in(self) -> ComparisonJson {
+    ComparisonJson {
+      measure: @measure,
+      now: @now,
+      then: @then,
+      now_wind: @winds.map(winds => some(winds.now)),
+      then_wind: @winds.map(winds => some(winds.then)),
+      difference: @difference,
+      tolerance: @tolerance,
+      verdict: @verdict,
+    }
+  }
+
+  // A comparison is only ever sent, so there's none to read.
+  fn from_stand_in(take _: ComparisonJson) -> Comparison? { none }
 }
