@@ -1,4 +1,4 @@
-// How alike two days are, and two runs of days.
+// Compares two days, one measure at a time.
 import json { Json }
 import sql { Row }
 import ./compass
@@ -19,21 +19,12 @@ pub data Tolerances is Row {
 
 pub Tolerances is Json { writes_null = true }
 
-fn Tolerances.get(self, measure: Measure) -> Tolerance? {
+pub fn Tolerances.get(self, measure: Measure) -> Tolerance? {
   match measure {
     :temperature_c => @temperature_c
     :pressure_trend_hpa => @pressure_trend_hpa
     :wind_deg => @wind_deg
     :rain_mm => @rain_mm
-  }
-}
-
-fn value_of(day: Weather, measure: Measure) -> Amount? {
-  match measure {
-    :temperature_c => day.temperature_c
-    :pressure_trend_hpa => day.pressure_trend_hpa
-    :wind_deg => day.wind_deg
-    :rain_mm => day.rain_mm
   }
 }
 
@@ -52,51 +43,7 @@ pub data Comparison {
   verdict: Verdict,
 }
 
-fn compare(now: Weather, then: Weather, measure: Measure, tolerance: Tolerance) -> Comparison {
-  // A value that's missing on either side, or on both, has no difference and doesn't agree.
-  claim (result.difference is none) == (result.now is none or result.then is none)
-  claim (result.verdict is :missing) == (lacks(now, measure) or lacks(then, measure))
-  claim (result.verdict is :agrees) == (units_apart(result) is some(by) and by <= tolerance.units)
-
-  claim if measure is not :wind_deg and result.now is some(a) and result.then is some(b) {
-    result.difference is some(by) and a + by == b
-  }
-
-  claim if measure is :wind_deg and now.wind_deg is some(a) and then.wind_deg is some(b) {
-    result.difference == compass.turn(a, b)
-  }
-
-  winds = if measure is :wind_deg { Winds { now: now.wind, then: then.wind } } else { none }
-  difference = subtract(now, then, measure)
-  Comparison {
-    measure,
-    now: value_of(now, measure),
-    then: value_of(then, measure),
-    winds,
-    difference,
-    tolerance,
-    verdict: judge(amount_apart(difference, winds), tolerance),
-  }
-}
-
-// In the measure's own unit, or none if either side has a gap. This decides both the verdict and
-// the ranking.
-fn amount_apart(difference: Amount?, winds: Winds?) -> Amount? {
-  if difference is some(by) { return by.abs() }
-
-  Winds { now, then } = try winds
-  if now is :unknown or then is :unknown { none } else if now == then { 0 } else { 180 }
-}
-
-fn judge(apart: Amount?, tolerance: Tolerance) -> Verdict {
-  by = apart else return :missing
-  if by <= tolerance { :agrees } else { :differs }
-}
-
-fn subtract(now: Weather, then: Weather, measure: Measure) -> Amount? {
-  if measure is :wind_deg { return compass.turn(try now.wind_deg, try then.wind_deg) }
-  (try value_of(then, measure)) - (try value_of(now, measure))
-}
+// ## What a comparison has to say
 
 spec fn lacks(day: Weather, measure: Measure) -> Bool {
   match measure {
@@ -114,7 +61,7 @@ spec fn is_difference(by: Amount, now: Amount, then: Amount, measure: Measure) -
 }
 
 // In thousandths. Winds that were measured and aren't both directions are 0° or 180° apart.
-spec fn units_apart(one: Comparison) -> Int? {
+pub spec fn units_apart(one: Comparison) -> Int? {
   if one.difference is some(by) { return max(by.units, -by.units) }
 
   Winds { now, then } = try one.winds
@@ -175,6 +122,8 @@ pub spec fn are_comparisons_of(
     }
 }
 
+// ## Comparing
+
 pub fn compare_days(now: Weather, then: Weather, tolerances: Tolerances) -> List<Comparison> {
   claim are_comparisons_of(result, now, then, tolerances)
 
@@ -187,6 +136,63 @@ pub fn compare_days(now: Weather, then: Weather, tolerances: Tolerances) -> List
 
   Measure.all.filter_map(measure => compare(now, then, measure, try tolerances.get(measure)))
 }
+
+fn compare(now: Weather, then: Weather, measure: Measure, tolerance: Tolerance) -> Comparison {
+  // A value that's missing on either side, or on both, has no difference and doesn't agree.
+  claim (result.difference is none) == (result.now is none or result.then is none)
+  claim (result.verdict is :missing) == (lacks(now, measure) or lacks(then, measure))
+  claim (result.verdict is :agrees) == (units_apart(result) is some(by) and by <= tolerance.units)
+
+  claim if measure is not :wind_deg and result.now is some(a) and result.then is some(b) {
+    result.difference is some(by) and a + by == b
+  }
+
+  claim if measure is :wind_deg and now.wind_deg is some(a) and then.wind_deg is some(b) {
+    result.difference == compass.turn(a, b)
+  }
+
+  winds = if measure is :wind_deg { Winds { now: now.wind, then: then.wind } } else { none }
+  difference = subtract(now, then, measure)
+  Comparison {
+    measure,
+    now: value_of(now, measure),
+    then: value_of(then, measure),
+    winds,
+    difference,
+    tolerance,
+    verdict: judge(amount_apart(difference, winds), tolerance),
+  }
+}
+
+// In the measure's own unit, or none if either side has a gap. This decides both the verdict and
+// the ranking.
+pub fn amount_apart(difference: Amount?, winds: Winds?) -> Amount? {
+  if difference is some(by) { return by.abs() }
+
+  Winds { now, then } = try winds
+  if now is :unknown or then is :unknown { none } else if now == then { 0 } else { 180 }
+}
+
+fn judge(apart: Amount?, tolerance: Tolerance) -> Verdict {
+  by = apart else return :missing
+  if by <= tolerance { :agrees } else { :differs }
+}
+
+fn value_of(day: Weather, measure: Measure) -> Amount? {
+  match measure {
+    :temperature_c => day.temperature_c
+    :pressure_trend_hpa => day.pressure_trend_hpa
+    :wind_deg => day.wind_deg
+    :rain_mm => day.rain_mm
+  }
+}
+
+fn subtract(now: Weather, then: Weather, measure: Measure) -> Amount? {
+  if measure is :wind_deg { return compass.turn(try now.wind_deg, try then.wind_deg) }
+  (try value_of(then, measure)) - (try value_of(now, measure))
+}
+
+// ## What a verdict says about the readings
 
 spec fn was_measured_all_day(log: DayLog, measure: Measure) -> Bool {
   match measure {
@@ -215,118 +221,6 @@ pub proof fn what_was_measured_agrees_with_its_twin(log: DayLog, tolerances: Tol
       (one.verdict is :agrees) == was_measured_all_day(log, one.measure)
     }
   }
-}
-
-// In thousandths. A tolerance of zero is weighed as the smallest one above it, and one that's left
-// out divides nothing.
-fn divisor(tolerance: Tolerance?) -> i128 { max(tolerance?.units else 1, 1) }
-
-// Every tolerance divides this, so fractions of them add up exactly. It's at most 10^28.
-pub fn Tolerances.common_denominator(self) -> i128 {
-  claim result > 0 and every measure: Measure {
-    if @get(measure) is some(tolerance) { result % max(tolerance.units, 1) == 0 }
-  }
-
-  divisor(@temperature_c) * divisor(@pressure_trend_hpa) * divisor(@wind_deg) * divisor(@rain_mm)
-}
-
-// Counts of a stretch's comparisons, and the sum of how far apart the known ones are, each divided
-// by its tolerance. `distance` is that sum's numerator, over the tolerances' common denominator.
-pub data Score { agrees: Size, differs: Size, missing: Size, distance: i128 }
-
-pub spec fn tally(comparisons: [Comparison], verdict: Verdict) -> Int {
-  comparisons.count(one => one.verdict == verdict)
-}
-
-spec fn parts_apart(one: Comparison, denominator: Int) -> Int {
-  opaque
-  (units_apart(one) else 0) * (denominator / max(one.tolerance.units, 1))
-}
-
-// A comparison's parts, over the denominator, are exactly how far apart it is, over its tolerance.
-pub proof fn nothing_is_rounded(
-  all: [Comparison],
-  now: Weather,
-  then: Weather,
-  allowed: Tolerances,
-) {
-  require are_comparisons_of(all, now, then, allowed)
-  claim allowed.common_denominator() > 0 and every one in all {
-    parts_apart(one, allowed.common_denominator()) * max(one.tolerance.units, 1)
-      == (units_apart(one) else 0) * allowed.common_denominator()
-  }
-}
-
-pub spec fn total_distance(comparisons: [Comparison], denominator: Int) -> Int {
-  comparisons.sum(one => parts_apart(one, denominator))
-}
-
-pub fn score(comparisons: [Comparison], tolerances: Tolerances) -> Score {
-  claim result.agrees == tally(comparisons, :agrees)
-  claim result.differs == tally(comparisons, :differs)
-  claim result.missing == tally(comparisons, :missing)
-  claim result.agrees + result.differs + result.missing == comparisons.size
-  claim result.distance == total_distance(comparisons, tolerances.common_denominator())
-
-  denominator = tolerances.common_denominator()
-  var distance: i128 = 0
-  for one in comparisons {
-    if one.distance(denominator) is some(known) { distance += known }
-  }
-
-  Score {
-    agrees: comparisons.count(one => one.verdict is :agrees),
-    differs: comparisons.count(one => one.verdict is :differs),
-    missing: comparisons.count(one => one.verdict is :missing),
-    distance,
-  }
-}
-
-fn Comparison.distance(self, denominator: i128) -> i128? {
-  claim (result else 0) == parts_apart(self, denominator)
-
-  (try amount_apart(@difference, @winds)).units * (denominator / divisor(@tolerance))
-}
-
-// Lower is closer. Distances leave out what's missing, so they only decide between stretches that
-// miss equally many values.
-pub fn Score.rank(self) -> (Int, Int, i128) { (@differs + @missing, @missing, @distance) }
-
-// Of two stretches of one length, the closer has more that agree, or else fewer that are missing.
-pub proof fn ranks_by_agreement_then_gaps_then_distance(a: Score, b: Score) {
-  require a.agrees + a.differs + a.missing == b.agrees + b.differs + b.missing
-  claim (a.rank() < b.rank())
-    == ((b.agrees, a.missing, a.distance) < (a.agrees, b.missing, b.distance))
-}
-
-pub type Percent = Int where 1 <= it <= 100
-
-pub fn Score.reaches(self, agreement: Percent) -> Bool {
-  claim result == (@agrees * (100 - agreement) >= (@differs + @missing) * agreement)
-  claim if agreement == 100 { result == (@differs == 0 and @missing == 0) }
-
-  @agrees * 100 >= (@agrees + @differs + @missing) * agreement
-}
-
-// Whether `left` is what remains of `had` once any number of its values are lost.
-spec fn remains_of(left: [Comparison], had: [Comparison]) -> Bool {
-  left.size == had.size and every i in 0..had.size {
-    left[i] == had[i] or (left[i].verdict is :missing and had[i].verdict is not :missing)
-  }
-}
-
-// A stretch that loses values doesn't become a match, and always ranks as further away.
-pub proof fn losing_values_never_helps(
-  left: List<Comparison>,
-  had: List<Comparison>,
-  allowed: Tolerances,
-  agreement: Percent,
-) {
-  require remains_of(left, had) and left != had
-  claim score(left, allowed).rank() > score(had, allowed).rank()
-  claim if score(left, allowed).reaches(agreement) { score(had, allowed).reaches(agreement) }
-
-  prove tally(left, :agrees) <= tally(had, :agrees)
 }
 
 // ## A comparison in a reply

@@ -8,7 +8,7 @@ import server/http
 import server/verbs { Verbs }
 import ./access { Person }
 import ./calendar { KnownDate }
-import ./likeness { Percent }
+import ./ranking { Percent }
 import ./search { Question, Report }
 import ./stations
 import ./stretches { Stretch }

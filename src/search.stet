@@ -2,7 +2,8 @@
 import json { Json }
 import time { Date, DayNumber }
 import ./aftermath { Aftermath, Answers, Outlook, Tally, Thresholds }
-import ./likeness { Comparison, Percent, Score, Tolerances, Verdict }
+import ./likeness { Comparison, Tolerances, Verdict }
+import ./ranking { Percent, Score }
 import ./stretches { Scored, Stretch }
 import ./weather { DayWeather, Seen, Weather }
 
@@ -97,12 +98,12 @@ spec fn are_compared_from(
 
 spec fn tally(days: [ComparedDay], verdict: Verdict) -> Int {
   opaque
-  likeness.tally(days.flat_map(day => day.comparisons), verdict)
+  ranking.tally(days.flat_map(day => day.comparisons), verdict)
 }
 
 spec fn distance(days: [ComparedDay], allowed: Tolerances) -> Int {
   opaque
-  likeness.total_distance(days.flat_map(day => day.comparisons), allowed.common_denominator())
+  ranking.total_distance(days.flat_map(day => day.comparisons), ranking.common_denominator(allowed))
 }
 
 spec fn is_score_of(score: Score, days: [ComparedDay], allowed: Tolerances) -> Bool {
@@ -377,7 +378,7 @@ fn History.score_season(self, question: Question) -> List<Scored> {
 fn score_of(days: [ComparedDay], tolerances: Tolerances) -> Score {
   claim is_score_of(result, days, tolerances)
 
-  likeness.score(days.flat_map(day => day.comparisons), tolerances)
+  ranking.score(days.flat_map(day => day.comparisons), tolerances)
 }
 
 fn History.describe(self, found: Scored, question: Question, thresholds: Thresholds) -> Match {

@@ -1,6 +1,6 @@
 // Runs of days: which ones are in the same season, and which may be shown together.
 import time { Date, DayNumber }
-import ./likeness { Score }
+import ./ranking { Score }
 
 // Both ends are included.
 pub data Stretch { first: DayNumber, last: DayNumber } where first <= last

@@ -1,0 +1,117 @@
+// Scores a stretch by its days' comparisons, and says which of two scores is closer.
+import ./likeness { Comparison, Measure, Tolerance, Tolerances, Verdict }
+import ./weather { Weather }
+
+// In thousandths. A tolerance of zero is weighed as the smallest one above it, and one that's left
+// out divides nothing.
+fn divisor(tolerance: Tolerance?) -> i128 { max(tolerance?.units else 1, 1) }
+
+// Every tolerance divides this, so fractions of them add up exactly. It's at most 10^28.
+pub fn common_denominator(allowed: Tolerances) -> i128 {
+  claim result > 0 and every measure: Measure {
+    if allowed.get(measure) is some(tolerance) { result % max(tolerance.units, 1) == 0 }
+  }
+
+  divisor(allowed.temperature_c) * divisor(allowed.pressure_trend_hpa) * divisor(allowed.wind_deg)
+    * divisor(allowed.rain_mm)
+}
+
+// Counts of a stretch's comparisons, and the sum of how far apart the known ones are, each divided
+// by its tolerance. `distance` is that sum's numerator, over the tolerances' common denominator.
+pub data Score { agrees: Size, differs: Size, missing: Size, distance: i128 }
+
+pub spec fn tally(comparisons: [Comparison], verdict: Verdict) -> Int {
+  comparisons.count(one => one.verdict == verdict)
+}
+
+spec fn parts_apart(one: Comparison, denominator: Int) -> Int {
+  opaque
+  (likeness.units_apart(one) else 0) * (denominator / max(one.tolerance.units, 1))
+}
+
+// A comparison's parts, over the denominator, are exactly how far apart it is, over its tolerance.
+pub proof fn nothing_is_rounded(
+  all: [Comparison],
+  now: Weather,
+  then: Weather,
+  allowed: Tolerances,
+) {
+  require likeness.are_comparisons_of(all, now, then, allowed)
+  claim common_denominator(allowed) > 0 and every one in all {
+    parts_apart(one, common_denominator(allowed)) * max(one.tolerance.units, 1)
+      == (likeness.units_apart(one) else 0) * common_denominator(allowed)
+  }
+}
+
+pub spec fn total_distance(comparisons: [Comparison], denominator: Int) -> Int {
+  comparisons.sum(one => parts_apart(one, denominator))
+}
+
+pub fn score(comparisons: [Comparison], tolerances: Tolerances) -> Score {
+  claim result.agrees == tally(comparisons, :agrees)
+  claim result.differs == tally(comparisons, :differs)
+  claim result.missing == tally(comparisons, :missing)
+  claim result.agrees + result.differs + result.missing == comparisons.size
+  claim result.distance == total_distance(comparisons, common_denominator(tolerances))
+
+  denominator = common_denominator(tolerances)
+  var distance: i128 = 0
+  for one in comparisons {
+    if distance_of(one, denominator) is some(known) { distance += known }
+  }
+
+  Score {
+    agrees: comparisons.count(one => one.verdict is :agrees),
+    differs: comparisons.count(one => one.verdict is :differs),
+    missing: comparisons.count(one => one.verdict is :missing),
+    distance,
+  }
+}
+
+fn distance_of(one: Comparison, denominator: i128) -> i128? {
+  claim (result else 0) == parts_apart(one, denominator)
+
+  (try likeness.amount_apart(one.difference, one.winds)).units
+    * (denominator / divisor(one.tolerance))
+}
+
+// Lower is closer. Distances leave out what's missing, so they only decide between stretches that
+// miss equally many values.
+pub fn Score.rank(self) -> (Int, Int, i128) { (@differs + @missing, @missing, @distance) }
+
+// Of two stretches of one length, the closer has more that agree, or else fewer that are missing.
+pub proof fn ranks_by_agreement_then_gaps_then_distance(a: Score, b: Score) {
+  require a.agrees + a.differs + a.missing == b.agrees + b.differs + b.missing
+  claim (a.rank() < b.rank())
+    == ((b.agrees, a.missing, a.distance) < (a.agrees, b.missing, b.distance))
+}
+
+pub type Percent = Int where 1 <= it <= 100
+
+pub fn Score.reaches(self, agreement: Percent) -> Bool {
+  claim result == (@agrees * (100 - agreement) >= (@differs + @missing) * agreement)
+  claim if agreement == 100 { result == (@differs == 0 and @missing == 0) }
+
+  @agrees * 100 >= (@agrees + @differs + @missing) * agreement
+}
+
+// Whether `left` is what remains of `had` once any number of its values are lost.
+spec fn remains_of(left: [Comparison], had: [Comparison]) -> Bool {
+  left.size == had.size and every i in 0..had.size {
+    left[i] == had[i] or (left[i].verdict is :missing and had[i].verdict is not :missing)
+  }
+}
+
+// A stretch that loses values doesn't become a match, and always ranks as further away.
+pub proof fn losing_values_never_helps(
+  left: List<Comparison>,
+  had: List<Comparison>,
+  allowed: Tolerances,
+  agreement: Percent,
+) {
+  require remains_of(left, had) and left != had
+  claim score(left, allowed).rank() > score(had, allowed).rank()
+  claim if score(left, allowed).reaches(agreement) { score(had, allowed).reaches(agreement) }
+
+  prove tally(left, :agrees) <= tally(had, :agrees)
+}
