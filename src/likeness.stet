@@ -60,8 +60,8 @@ spec fn is_difference(by: Amount, now: Amount, then: Amount, measure: Measure) -
   -180 < by <= 180 and (now + by == then or now + by == then + 360 or now + by == then - 360)
 }
 
-// In thousandths. Winds that were measured and aren't both directions are 0° or 180° apart.
-pub spec fn units_apart(one: Comparison) -> Int? {
+// Winds that were measured and aren't both directions are 0° or 180° apart.
+pub spec fn thousandths_apart(one: Comparison) -> Int? {
   if one.difference is some(by) { return max(by.units, -by.units) }
 
   Winds { now, then } = try one.winds
@@ -76,7 +76,7 @@ spec fn is_judged_fairly(one: Comparison) -> Bool {
   } else {
     one.difference is none
   })
-    and match units_apart(one) {
+    and match thousandths_apart(one) {
       none => one.verdict is :missing
       some(by) => one.verdict == if by <= one.tolerance.units { :agrees } else { :differs }
     }
@@ -141,7 +141,8 @@ fn compare(now: Weather, then: Weather, measure: Measure, tolerance: Tolerance) 
   // A value that's missing on either side, or on both, has no difference and doesn't agree.
   claim (result.difference is none) == (result.now is none or result.then is none)
   claim (result.verdict is :missing) == (lacks(now, measure) or lacks(then, measure))
-  claim (result.verdict is :agrees) == (units_apart(result) is some(by) and by <= tolerance.units)
+  claim (result.verdict is :agrees)
+    == (thousandths_apart(result) is some(by) and by <= tolerance.units)
 
   claim if measure is not :wind_deg and result.now is some(a) and result.then is some(b) {
     result.difference is some(by) and a + by == b

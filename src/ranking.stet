@@ -1,6 +1,11 @@
 // Scores a stretch by its days' comparisons, and says which of two scores is closer.
-import ./likeness { Comparison, Measure, Tolerance, Tolerances, Verdict }
+import ./likeness { Comparison, Measure, Tolerance, Tolerances, Verdict, thousandths_apart }
 import ./weather { Weather }
+
+// ## Distances
+
+// A comparison's distance is how far apart its two sides are, divided by its tolerance. That's a
+// fraction, so it's kept as a numerator, over the common denominator of the search's tolerances.
 
 // In thousandths. A tolerance of zero is weighed as the smallest one above it, and one that's left
 // out divides nothing.
@@ -16,20 +21,12 @@ pub fn common_denominator(allowed: Tolerances) -> i128 {
     * divisor(allowed.rain_mm)
 }
 
-// Counts of a stretch's comparisons, and the sum of how far apart the known ones are, each divided
-// by its tolerance. `distance` is that sum's numerator, over the tolerances' common denominator.
-pub data Score { agrees: Size, differs: Size, missing: Size, distance: i128 }
-
-pub spec fn tally(comparisons: [Comparison], verdict: Verdict) -> Int {
-  comparisons.count(one => one.verdict == verdict)
-}
-
-spec fn parts_apart(one: Comparison, denominator: Int) -> Int {
+spec fn true_numerator(one: Comparison, denominator: Int) -> Int {
   opaque
-  (likeness.units_apart(one) else 0) * (denominator / max(one.tolerance.units, 1))
+  (thousandths_apart(one) else 0) * (denominator / max(one.tolerance.units, 1))
 }
 
-// A comparison's parts, over the denominator, are exactly how far apart it is, over its tolerance.
+// A numerator, over the denominator, is exactly how far apart the sides are, over the tolerance.
 pub proof fn nothing_is_rounded(
   all: [Comparison],
   now: Weather,
@@ -38,52 +35,61 @@ pub proof fn nothing_is_rounded(
 ) {
   require likeness.are_comparisons_of(all, now, then, allowed)
   claim common_denominator(allowed) > 0 and every one in all {
-    parts_apart(one, common_denominator(allowed)) * max(one.tolerance.units, 1)
-      == (likeness.units_apart(one) else 0) * common_denominator(allowed)
+    true_numerator(one, common_denominator(allowed)) * max(one.tolerance.units, 1)
+      == (thousandths_apart(one) else 0) * common_denominator(allowed)
   }
 }
 
-pub spec fn total_distance(comparisons: [Comparison], denominator: Int) -> Int {
-  comparisons.sum(one => parts_apart(one, denominator))
+pub spec fn total_numerator(comparisons: [Comparison], denominator: Int) -> Int {
+  comparisons.sum(one => true_numerator(one, denominator))
+}
+
+fn numerator_of(one: Comparison, denominator: i128) -> i128? {
+  claim (result else 0) == true_numerator(one, denominator)
+
+  (try likeness.amount_apart(one.difference, one.winds)).units
+    * (denominator / divisor(one.tolerance))
+}
+
+// ## Scores
+
+// Counts of a stretch's comparisons, and the sum of the distances of those that aren't missing.
+pub data Score { agrees: Size, differs: Size, missing: Size, distance_numerator: i128 }
+
+pub spec fn count_verdicts(comparisons: [Comparison], verdict: Verdict) -> Int {
+  comparisons.count(one => one.verdict == verdict)
 }
 
 pub fn score(comparisons: [Comparison], tolerances: Tolerances) -> Score {
-  claim result.agrees == tally(comparisons, :agrees)
-  claim result.differs == tally(comparisons, :differs)
-  claim result.missing == tally(comparisons, :missing)
+  claim result.agrees == count_verdicts(comparisons, :agrees)
+  claim result.differs == count_verdicts(comparisons, :differs)
+  claim result.missing == count_verdicts(comparisons, :missing)
   claim result.agrees + result.differs + result.missing == comparisons.size
-  claim result.distance == total_distance(comparisons, common_denominator(tolerances))
+  claim result.distance_numerator == total_numerator(comparisons, common_denominator(tolerances))
 
   denominator = common_denominator(tolerances)
-  var distance: i128 = 0
+  var distance_numerator: i128 = 0
   for one in comparisons {
-    if distance_of(one, denominator) is some(known) { distance += known }
+    if numerator_of(one, denominator) is some(known) { distance_numerator += known }
   }
 
   Score {
     agrees: comparisons.count(one => one.verdict is :agrees),
     differs: comparisons.count(one => one.verdict is :differs),
     missing: comparisons.count(one => one.verdict is :missing),
-    distance,
+    distance_numerator,
   }
-}
-
-fn distance_of(one: Comparison, denominator: i128) -> i128? {
-  claim (result else 0) == parts_apart(one, denominator)
-
-  (try likeness.amount_apart(one.difference, one.winds)).units
-    * (denominator / divisor(one.tolerance))
 }
 
 // Lower is closer. Distances leave out what's missing, so they only decide between stretches that
 // miss equally many values.
-pub fn Score.rank(self) -> (Int, Int, i128) { (@differs + @missing, @missing, @distance) }
+pub fn Score.rank(self) -> (Int, Int, i128) { (@differs + @missing, @missing, @distance_numerator) }
 
 // Of two stretches of one length, the closer has more that agree, or else fewer that are missing.
 pub proof fn ranks_by_agreement_then_gaps_then_distance(a: Score, b: Score) {
   require a.agrees + a.differs + a.missing == b.agrees + b.differs + b.missing
   claim (a.rank() < b.rank())
-    == ((b.agrees, a.missing, a.distance) < (a.agrees, b.missing, b.distance))
+    == ((b.agrees, a.missing, a.distance_numerator) < (a.agrees, b.missing, b.distance_numerator))
 }
 
 pub type Percent = Int where 1 <= it <= 100
@@ -113,5 +119,5 @@ pub proof fn losing_values_never_helps(
   claim score(left, allowed).rank() > score(had, allowed).rank()
   claim if score(left, allowed).reaches(agreement) { score(had, allowed).reaches(agreement) }
 
-  prove tally(left, :agrees) <= tally(had, :agrees)
+  prove count_verdicts(left, :agrees) <= count_verdicts(had, :agrees)
 }

@@ -96,26 +96,30 @@ spec fn are_compared_from(
   }
 }
 
-spec fn tally(days: [ComparedDay], verdict: Verdict) -> Int {
+spec fn verdicts_in(days: [ComparedDay], verdict: Verdict) -> Int {
   opaque
-  ranking.tally(days.flat_map(day => day.comparisons), verdict)
+  ranking.count_verdicts(days.flat_map(day => day.comparisons), verdict)
 }
 
-spec fn distance(days: [ComparedDay], allowed: Tolerances) -> Int {
+spec fn distance_numerator_of(days: [ComparedDay], allowed: Tolerances) -> Int {
   opaque
-  ranking.total_distance(days.flat_map(day => day.comparisons), ranking.common_denominator(allowed))
+  ranking.total_numerator(
+    days.flat_map(day => day.comparisons),
+    ranking.common_denominator(allowed),
+  )
 }
 
 spec fn is_score_of(score: Score, days: [ComparedDay], allowed: Tolerances) -> Bool {
-  score.agrees == tally(days, :agrees)
-    and score.differs == tally(days, :differs)
-    and score.missing == tally(days, :missing)
-    and score.distance == distance(days, allowed)
+  score.agrees == verdicts_in(days, :agrees)
+    and score.differs == verdicts_in(days, :differs)
+    and score.missing == verdicts_in(days, :missing)
+    and score.distance_numerator == distance_numerator_of(days, allowed)
 }
 
 // The closer is lower, and then the more recent.
 spec fn rank(found: Match, allowed: Tolerances) -> ((Int, Int, Int), Int) {
-  how_far = (found.differs + found.missing, found.missing, distance(found.days, allowed))
+  how_far =
+    (found.differs + found.missing, found.missing, distance_numerator_of(found.days, allowed))
   (how_far, -found.first.day_number())
 }
 
@@ -196,9 +200,9 @@ pub fn run(days: [DayWeather], question: Question, thresholds: Thresholds) -> Re
 
   // A match's counts are those of the comparisons that it shows, and enough of those agree.
   claim every found in result.matches {
-    found.agrees == tally(found.days, :agrees)
-      and found.differs == tally(found.days, :differs)
-      and found.missing == tally(found.days, :missing)
+    found.agrees == verdicts_in(found.days, :agrees)
+      and found.differs == verdicts_in(found.days, :differs)
+      and found.missing == verdicts_in(found.days, :missing)
   }
 
   claim every found in result.matches {

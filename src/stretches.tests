@@ -24,7 +24,7 @@ test "a station in its first year has no earlier season" {
 fn firsts(candidates: [(Int, Int)], limit: Size = 10) -> List<Int> {
   scored = candidates.map(((first, distance)) => Scored {
     stretch: starting(first, 3),
-    score: Score { agrees: 3, differs: 0, missing: 0, distance },
+    score: Score { agrees: 3, differs: 0, missing: 0, distance_numerator: distance },
   })
 
   closest(scored, starting(100, 3), limit).map(one => Int(one.stretch.first))
