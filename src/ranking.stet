@@ -81,9 +81,19 @@ pub fn score(comparisons: [Comparison], tolerances: Tolerances) -> Score {
   }
 }
 
-// Lower is closer. Distances leave out what's missing, so they only decide between stretches that
-// miss equally many values.
-pub fn Score.rank(self) -> (Int, Int, i128) { (@differs + @missing, @missing, @distance_numerator) }
+// ## Which score is closer, and which is close enough
+
+// Lower is closer, and the first field that differs decides. Distances leave out what's missing, so
+// they only decide between stretches that miss equally many values.
+pub data Rank is Ordered { not_agreeing: Int, missing: Int, distance_numerator: i128 }
+
+pub fn Score.rank(self) -> Rank {
+  Rank {
+    not_agreeing: @differs + @missing,
+    missing: @missing,
+    distance_numerator: @distance_numerator,
+  }
+}
 
 // Of two stretches of one length, the closer has more that agree, or else fewer that are missing.
 pub proof fn ranks_by_agreement_then_gaps_then_distance(a: Score, b: Score) {

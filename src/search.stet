@@ -116,11 +116,40 @@ spec fn is_score_of(score: Score, days: [ComparedDay], allowed: Tolerances) -> B
     and score.distance_numerator == distance_numerator_of(days, allowed)
 }
 
-// The closer is lower, and then the more recent.
-spec fn rank(found: Match, allowed: Tolerances) -> ((Int, Int, Int), Int) {
-  how_far =
-    (found.differs + found.missing, found.missing, distance_numerator_of(found.days, allowed))
-  (how_far, -found.first.day_number())
+// All that decides a stretch's place in the list.
+spec data Standing { not_agreeing: Int, missing: Int, distance_numerator: Int, first: Int }
+
+spec fn standing_of_match(found: Match, allowed: Tolerances) -> Standing {
+  Standing {
+    not_agreeing: found.differs + found.missing,
+    missing: found.missing,
+    distance_numerator: distance_numerator_of(found.days, allowed),
+    first: found.first.day_number(),
+  }
+}
+
+spec fn standing_of(candidate: Scored) -> Standing {
+  Standing {
+    not_agreeing: candidate.score.differs + candidate.score.missing,
+    missing: candidate.score.missing,
+    distance_numerator: candidate.score.distance_numerator,
+    first: candidate.stretch.first,
+  }
+}
+
+// The closer ranks higher, and then the more recent.
+spec fn ranks_as_high(a: Standing, b: Standing) -> Bool {
+  if a.not_agreeing != b.not_agreeing { return a.not_agreeing < b.not_agreeing }
+  if a.missing != b.missing { return a.missing < b.missing }
+  if a.distance_numerator != b.distance_numerator {
+    return a.distance_numerator < b.distance_numerator
+  }
+
+  a.first >= b.first
+}
+
+spec fn gives_way_to(candidate: Scored, found: Match, allowed: Tolerances) -> Bool {
+  ranks_as_high(standing_of_match(found, allowed), standing_of(candidate))
 }
 
 // A stretch that's clear of the period is a match, or gives way to one that it overlaps and that
@@ -128,10 +157,10 @@ spec fn rank(found: Match, allowed: Tolerances) -> ((Int, Int, Int), Int) {
 spec fn is_shown_or_outranked(candidate: Scored, matches: [Match], question: Question) -> Bool {
   not stretches.share_no_day(candidate.stretch, question.period)
     or (any found in matches {
-      overlaps(found, candidate.stretch) and rank(found, question.tolerances) <= candidate.rank()
+      overlaps(found, candidate.stretch) and gives_way_to(candidate, found, question.tolerances)
     })
     or (matches.size == question.limit
-      and every found in matches { rank(found, question.tolerances) <= candidate.rank() })
+      and every found in matches { gives_way_to(candidate, found, question.tolerances) })
 }
 
 spec fn recorded_after(days: [DayWeather], last: Int, count: Int) -> [Weather] {
@@ -240,7 +269,10 @@ pub fn run(days: [DayWeather], question: Question, thresholds: Thresholds) -> Re
   }
 
   claim every i in 1..result.matches.size {
-    rank(result.matches[i - 1], question.tolerances) <= rank(result.matches[i], question.tolerances)
+    ranks_as_high(
+      standing_of_match(result.matches[i - 1], question.tolerances),
+      standing_of_match(result.matches[i], question.tolerances),
+    )
   }
 
   // A stretch that's alike enough isn't passed over for one that's less alike.
@@ -265,7 +297,7 @@ pub fn run(days: [DayWeather], question: Question, thresholds: Thresholds) -> Re
 
   prove every i, one in shown {
     is_score_of(one.score, matches[i].days, question.tolerances)
-      and rank(matches[i], question.tolerances) == one.rank()
+      and standing_of_match(matches[i], question.tolerances) == standing_of(one)
   }
 
   prove every candidate in searched {

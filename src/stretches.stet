@@ -1,6 +1,6 @@
 // Runs of days: which ones are in the same season, and which may be shown together.
 import time { Date, DayNumber }
-import ./ranking { Score }
+import ./ranking { Rank, Score }
 
 // Both ends are included.
 pub data Stretch { first: DayNumber, last: DayNumber } where first <= last
@@ -97,8 +97,10 @@ spec fn starts_on_each(all: [Stretch], from: Int, to: Int) -> Bool {
 
 pub data Scored { stretch: Stretch, score: Score }
 
-// Lower comes first, so a tie goes to the more recent.
-pub fn Scored.rank(self) -> ((Int, Int, i128), Int) { (@score.rank(), -@stretch.first) }
+// Lower comes first, so a tie in rank goes to the more recent.
+data Place is Ordered { rank: Rank, age: Int }
+
+fn Scored.place(self) -> Place { Place { rank: @score.rank(), age: -@stretch.first } }
 
 pub spec fn are_apart(shown: [Scored], period: Stretch) -> Bool {
   every i in 0..shown.size {
@@ -107,7 +109,7 @@ pub spec fn are_apart(shown: [Scored], period: Stretch) -> Bool {
   }
 }
 
-spec fn ranks_as_high(a: Scored, b: Scored) -> Bool { a.rank() <= b.rank() }
+spec fn ranks_as_high(a: Scored, b: Scored) -> Bool { a.place() <= b.place() }
 
 // A candidate is shown, or gives way to the period, to one that it overlaps and that ranks as high,
 // or to a full list of ones that rank as high.
@@ -131,7 +133,7 @@ pub fn closest(candidates: [Scored], period: Stretch, limit: Size) -> List<Score
   claim every i in 1..result.size { ranks_as_high(result[i - 1], result[i]) }
   claim every candidate in candidates { is_accounted_for(candidate, result, period, limit) }
 
-  ranked = candidates.sorted_by(candidate => candidate.rank())
+  ranked = candidates.sorted_by(candidate => candidate.place())
   var shown = List<Scored>()
   for at, candidate in ranked {
     invariant every one in shown {
