@@ -2,10 +2,11 @@
 import json { Json }
 import time { Date, DayNumber }
 import ./aftermath { Aftermath, Answers, Outlook, Tally, Thresholds }
+import ./history { History, are_days_from, recorded, recorded_after }
 import ./likeness { Comparison, Tolerances, Verdict }
 import ./ranking { Percent, Score }
 import ./stretches { Scored, Stretch }
-import ./weather { DayWeather, Seen, Weather }
+import ./weather { DayWeather }
 
 pub data Question {
   period: Stretch,
@@ -49,33 +50,6 @@ spec fn has_day(found: Match, day: Int) -> Bool {
 
 spec fn overlaps(found: Match, stretch: Stretch) -> Bool {
   found.first.day_number() <= stretch.last and stretch.first <= found.last.day_number()
-}
-
-// Everything about a day that isn't on record is missing or unknown.
-spec fn recorded(days: [DayWeather], number: Int) -> Weather {
-  days.last_where(day => day.date.day_number() == number)?.weather else Weather {
-    temperature_c: none,
-    pressure_trend_hpa: none,
-    wind: :unknown,
-    wind_deg: none,
-    rain_mm: none,
-    frost: :unknown,
-    rain: :unknown,
-    seen: Seen {
-      low_c: none,
-      high_c: none,
-      rain_mm: none,
-      temperature_minutes: 0,
-      rain_minutes: 0,
-    },
-  }
-}
-
-// Whether `shown` is the `count` days from `first` on.
-spec fn are_days_from(shown: [DayWeather], days: [DayWeather], first: Int, count: Int) -> Bool {
-  shown.size == count and every i, day in shown {
-    day.date.day_number() == first + i and day.weather == recorded(days, first + i)
-  }
 }
 
 // Whether each day from `first` on is compared with the one that has its place in the period.
@@ -163,10 +137,6 @@ spec fn is_shown_or_outranked(candidate: Scored, matches: [Match], question: Que
       and every found in matches { gives_way_to(candidate, found, question.tolerances) })
 }
 
-spec fn recorded_after(days: [DayWeather], last: Int, count: Int) -> [Weather] {
-  range_list(0, count).map(offset => recorded(days, last + 1 + offset))
-}
-
 // Whether it counts once, for each of `lasts`, what followed within that many days of it.
 spec fn is_tally_after(
   found: Tally,
@@ -249,7 +219,7 @@ pub fn run(days: [DayWeather], question: Question, thresholds: Thresholds) -> Re
   )
 
   // The outlook counts each match, and each stretch that was searched, by one rule.
-  claim result.stretches_searched == History(days).score_season(question).size
+  claim result.stretches_searched == score_season(History(days), question).size
   claim result.outlook.size == question.after_days
     and every i, entry in result.outlook { entry.within_days == i + 1 }
 
@@ -259,7 +229,7 @@ pub fn run(days: [DayWeather], question: Question, thresholds: Thresholds) -> Re
   }
 
   claim every entry in result.outlook {
-    lasts = History(days).score_season(question).map(one => one.stretch.last)
+    lasts = score_season(History(days), question).map(one => one.stretch.last)
     is_tally_after(entry.season, days, lasts, entry.within_days, thresholds)
   }
 
@@ -276,7 +246,7 @@ pub fn run(days: [DayWeather], question: Question, thresholds: Thresholds) -> Re
   }
 
   // A stretch that's alike enough isn't passed over for one that's less alike.
-  claim every candidate in History(days).score_season(question) {
+  claim every candidate in score_season(History(days), question) {
     if candidate.score.reaches(question.agreement) {
       is_shown_or_outranked(candidate, result.matches, question)
     }
@@ -284,12 +254,12 @@ pub fn run(days: [DayWeather], question: Question, thresholds: Thresholds) -> Re
 
   // Which stretches are shown, and in what order, doesn't depend on the thresholds.
   claim result.matches.map(found => found.first.day_number())
-    == choose(History(days).score_season(question), question).map(one => one.stretch.first)
+    == choose(score_season(History(days), question), question).map(one => one.stretch.first)
 
   history = History(days)
-  searched = history.score_season(question)
+  searched = score_season(history, question)
   shown = choose(searched, question)
-  matches = shown.map(one => history.describe(one, question, thresholds))
+  matches = shown.map(one => describe(history, one, question, thresholds))
   prove every i, one in shown {
     matches[i].first.day_number() == one.stretch.first
       and matches[i].last.day_number() == one.stretch.last
@@ -322,7 +292,7 @@ pub fn run(days: [DayWeather], question: Question, thresholds: Thresholds) -> Re
       frost: found.after.frost,
       rain: found.after.rain,
     })),
-    outlook: history.outlook(shown, searched, question.after_days, thresholds),
+    outlook: outlook_of(history, shown, searched, question.after_days, thresholds),
     matches,
   }
 }
@@ -332,49 +302,18 @@ fn choose(searched: [Scored], question: Question) -> List<Scored> {
   stretches.closest(alike, question.period, question.limit)
 }
 
-// `days` is the record that it was made from, which only claims read.
-type History { by_day: Map<DayNumber, Weather>, days: ProofOnly<List<DayWeather>> }
-  claim every day in @days { @by_day.has(day.date.day_number()) }
-  claim every number: DayNumber {
-    (@by_day.get(number) else Weather {}) == recorded(@days, number)
-  }
-
-fn History.new(days: [DayWeather]) -> History {
-  claim result.days == days
-
-  var by_day = Map<DayNumber, Weather>()
-  for at, day in days {
-    invariant every number: DayNumber {
-      (by_day.get(number) else Weather {}) == recorded(days[..at], number)
-    }
-
-    by_day[day.date.day_number()] = day.weather
-  }
-
-  History { by_day, days: proof_only(days) }
-}
-
-fn History.days_of(self, stretch: Stretch) -> List<DayWeather> {
-  claim are_days_from(result, @days, stretch.first, stretch.last - stretch.first + 1)
-
-  List.filled_by(stretch.days(), offset => DayWeather {
-    date: Date.from_day_number(stretch.first + offset),
-    weather: @by_day.get(stretch.first + offset) else Weather {},
-  })
-}
-
 // Sets each day of the stretch beside the day that has the same place in the period.
-fn History.compare(self, stretch: Stretch, question: Question) -> List<ComparedDay> {
-  claim are_compared_from(result, @days, stretch.first, question)
+fn compare(history: History, stretch: Stretch, question: Question) -> List<ComparedDay> {
+  claim are_compared_from(result, history.days, stretch.first, question)
 
-  (now, then) = (@days_of(question.period), @days_of(stretch))
+  (now, then) = (history.days_of(question.period), history.days_of(stretch))
   List.filled_by(now.size, i => ComparedDay {
     date: then[i].date,
     comparisons: likeness.compare_days(now[i].weather, then[i].weather, question.tolerances),
   })
 }
 
-fn History.score_season(self, question: Question) -> List<Scored> {
+fn score_season(history: History, question: Question) -> List<Scored> {
   claim every one in result {
     one.stretch.last - one.stretch.first == question.period.last - question.period.first
   }
@@ -386,28 +325,28 @@ fn History.score_season(self, question: Question) -> List<Scored> {
 
   claim every first: DayNumber {
     if stretches.is_in_season(first, question.period, question.season_days)
-        and (any day in @days {
+        and (any day in history.days {
           day.date.day_number() <= first + question.period.last - question.period.first
         }) {
       any one in result { one.stretch.first == first }
     }
   }
 
-  claim if question.season_days <= 182 {
+  claim if question.season_days <= stretches.half_a_year {
     every j in 0..result.size {
       every i in 0..j { result[i].stretch != result[j].stretch }
     }
   }
 
   claim every one in result {
-    is_score_of(one.score, @compare(one.stretch, question), question.tolerances)
+    is_score_of(one.score, compare(history, one.stretch, question), question.tolerances)
   }
 
-  first_on_record = @by_day.keys().min() else return []
+  first_on_record = history.first_day() else return []
   earliest = first_on_record - question.period.days() + 1
   stretches.in_same_season(question.period, question.season_days, earliest).map(stretch => Scored {
     stretch,
-    score: score_of(@compare(stretch, question), question.tolerances),
+    score: score_of(compare(history, stretch, question), question.tolerances),
   })
 }
 
@@ -417,7 +356,7 @@ fn score_of(days: [ComparedDay], tolerances: Tolerances) -> Score {
   ranking.score(days.flat_map(day => day.comparisons), tolerances)
 }
 
-fn History.describe(self, found: Scored, question: Question, thresholds: Thresholds) -> Match {
+fn describe(history: History, found: Scored, question: Question, thresholds: Thresholds) -> Match {
   following = stretches.starting(found.stretch.last + 1, question.after_days)
   Match {
     first: Date.from_day_number(found.stretch.first),
@@ -425,26 +364,20 @@ fn History.describe(self, found: Scored, question: Question, thresholds: Thresho
     agrees: found.score.agrees,
     differs: found.score.differs,
     missing: found.score.missing,
-    days: @compare(found.stretch, question),
-    after: aftermath.of(@days_of(following), thresholds),
+    days: compare(history, found.stretch, question),
+    after: aftermath.of(history.days_of(following), thresholds),
   }
 }
 
-fn History.weather_after(self, stretch: Stretch, count: Size) -> List<Weather> {
-  claim result == recorded_after(@days, stretch.last, count)
-
-  List.filled_by(count, offset => @by_day.get(stretch.last + 1 + offset) else Weather {})
-}
-
-fn History.outlook(
-  self,
+fn outlook_of(
+  history: History,
   shown: [Scored],
   searched: [Scored],
   after_days: Size,
   thresholds: Thresholds,
 ) -> List<Outlook> {
-  matches = @tally_by_day(shown, after_days, thresholds)
-  season = @tally_by_day(searched, after_days, thresholds)
+  matches = tally_by_day(history, shown, after_days, thresholds)
+  season = tally_by_day(history, searched, after_days, thresholds)
   List.filled_by(after_days, i => Outlook {
     within_days: i + 1,
     matches: matches[i],
@@ -453,30 +386,32 @@ fn History.outlook(
 }
 
 // Counts what followed the stretches within one day, within two, and so on.
-fn History.tally_by_day(
-  self,
+fn tally_by_day(
+  history: History,
   all: [Scored],
   after_days: Size,
   thresholds: Thresholds,
 ) -> List<Tally> {
   claim result.size == after_days and every i, found in result {
-    is_tally_after(found, @days, all.map(one => one.stretch.last), i + 1, thresholds)
+    is_tally_after(found, history.days, all.map(one => one.stretch.last), i + 1, thresholds)
   }
 
-  answers =
-    all.map(one => aftermath.day_by_day(@weather_after(one.stretch, after_days), thresholds))
+  answers = all.map(
+    one => aftermath.day_by_day(history.weather_after(one.stretch.last, after_days), thresholds)
+  )
   List.filled_by(after_days, i => {
     prove every one in all {
-      recorded_after(@days, one.stretch.last, after_days)[..i + 1]
-        == recorded_after(@days, one.stretch.last, i + 1)
+      recorded_after(history.days, one.stretch.last, after_days)[..i + 1]
+        == recorded_after(history.days, one.stretch.last, i + 1)
     }
 
     within = answers.map(by_day => by_day[i])
     spec lasts = all.map(one => one.stretch.last)
-    prove within.map(one => one.frost)
-      == lasts.map(last => aftermath.frost_in(recorded_after(@days, last, i + 1), thresholds))
+    prove within.map(one => one.frost) == lasts.map(
+      last => aftermath.frost_in(recorded_after(history.days, last, i + 1), thresholds)
+    )
     prove within.map(one => one.rain)
-      == lasts.map(last => aftermath.rain_in(recorded_after(@days, last, i + 1), thresholds))
+      == lasts.map(last => aftermath.rain_in(recorded_after(history.days, last, i + 1), thresholds))
     aftermath.tally(within)
   })
 }

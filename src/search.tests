@@ -3,7 +3,7 @@
 import big { Integer }
 import random { Rng }
 import ./units { Amount, Degrees }
-import ./weather { Answer, Wind }
+import ./weather { Answer, Seen, Weather, Wind }
 
 // With so few values, ties are common. One in eight is missing.
 fn sometimes(edit rng: Rng, choices: [Int]) -> Amount? {

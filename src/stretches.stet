@@ -35,6 +35,9 @@ pub spec fn is_in_season(first: Int, period: Stretch, reach: Int) -> Bool {
   }
 }
 
+// In days. With a longer reach, one year's season could run into the next year's.
+pub const half_a_year = 365 / 2
+
 // Lists the stretches as long as `period` that start within `reach` days of its anniversary in an
 // earlier year, and not before `earliest`. The latest comes first.
 pub fn in_same_season(period: Stretch, reach: Size, earliest: Int) -> List<Stretch> {
@@ -49,8 +52,8 @@ pub fn in_same_season(period: Stretch, reach: Size, earliest: Int) -> List<Stret
     }
   }
 
-  // None is listed twice, unless one year's season reaches into the next.
-  claim if reach <= 182 { are_latest_first(result) }
+  // None is listed twice.
+  claim if reach <= half_a_year { are_latest_first(result) }
 
   began = Date.from_day_number(period.first)
   var found = List<Stretch>(), years = 1
@@ -69,7 +72,7 @@ pub fn in_same_season(period: Stretch, reach: Size, earliest: Int) -> List<Stret
     middle = anniversary.day_number()
     for first in reverse max(middle - reach, earliest)..middle + reach + 1 {
       invariant starts_on_each(found, first, middle + reach)
-      invariant if reach <= 182 {
+      invariant if reach <= half_a_year {
         are_latest_first(found) and every one in found { one.first >= first }
       }
 
