@@ -148,8 +148,3 @@ fn count(answers: [Answer]) -> Counts {
     unknown: answers.count(answer => answer is :unknown),
   }
 }
-
-// ## The outlook
-
-// What followed the matches, and what followed all of the season's stretches.
-pub data Outlook is Json { within_days: Int, matches: Tally, season: Tally }

@@ -1,9 +1,10 @@
 // Searches a station's days for stretches like a given period, and writes the report.
 import json { Json }
 import time { Date, DayNumber }
-import ./aftermath { Aftermath, Answers, Outlook, Tally, Thresholds }
+import ./aftermath { Aftermath, Answers, Tally, Thresholds }
 import ./history { History, are_days_from, recorded, recorded_after }
 import ./likeness { Comparison, Tolerances, Verdict }
+import ./outlook { Outlook, is_tally_after, outlook_after }
 import ./ranking { Percent, Score }
 import ./stretches { Scored, Stretch }
 import ./weather { DayWeather }
@@ -135,25 +136,6 @@ spec fn is_shown_or_outranked(candidate: Scored, matches: [Match], question: Que
     })
     or (matches.size == question.limit
       and every found in matches { gives_way_to(candidate, found, question.tolerances) })
-}
-
-// Whether it counts once, for each of `lasts`, what followed within that many days of it.
-spec fn is_tally_after(
-  found: Tally,
-  days: [DayWeather],
-  lasts: [DayNumber],
-  within_days: Int,
-  thresholds: Thresholds,
-) -> Bool {
-  opaque
-  aftermath.are_counts_of(
-    found.frost,
-    lasts.map(last => aftermath.frost_in(recorded_after(days, last, within_days), thresholds)),
-  )
-    and aftermath.are_counts_of(
-      found.rain,
-      lasts.map(last => aftermath.rain_in(recorded_after(days, last, within_days), thresholds)),
-    )
 }
 
 // ## The search
@@ -292,7 +274,13 @@ pub fn run(days: [DayWeather], question: Question, thresholds: Thresholds) -> Re
       frost: found.after.frost,
       rain: found.after.rain,
     })),
-    outlook: outlook_of(history, shown, searched, question.after_days, thresholds),
+    outlook: outlook_after(
+      history,
+      shown.map(one => one.stretch.last),
+      searched.map(one => one.stretch.last),
+      question.after_days,
+      thresholds,
+    ),
     matches,
   }
 }
@@ -367,51 +355,4 @@ fn describe(history: History, found: Scored, question: Question, thresholds: Thr
     days: compare(history, found.stretch, question),
     after: aftermath.of(history.days_of(following), thresholds),
   }
-}
-
-fn outlook_of(
-  history: History,
-  shown: [Scored],
-  searched: [Scored],
-  after_days: Size,
-  thresholds: Thresholds,
-) -> List<Outlook> {
-  matches = tally_by_day(history, shown, after_days, thresholds)
-  season = tally_by_day(history, searched, after_days, thresholds)
-  List.filled_by(after_days, i => Outlook {
-    within_days: i + 1,
-    matches: matches[i],
-    season: season[i],
-  })
-}
-
-// Counts what followed the stretches within one day, within two, and so on.
-fn tally_by_day(
-  history: History,
-  all: [Scored],
-  after_days: Size,
-  thresholds: Thresholds,
-) -> List<Tally> {
-  claim result.size == after_days and every i, found in result {
-    is_tally_after(found, history.days, all.map(one => one.stretch.last), i + 1, thresholds)
-  }
-
-  answers = all.map(
-    one => aftermath.day_by_day(history.weather_after(one.stretch.last, after_days), thresholds)
-  )
-  List.filled_by(after_days, i => {
-    prove every one in all {
-      recorded_after(history.days, one.stretch.last, after_days)[..i + 1]
-        == recorded_after(history.days, one.stretch.last, i + 1)
-    }
-
-    within = answers.map(by_day => by_day[i])
-    spec lasts = all.map(one => one.stretch.last)
-    prove within.map(one => one.frost) == lasts.map(
-      last => aftermath.frost_in(recorded_after(history.days, last, i + 1), thresholds)
-    )
-    prove within.map(one => one.rain)
-      == lasts.map(last => aftermath.rain_in(recorded_after(history.days, last, i + 1), thresholds))
-    aftermath.tally(within)
-  })
 }
