@@ -1,8 +1,17 @@
 #!/usr/bin/env python3
-"""Runs the built server on decades of made-up weather, with the largest uploads and searches.
+"""Runs the built server at full size, and then has callers race each other.
 
-YEARS and MINUTE_DAYS set how much is stored. The most that matters is 126 and 500.
+The first checks store decades of made-up weather, make the largest uploads and searches, and print
+how long each took. YEARS and MINUTE_DAYS set how much is stored. The most that matters is 126 and
+500.
+
+The races have time limits, which go by the real clock, so a very overloaded machine can fail them:
+- A station that never stops uploading has to be shut out before it gives up, after 20 s.
+- While a station sends one day in 32 orders at once, another station's upload and the replacement
+  of its token each have to take under 2 s.
+- So does each of four uploads of one day that the owner sends at once, from opposite ends.
 """
+import itertools
 import json
 import math
 import os
@@ -20,6 +29,11 @@ MINUTE_DAYS = int(os.environ.get("MINUTE_DAYS", 20))
 OWNER = "the owner's token for this script"
 BATCH = 10_000
 MIDNIGHT = datetime(2026, 11, 1, tzinfo=timezone.utc)
+PROMPT_SECONDS = 2
+GIVE_UP_SECONDS = 20
+
+
+# Calling the server
 
 
 def exchange(path, body, token):
@@ -41,11 +55,38 @@ def call(path, body=None, token=OWNER, status=200):
     return json.loads(text)
 
 
-def timed(what, action):
+def register(name):
+    """Returns a new station's path and token."""
+    station = call("/stations", {"name": name, "time_zone": "UTC"}, status=201)
+    return f"/stations/{station['id']}", station["token"]
+
+
+def replace_token(path):
+    call(f"{path}/token", {}, status=201)
+
+
+def all_days(path):
+    page = call(f"{path}/days")
+    days = page["items"]
+    while page.get("next"):
+        page = call(f"{path}/days?after={urllib.parse.quote(page['next'])}")
+        days += page["items"]
+    return days
+
+
+def timed(what, action, limit=None):
+    """Checks that the action takes under `limit` seconds, or with no limit, prints its time."""
     began = time.monotonic()
     result = action()
-    print(f"{what}: {time.monotonic() - began:.2f} s")
+    took = time.monotonic() - began
+    if limit is None:
+        print(f"{what}: {took:.2f} s")
+    else:
+        assert took < limit, f"{what} took {took:.2f} s"
     return result
+
+
+# Readings
 
 
 def made_up_weather(count, minutes):
@@ -66,15 +107,23 @@ def made_up_weather(count, minutes):
         }
 
 
+def ordinary_minutes(date):
+    began = datetime.fromisoformat(f"{date}T00:00:00+00:00")
+    values = {"temperature_c": 10, "pressure_hpa": 1012, "wind_deg": 90, "rain_mm": 0}
+    return [{"at": (began + timedelta(minutes=n + 1)).isoformat(), **values} for n in range(1440)]
+
+
+# Full size
+
+
 def add_station(name, count, minutes):
     """Registers a station and uploads its history, three batches at a time."""
-    station = call("/stations", {"name": name, "time_zone": "UTC"}, status=201)
-    path = f"/stations/{station['id']}"
+    path, token = register(name)
     readings = list(made_up_weather(count, minutes))
 
     def send(start):
         body = {"interval_minutes": minutes, "readings": readings[start : start + BATCH]}
-        return call(f"{path}/readings", body, station["token"])["readings"]
+        return call(f"{path}/readings", body, token)["readings"]
 
     with ThreadPoolExecutor(3) as pool:
         assert sum(pool.map(send, range(0, count, BATCH))) == count
@@ -107,15 +156,6 @@ def check_searches():
     assert [entry["within_days"] for entry in report["outlook"]] == list(range(1, 32))
 
 
-def all_days(path):
-    page = call(f"{path}/days")
-    days = page["items"]
-    while page.get("next"):
-        page = call(f"{path}/days?after={urllib.parse.quote(page['next'])}")
-        days += page["items"]
-    return days
-
-
 def check_uploads():
     count = MINUTE_DAYS * 1440
     path = timed(f"{MINUTE_DAYS} days of minutes", lambda: add_station("roof", count, 1))
@@ -134,66 +174,62 @@ def check_uploads():
 
 def check_resending():
     """Has a station send the largest upload again, with half of its times already stored."""
-    station = call("/stations", {"name": "archive", "time_zone": "UTC"}, status=201)
-    path = f"/stations/{station['id']}/readings"
+    path, token = register("archive")
+    uploads = f"{path}/readings"
     times = [MIDNIGHT - timedelta(days=day, hours=hour) for day in range(500) for hour in range(20)]
     readings = [{"at": at.isoformat(), "rain_mm": 1} for at in times]
-    call(path, {"interval_minutes": 60, "readings": readings[: BATCH // 2]}, station["token"])
+    call(uploads, {"interval_minutes": 60, "readings": readings[: BATCH // 2]}, token)
 
     body = {"interval_minutes": 60, "readings": readings}
     for saved, days in [(BATCH // 2, 250), (0, 0)]:
-        reply = timed("resending an archive", lambda: call(path, body, station["token"]))
+        reply = timed("resending an archive", lambda: call(uploads, body, token))
         assert reply == {"readings": saved, "days": days, "skipped": BATCH - saved}, reply
 
-    reply = timed("the owner's, with summaries", lambda: call(f"{path}?summaries=true", body))
+    reply = timed("the owner's, with summaries", lambda: call(f"{uploads}?summaries=true", body))
     assert len(reply["summaries"]) == 500
-    assert reply["summaries"] == all_days(f"/stations/{station['id']}")
+    assert reply["summaries"] == all_days(path)
+
+
+# Races
+
+
+def upload_until_refused(path, token, bodies, began):
+    """Returns the refusal's status, or 200 if the bodies or the time ran out first."""
+    for body in bodies:
+        status, _ = exchange(f"{path}/readings", body, token)
+        if status != 200 or time.monotonic() > began + GIVE_UP_SECONDS:
+            break
+    return status
 
 
 def check_shutting_out(senders=12):
     """Replaces the token of a station that always has several uploads under way."""
-    station = call("/stations", {"name": "stolen", "time_zone": "UTC"}, status=201)
-    path = f"/stations/{station['id']}"
-    gives_up = time.monotonic() + 20
+    path, token = register("stolen")
+    began = time.monotonic()
 
+    # Filling in a template is far quicker than encoding each body. Senders that paused for that
+    # could leave a moment with no upload under way, and the replacement would get through by luck.
     hours = [datetime(2001, 3, 1) + timedelta(hours=hour) for hour in range(2000)]
     readings = [{"at": hour.strftime("YEAR-%m-%dT%H:MINUTE:00Z")} for hour in hours]
-    form = json.dumps({"interval_minutes": 1, "readings": readings})
+    template = json.dumps({"interval_minutes": 1, "readings": readings})
 
-    # Each sender has years of its own, so that their uploads don't conflict.
-    def upload_until_refused(sender):
-        for turn in range(590):
-            year, minute = 1901 + sender * 10 + turn % 10, 1 + turn // 10
-            body = form.replace("YEAR", str(year)).replace("MINUTE", f"{minute:02}")
-            status, _ = exchange(f"{path}/readings", body, station["token"])
-            if status != 200 or time.monotonic() > gives_up:
-                return status
+    # Each sender has ten years of its own, so that their uploads don't conflict. Each body has a
+    # new year or minute, since old times that are already stored would just be skipped.
+    def send(sender):
+        years = range(1901 + sender * 10, 1911 + sender * 10)
+        bodies = (
+            template.replace("YEAR", str(year)).replace("MINUTE", f"{minute:02}")
+            for minute in range(1, 60)
+            for year in years
+        )
+        return upload_until_refused(path, token, bodies, began)
 
     with ThreadPoolExecutor(senders) as pool:
-        endings = pool.map(upload_until_refused, range(senders))
+        endings = pool.map(send, range(senders))
         time.sleep(1)
-        timed("replacing a busy station's token", lambda: call(f"{path}/token", {}, status=201))
+        timed("replacing a busy station's token", lambda: replace_token(path))
         statuses = set(endings)
     assert statuses == {401}, statuses
-
-
-def register(name):
-    station = call("/stations", {"name": name, "time_zone": "UTC"}, status=201)
-    return f"/stations/{station['id']}", station["token"]
-
-
-def promptly(what, action):
-    began = time.monotonic()
-    result = action()
-    took = time.monotonic() - began
-    assert took < 2, f"{what} took {took:.2f} s"
-    return result
-
-
-def ordinary_minutes(date):
-    began = datetime.fromisoformat(f"{date}T00:00:00+00:00")
-    values = {"temperature_c": 10, "pressure_hpa": 1012, "wind_deg": 90, "rain_mm": 0}
-    return [{"at": (began + timedelta(minutes=n + 1)).isoformat(), **values} for n in range(1440)]
 
 
 def check_shuffled_uploads(date, senders=32):
@@ -204,20 +240,20 @@ def check_shuffled_uploads(date, senders=32):
     single = {"interval_minutes": 1, "readings": readings[:1]}
     began = time.monotonic()
 
-    def upload_until_refused(sender):
+    def send(sender):
         shuffled = random.Random(sender).sample(readings, len(readings))
         body = json.dumps({"interval_minutes": 1, "readings": shuffled})
-        while True:
-            status, _ = exchange(f"{path}/readings", body, token)
-            if status != 200 or time.monotonic() > began + 20:
-                return status
+        return upload_until_refused(path, token, itertools.repeat(body), began)
+
+    def send_from_other():
+        call(f"{other_path}/readings", single, other_token)
 
     with ThreadPoolExecutor(senders) as pool:
-        endings = pool.map(upload_until_refused, range(senders))
+        endings = pool.map(send, range(senders))
         while time.monotonic() < began + 3:
-            promptly("another station", lambda: call(f"{other_path}/readings", single, other_token))
+            timed("another station", send_from_other, PROMPT_SECONDS)
             time.sleep(0.1)
-        promptly("replacing the token", lambda: call(f"{path}/token", {}, status=201))
+        timed("replacing the token", lambda: replace_token(path), PROMPT_SECONDS)
         statuses = set(endings)
     assert statuses == {401}, statuses
 
@@ -230,11 +266,14 @@ def check_opposite_uploads():
 
         def send(step):
             body = {"interval_minutes": 1, "readings": readings[::step]}
-            promptly("one of four uploads", lambda: call(f"{path}/readings", body))
+            timed("one of four uploads", lambda: call(f"{path}/readings", body), PROMPT_SECONDS)
 
         with ThreadPoolExecutor(4) as pool:
             list(pool.map(send, [1, -1, 1, -1]))
         assert [day["weather"]["temperature_c"] for day in all_days(path)] == [10]
+
+
+# Running them
 
 
 def wait_until_up(server):
