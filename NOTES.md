@@ -24,11 +24,9 @@
 - There's one owner, and every neighbor sees every station. Nobody has a quota.
 - A day's own frost is a reading at or below 0 °C, and its own rain is a reading above 0 mm. What followed a stretch goes by the caller's thresholds instead.
 - A date that a station's zone skipped is like any other day that isn't on record, so it's a gap in the days after a stretch.
-- The closest stretch is the one with the most comparisons that agree, then the fewest that are missing, then the least sum of how far apart they are, each divided by its tolerance. A tolerance of 0 divides as 0.001 would.
 - An earlier year is counted from the period's anniversary, so a search in late December can find a stretch from January of the same calendar year. February 29 has its anniversary on the 28th.
 - A search takes in every stretch in season whose last day is on or after the first day on record. Its days before the record are missing, like any other gap.
 - A search looks only at that station's own history, and its period can't include today.
-- Until someone chooses, their tolerances are 4 °C, 8 hPa, 70° and 6 mm. They have to keep at least one, and each has at most three decimal places.
 - A day's winds cancel out if they add up to a tenth or less of the time that they blew. Calm minutes aren't part of that, so one minute of wind on a still day prevails.
 - An upgrade that sums the stored days up again leaves a day as it was if its readings no longer fit between its midnights. If it had no direction, its wind is then unknown. If it was stored before days had `seen`, it has nothing seen, and counts as unmeasured in what followed a stretch, whatever its own `frost` and `rain` say.
 - Readings are rounded to three decimal places. An upload is refused if a value is outside -95 to 70 °C, 300 to 1,150 hPa, 0 to 360° or 0 to 500 mm, if a time is before 1900 or over ten minutes ahead, or if it has one time twice.

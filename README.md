@@ -1,20 +1,25 @@
 # Weather Like This Before
 
-An HTTP service on Postgres that finds past stretches of weather like the last few days at a backyard station. It says how each one differs, and how many were followed by frost or rain.
+This is a service for the owner of a backyard weather station who feels that this week has happened before. It finds past stretches of weather like the last few days, from the same season of earlier years. It says how each one differs, and how many were followed by frost or rain.
+
+Stations upload their readings over HTTP, and the service keeps them in Postgres. The owner and the neighbors they invite can search, and each chooses how close a match has to be.
 
 ## Running it
 
 Set `DATABASE_URL` to a database on Postgres 14 or later. The server makes its own tables, and listens on 127.0.0.1:8080 unless you set `HOST` and `PORT`. If it's called by a domain name, list that in `HOSTS`.
 
-    stet build
-    export OWNER_TOKEN=$(openssl rand -hex 16)
-    tmp/main &
+```sh
+stet build
+export OWNER_TOKEN=$(openssl rand -hex 16)
+tmp/main > server.log 2>&1 &
+curl -s -o /dev/null --retry 5 --retry-connrefused 127.0.0.1:8080/healthz  # Waits until it's up.
+```
 
 To upgrade, stop the older build first. If a day's summary has changed since that build, the server sums up every stored day again before it listens, which took 5 to 10 s for 126 years. The older build then won't start on that database.
 
 ## Trying it
 
-Register a station and invite a neighbor. Each token is shown only once.
+This example needs an empty database, curl 7.82 or later, and jq. In the same shell, register a station and invite a neighbor. Each token is shown only once.
 
 ```sh
 api() { bearer=$1 route=$2; shift 2; curl -s "127.0.0.1:8080$route" -H "Authorization: Bearer $bearer" "$@"; }
@@ -23,7 +28,7 @@ YARD=$(api $OWNER_TOKEN /stations --json '{"name": "yard", "time_zone": "UTC"}' 
 ANN=$(api $OWNER_TOKEN /neighbors --json '{"name": "ann"}' | token)
 ```
 
-Upload three days of hourly readings, and search as the neighbor.
+Upload three days of hourly readings.
 
 ```sh
 day() {  # its date, the next date, temperature, wind
@@ -35,12 +40,49 @@ day() {  # its date, the next date, temperature, wind
 day 2025-10-18 2025-10-19 6 1
 day 2025-10-19 2025-10-20 -2 90
 day 2026-10-20 2026-10-21 5 359
-
-api $ANN /tolerances -X PUT --json '{"temperature_c": 2, "pressure_trend_hpa": 4, "wind_deg": 30, "rain_mm": 1}'
-api $ANN '/stations/1/matches?until=2026-10-20&days=1&after_days=1'
 ```
 
-That finds October 18, 2025, which was 1 °C warmer, had its wind 2° further clockwise, and was followed by frost.
+As the neighbor, choose tolerances. Then ask which days were like October 20, 2026, and what the next day brought.
+
+```sh
+api $ANN /tolerances -X PUT -o /dev/null \
+  --json '{"temperature_c": 2, "pressure_trend_hpa": 4, "wind_deg": 30, "rain_mm": 1}'
+api $ANN '/stations/1/matches?until=2026-10-20&days=1&after_days=1' | jq -c '
+  (.matches[] | {first, last}, (.days[].comparisons[] | {measure, difference})), .followed_by'
+```
+
+```json
+{"first":"2025-10-18","last":"2025-10-18"}
+{"measure":"temperature_c","difference":1}
+{"measure":"pressure_trend_hpa","difference":0}
+{"measure":"wind_deg","difference":2}
+{"measure":"rain_mm","difference":0}
+{"frost":{"yes":1,"no":0,"unknown":0},"rain":{"yes":0,"no":1,"unknown":0}}
+```
+
+The one match is October 18, 2025. It was 1 °C warmer and had its wind 2° further clockwise, and it was followed by frost and no rain.
+
+## Tolerances and the ranking
+
+A search sets each day of a past stretch beside the day that has its place in your period, and makes one comparison for each measure. A comparison agrees if the two days are no further apart than your tolerance. It's missing if either day has a gap in that measure.
+
+| Tolerance | What it compares | Until you choose |
+|-|-|-|
+| `temperature_c` | The day's mean temperature | 4 °C |
+| `pressure_trend_hpa` | The day's last pressure less its first | 8 hPa |
+| `wind_deg` | The prevailing wind, the short way around the compass | 70° |
+| `rain_mm` | The day's total of rain | 6 mm |
+
+`PUT /tolerances` replaces all four. A measure that you leave out isn't compared, but you have to keep at least one. Each is from 0 to 10,000, with at most three decimal places.
+
+A stretch matches if all of its comparisons agree, unless the search asks for a lower `agreement`. The closest match comes first:
+
+1. The one with the most comparisons that agree is closest.
+2. If that's a tie, it's the one with the fewest that are missing.
+3. If that's a tie too, it's the one with the least sum of how far apart its comparisons are, each divided by its tolerance. A tolerance of 0 divides as 0.001 would.
+4. Of two that are exactly as close, the more recent comes first.
+
+A stretch is left out if it shares a day with a match that ranks above it.
 
 ## The API
 
@@ -54,8 +96,8 @@ That finds October 18, 2025, which was 1 °C warmer, had its wind 2° further cl
 | `GET /stations` | owner, neighbors | Lists the stations |
 | `GET /stations/:id/days?from=DATE` | owner, neighbors | Lists each day's summary |
 | `GET /stations/:id/days/:date/readings` | owner, neighbors | Shows a day's readings |
-| `GET /tolerances`, `PUT /tolerances` | owner, neighbors | The caller's own tolerances. A measure that's left out isn't compared |
-| `GET /thresholds`, `PUT /thresholds` | owner, neighbors | The caller's own `frost_c` and `rain_mm` |
+| `GET /tolerances`, `PUT /tolerances` | owner, neighbors | Shows or replaces the caller's own tolerances |
+| `GET /thresholds`, `PUT /thresholds` | owner, neighbors | Shows or replaces the caller's own `frost_c` and `rain_mm` |
 | `GET /stations/:id/matches` | owner, neighbors | Searches |
 | `GET /healthz` | anyone | Says whether the server is up. It doesn't check the database |
 
@@ -83,6 +125,8 @@ To spot a gap, look for a null `temperature_c`, `pressure_trend_hpa` or `rain_mm
 ```
 
 `GET /stations/:id/days/2025-10-23/readings` shows which hours it has. A day for which the upload had no readings isn't listed, so look for dates that are missing too.
+
+**Take care when you fill a gap: a reading that replaces another replaces all of it.** If you send just the rain for a time that's already stored, its temperature, pressure and wind are erased. So send all of its values again, with the same interval.
 
 **Thresholds** are 0 and 0 until they're chosen. A PUT needs both as JSON numbers, with `frost_c` from -20 to 20, `rain_mm` from 0 to 500, and at most three decimal places. They don't change a day's own `frost` and `rain`, which are a reading at or below 0 °C and one above 0 mm.
 
@@ -127,6 +171,16 @@ The season's stretches overlap, so one frost can count for several of them. Thos
 4. Then upload that day's true readings. To send a saved one, put the members of its `values` beside its `at`, and give its `minutes` as the upload's `interval_minutes`.
 
 Uploading alone isn't enough, because it only replaces readings with the same times. A false one in a gap would stay, and still count as frost or rain. One that overlaps a true reading would get the upload refused with 409.
+
+**Backups.** Restoring a backup lets a neighbor who was removed since then back in, with their old token, so remove them again.
+
+**Hourly logs that don't meet at midnight.** A log that's kept at :53 past each hour, or on UTC hours in Asia/Kolkata, can't be loaded whole, since the reading that crosses the station's midnight gets 400. Without that reading every day has a gap, and so has no values to match.
+
+**A stray early reading.** One reading dated 1970, as from a station whose clock was reset, adds every year since then to the season, with `unknown` for what followed. That can make an ordinary frost look like a warning, so remove its day.
+
+**Pressure just after midnight.** With hourly readings, a change from 00:00 to 01:00 is in no day's trend. That skews comparisons of an hourly archive with days that were read every minute.
+
+**A distant database.** An upload makes a round trip to Postgres for each of its days, so at 70 ms a trip, 10,000 hourly readings get 503 after 30 s and nothing is stored. Send fewer days at a time.
 
 **Old clocks.** A reading's time has to be a whole minute by the station's clock, and some zones' clocks once weren't a whole number of minutes from UTC. In 1930, Europe/Amsterdam's were 19 minutes and 32 seconds ahead. So `1930-01-15T09:00:28Z` is accepted there, and `1930-01-15T09:00:00Z` gets a 400 which says that the clock read 09:19:32. On the day that a zone's clocks moved by part of a minute, whole minutes still count from the start of that day, and the refusal says at which second they end.
 
