@@ -15,6 +15,8 @@ tmp/main > server.log 2>&1 &
 curl -s -o /dev/null --retry 5 --retry-connrefused 127.0.0.1:8080/healthz  # Waits until it's up.
 ```
 
+With 126 years of hourly readings, a usual search took up to 0.2 s, and the widest up to 0.5 s.
+
 To upgrade, stop the older build first. If a day's summary has changed since that build, the server sums up every stored day again before it listens, which took 5 to 10 s for 126 years. The older build then won't start on that database.
 
 ## Trying it
@@ -188,65 +190,55 @@ Uploading alone isn't enough, because it only replaces readings with the same ti
 
 ## What's proved, and what's tested
 
-The proofs cover three steps: checking an upload and replying to it, summing up a day, and searching the summaries. They hold whenever a step gives an answer. They don't rule out an internal error, which would fail the request. The SQL between the steps, and the HTTP and JSON around them, are only tested.
+A rule that's proved holds for every input, and one that's tested has been tried on some. The proofs cover three steps: checking an upload and replying to it, summing up a day, and searching the summaries. They hold whenever a step gives an answer, and don't rule out an internal error, which would fail the request. The SQL between the steps, and the HTTP and JSON around them, are only tested. That includes giving a search the right station's days, your tolerances and thresholds, and the period that you asked for.
 
-**Proved of an upload that's accepted** (src/upload.stet):
-- Each reading has the time and the rounded values that were sent, and what was left out is missing.
-- Each reading's whole interval lies within one day.
-- Given which readings the database saved, exactly their days are picked to be summed up again. That those days then get their new summaries is only tested.
+To check it all, run `stet prove --thorough` and then `stet test --thorough --scripts`.
 
-**Proved of an accepted upload's reply** (src/readings.stet):
-- It has `summaries` exactly when the owner asked for them, so a station's never does.
-- They're the ones that were given to the database to save, oldest first, and as many as `days` counts. That they're for the right days, each once, is only tested, and so are the reply's counts.
+### No day is shown twice
 
-**Proved of a day's summary** (src/weather.stet):
-- A day has a value, or is called dry, free of frost, calm or variable, only if that was measured in every minute. Frost and rain are reported exactly when a reading showed them.
-- With no gap in the measure, it has the mean temperature of its minutes, to the nearest thousandth, its last pressure less its first, and the sum of its rain.
-- With or without gaps, its `seen` has the lowest and highest temperature readings, the sum of the rain readings, and the minutes that each kind covers. A value is null exactly when no reading has it.
-- It's called calm exactly when every minute was, and its wind is unknown exactly when that has a gap.
-- With no gap in the wind, each direction goes into the average for as long as it was read, and a calm doesn't. The average itself uses floats, and is only tested. So is whether the winds cancel out.
+It's **proved** that no two matches share a day, and that none shares a day with your period (src/search_proofs.stet).
 
-**Proved of a search's report,** for the summaries and the question that it's given (src/search.stet):
-- No two matches share a day, and none shares a day with the period.
-- Each day of a match is compared with the day that has its place in the period, once for each measure that has a tolerance. The values and the kinds of wind are those on record, and the difference and the verdict follow from them.
-- A value that either day lacks is compared as missing and never agrees, and so is every value of a day that isn't on record. A day lacks its wind only if that's unknown.
-- Losing a value never helps a stretch reach `agreement`, and makes it count as further away than it was. It can still move up the list if others lose values too. A gap in the period hides that comparison for every stretch, so with `agreement` under 100 it can change their order.
-- For days that were summed up as above, nothing but a gap in the readings makes a comparison missing, and whatever was measured all day agrees with an identical day.
-- Two wind directions are compared by the shortest turn between them, so 359° and 1° are exactly 2° apart. Other winds that were measured count as 0° apart if they're of one kind, and otherwise as 180°.
-- A match's `agrees`, `differs` and `missing` count the comparisons that it shows, and enough of those agree.
-- A match's `after` is about the days that follow it. Its answers follow from what was seen in them and from the thresholds that the report shows. It has their lowest temperature, or their total rain, exactly when all of them were fully measured for that. A day with nothing seen counts as unmeasured. `followed_by` counts the matches' yes, no and unknown each as itself.
-- The outlook has an entry for each number of days, in order. Each counts every match once and every searched stretch once, by the rule of `after`. No stretch is searched twice, at any `season_days` that the route allows.
-- The thresholds don't change which stretches are shown, their order or their comparisons.
-- Each match starts within `season_days` of the period's anniversary in an earlier year. Every such stretch is searched if it ends on or after the first day on record.
-- The closest match comes first, by the ranking in NOTES.md, and the more recent of two that are exactly as close. Each difference is divided by its tolerance exactly, with no rounding, whatever the tolerances are.
-- A searched stretch that's alike enough is left out only if it overlaps the period or a match that ranks above it, or if the list is full of matches that rank above it.
+### A missing reading is never zero, and never agrees
 
-**Proved of what followed,** for days that were summed up as above or aren't on record (src/aftermath_proofs.stet):
-- Frost is `yes` exactly when a reading was at or below the threshold, and rain exactly when the readings add up to more than it. Otherwise each is `no` exactly when it was measured in every minute.
-- Losing a reading leaves each answer as it was, or makes it `unknown`. The same goes for frost if a reading loses its temperature, and for rain if it loses its rain.
+It's **proved** that a value which an upload leaves out stays missing, and that a day has a value, or is called dry, free of frost, calm or variable, only if that was measured in every minute. A comparison is missing exactly when either day has a gap in that measure or isn't on record, and then it doesn't agree. Losing a value never helps a stretch reach `agreement`, and makes it count as further away than it was (src/weather.stet, src/likeness.stet and src/ranking.stet).
 
-**Proved of access** (src/access.stet):
-- The check before an upload lets in the owner and that station, and no other signed-in caller.
-- A station is always given a cutoff for replacing readings, and the owner never is. That the cutoff is right, and is kept to, is only tested.
+A stretch can still move up the list if others lose values too. A gap in your period hides that comparison for every stretch, so with `agreement` under 100 it can change their order.
 
-The compiler also checks that only an upload or the removal of a day can write readings, and that only those and an upgrade can write summaries. Signing in, checking the token again before a write, and who may use the other routes are only tested.
+It's **only tested** that adding a day on which nothing was measured changes no match, and that `stretches_with_gaps` is right.
 
-**Checked at run time,** on every upload: that no two readings of a day cover the same minute, so that no rain is counted twice. This doesn't catch rain that a corrected time zone puts in two days (see Limits).
+### 359° and 1° are exactly 2° apart
 
-**Only tested:**
-- That each stored summary stays true to its day's readings. src/summaries.tests compares both with a model after each of a random run of uploads, replacements, refusals, removals and restarts, and after changes that race or are interrupted.
-- That the summaries in an upload's reply are those of all the readings stored when it was saved, and that asking for them changes nothing that's stored. The same model checks the replies, with and without the option, even to uploads that race.
-- That the order of an upload's readings changes nothing that's stored, and holds nobody up. The same model is sent shuffled uploads. src/locks.tests checks that uploads and removals lock their rows in one order, so that they can't deadlock, and test/full_size.py times the owner and another station while one sends a day in 32 orders at once.
-- That a station can't change its past: where its last week begins, and the SQL that keeps its writes from older readings. src/summaries.tests sends random changes with a station's token, and races them with the owner's.
-- That days stored by an older build are summed up again, even if a start is interrupted (src/wind.tests), and that one which has to be left as it was has nothing seen (src/outlook.tests).
-- Who may do what. src/access.tests tries each route that needs a token as each kind of caller, including a stranger, a removed neighbor and a replaced token. It also checks that what a station or an outsider is sent doesn't depend on the weather that was measured, even if a station asks for summaries.
-- That access ends at once. src/access.tests shuts a neighbor or a station out partway through each of their requests, and test/full_size.py replaces the token of a station that never stops uploading.
-- That a search refuses any name that it doesn't take (src/matches.tests).
-- That a search has at least one tolerance. With none, the claims would let any stretch match.
-- Which uploads are accepted, what a refusal says, time zones, and placing stored readings in their day.
-- That a search is given the right station's days, the caller's tolerances and thresholds, and the period that was asked for.
-- Which thresholds are accepted, and that saving them changes nothing that someone else sees.
-- That adding a day on which nothing was measured changes no match.
-- That no stretch which ends before the record is searched, and the count `stretches_with_gaps`, against a slow model.
+It's **proved** that two directions are compared by the shortest turn between them. Other winds that were measured count as 0° apart if they're of one kind, and otherwise as 180°. A day is calm exactly when every minute was. Each direction goes into a day's average for as long as it was read, and a calm doesn't (src/compass.stet, src/likeness.stet and src/weather.stet).
 
-With 126 years of hourly readings, a usual search took 0.2 s and the widest 0.5 s.
+The average itself is **only tested**, and so is whether a day's winds cancel out.
+
+### You're shown the closest stretches, and how they differ
+
+It's **proved** that a match compares the values on record, once for each day and each measure that has a tolerance, and that its differences, verdicts and counts follow from them. Each match reaches `agreement`, and starts within `season_days` of your period's anniversary in an earlier year. The matches come in the order of the ranking above, with nothing rounded, whatever your thresholds are.
+
+It's also proved that no closer stretch is passed over. Every stretch in season is searched if it ends on or after the first day on record. One that's alike enough is left out only if it overlaps your period or a match that ranks above it, or if the list is full of matches that rank above it (src/search.stet, src/search_proofs.stet and src/ranking.stet).
+
+It's **only tested** that no stretch from before the record is searched, that a search refuses a name that it doesn't take, and that you have at least one tolerance. With none, any stretch would match.
+
+### The counts of frost and rain are true to the readings
+
+It's **proved** that a match's `after` is about the days that follow it, and that its answers, its low and its total are as "What followed" says. Losing a reading leaves each answer as it was, or makes it `unknown`. The same goes for frost if a reading loses its temperature, and for rain if it loses its rain. `followed_by` and the outlook count each match once, and the outlook counts each searched stretch once by the same rule. An `unknown` is never counted as a `no` (src/aftermath.stet, src/aftermath_proofs.stet and src/search_proofs.stet).
+
+### A day's summary is true to its readings
+
+It's **proved** that an accepted reading has the time and the rounded values that were sent, and lies within one day. Given a day's readings, its mean temperature, pressure trend, total of rain, `frost`, `rain` and `seen` are as "Days" and "Thresholds" say, with the mean to the nearest thousandth. Given which readings the database saved, exactly their days are picked to be summed up again. An upload's `summaries` are those that were given to the database to save, oldest first, and as many as `days` counts (src/upload.stet, src/weather.stet and src/readings.stet).
+
+It's **checked on every upload** that no two readings of a day cover the same minute, so that no rain is counted twice. That doesn't catch rain that a corrected time zone puts in two days (see Limits).
+
+It's **only tested** that what's stored, and an upload's reply, stay true to the readings. src/summaries.tests compares them with a model after random uploads, removals and restarts, and after changes that race or are interrupted. It also tests that neither the order of an upload nor asking for summaries changes what's stored. Which uploads are accepted, what a refusal says, time zones, placing a reading in its day, and upgrades are only tested too.
+
+### Only the people you invite see the weather
+
+It's **proved** that the check before an upload lets in the owner and that station, and no other signed-in caller. An upload's reply has `summaries` exactly when the owner asked for them, so a station's never does. A station is always given a cutoff for replacing readings, and the owner never is (src/access.stet and src/readings.stet). The compiler also checks that only an upload or the removal of a day can write readings, and that only those and an upgrade can write summaries.
+
+The rest is **only tested**:
+- Each route lets in just those whom it's for, and nothing that a station or an outsider is sent depends on the weather (src/access.tests).
+- A station's cutoff is the start of its last week, and it can't change a reading from before then (src/summaries.tests).
+- Removing a neighbor or replacing a token works at once, even partway through a request or on a station that never stops uploading (src/access.tests and test/full_size.py).
+- The order of an upload's readings holds nobody up (src/locks.tests and test/full_size.py).
+- Your tolerances and thresholds have to be in range, and change nothing that someone else sees (src/tolerances.tests, src/thresholds.tests and src/outlook.tests).
