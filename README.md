@@ -186,7 +186,7 @@ Uploading alone isn't enough, because it only replaces readings with the same ti
 
 **Old clocks.** A reading's time has to be a whole minute by the station's clock, and some zones' clocks once weren't a whole number of minutes from UTC. In 1930, Europe/Amsterdam's were 19 minutes and 32 seconds ahead. So `1930-01-15T09:00:28Z` is accepted there, and `1930-01-15T09:00:00Z` gets a 400 which says that the clock read 09:19:32. On the day that a zone's clocks moved by part of a minute, whole minutes still count from the start of that day, and the refusal says at which second they end.
 
-**A corrected time zone.** Nothing happens when a newer build corrects a zone's past rules. If that moves the midnights of days that are already stored, their summaries keep the old midnights, and a later upload to one of them can fail or count some rain in two days. A day that the upgrade to `seen` has to leave as it was has nothing seen, and counts as unmeasured in what followed a stretch. To mend that, the owner saves the readings of all those days and the days beside them, removes the days, and uploads the readings again.
+**A corrected time zone.** Nothing happens when a newer build corrects a zone's past rules. If that moves the midnights of days that are already stored, their summaries keep the old midnights, and a later upload to one of them can fail or count some rain in two days. A day that the upgrade to `seen` has to leave as it was has nothing seen, and counts as unmeasured in what followed a stretch, whatever its own `frost` and `rain` say. To mend that, the owner saves the readings of all those days and the days beside them, removes the days, and uploads the readings again.
 
 ## What's proved, and what's tested
 
