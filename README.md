@@ -216,9 +216,9 @@ The average itself is **only tested**, and so is whether a day's winds cancel ou
 
 It's **proved** that a match compares the values on record, once for each day and each measure that has a tolerance, and that its differences, verdicts and counts follow from them. Each match reaches `agreement`, and starts within `season_days` of your period's anniversary in an earlier year. The matches come in the order of the ranking above, with nothing rounded, whatever your thresholds are.
 
-It's also proved that no closer stretch is passed over. Every stretch in season is searched if it ends on or after the first day on record. One that's alike enough is left out only if it overlaps your period or a match that ranks above it, or if the list is full of matches that rank above it (src/search.stet, src/search_proofs.stet and src/ranking.stet).
+It's also proved that every stretch in season is searched, just once, if it ends on or after the first day on record. One that's alike enough is left out only if it overlaps your period or a match that ranks above it, or if the list is full of matches that rank above it (src/search.stet, src/search_proofs.stet and src/ranking.stet).
 
-It's **only tested** that no stretch from before the record is searched, that a search refuses a name that it doesn't take, and that you have at least one tolerance. With none, any stretch would match.
+It's **only tested** that no stretch which ends before the record is searched, that a search refuses a name that it doesn't take, and that you have at least one tolerance. With none, any stretch would match.
 
 ### The counts of frost and rain are true to the readings
 
